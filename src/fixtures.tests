@@ -1,0 +1,28 @@
+// Plans that the tests share.
+import ./plan { Plan }
+
+// Three people are booked, at 09:00, 09:10 and 09:20. Check-in and vaccination take one minute,
+// which is too short to vary, so a day can be worked out by hand.
+pub const small_json = """
+  \{
+    "hours": \{"setup": "08:00", "opens": "09:00", "last_entry": "10:00", "closes": "11:00"},
+    "staff": \{"check_in": 1, "preparers": 1, "vaccinators": 2},
+    "chairs": 4,
+    "minutes": \{"check_in": 1, "vaccination": 1, "observation": 15, "patience": 600},
+    "products": [\{
+      "name": "Flu",
+      "vials": 4,
+      "vial": \{
+        "doses": 5, "thaw_minutes": 30, "keeps_thawed_minutes": 240,
+        "prepare_minutes": 4, "keeps_open_minutes": 180
+      },
+      "bookings": [\{"from": "09:00", "until": "09:30", "people": 3}]
+    }],
+    "rules": [
+      \{"name": "early", "thaw_ahead_minutes": 60, "open_ahead_minutes": 10},
+      \{"name": "late", "thaw_ahead_minutes": 0, "open_ahead_minutes": 0}
+    ]
+  }
+  """
+
+pub fn small_plan() -> Plan { plan.parse(small_json) }

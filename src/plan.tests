@@ -1,0 +1,50 @@
+import ./fixtures { small_json, small_plan }
+
+// What's wrong with the small plan once a piece of it is replaced.
+fn complaint(piece: Str, replacement: Str) -> Text {
+  _ = parse(small_json.replace(piece, replacement)) catch e { return "{e.place}: {e.reason}" }
+  "accepted"
+}
+
+test "a plan is read" {
+  plan = small_plan()
+  expect plan.hours.opens.minute == 540
+  expect plan.products[0].bookings[0].people == 3
+  expect plan.rules.map(rule => rule.name) == ["early", "late"]
+}
+
+test "a mistake is reported with its place" {
+  expect complaint(`"chairs": 4`, `"chairs": -1`) == "chairs: must be 0 to 1000000"
+  expect complaint(`"bookings"`, `"boookings"`).starts_with("products[0].boookings: ")
+  expect complaint("11:00", "11am")
+    == "hours.closes: must be a time from 00:00 to 24:00, such as 09:30"
+  expect complaint("11:00", "09:59").starts_with("hours: must be in the order")
+  expect complaint("09:30", "09:00") == "products[0].bookings[0]: must end after it begins"
+  expect complaint("09:30", "10:01")
+    == "products[0].bookings[0]: must be between opening at 09:00 and last entry at 10:00"
+  expect complaint(`"late"`, `"early"`) == "rules[1].name: is used twice"
+  expect complaint("Flu", each(" ", `a\nb`))
+    == "products[0].name: must be one line of text that isn't blank"
+  expect complaint(`"open_ahead_minutes": 10`, `"open_ahead_minutes": 61`)
+    == "rules[0]: can't open further ahead than it thaws"
+}
+
+test "a vial has to keep for long enough to be used" {
+  expect complaint(each("180", "240"), "5") == "accepted"
+  expect complaint(each("180", "240"), "4")
+    .starts_with("products[0].vial: must keep for at least 5")
+}
+
+test "a plan needs a rule" {
+  expect parse(json.encode(Plan { ..small_plan(), rules: [] })) fails InvalidPlan {
+    place: "rules",
+    ..,
+  }
+}
+
+test "a damaged plan is read or refused, without a panic" (position: u16, new_byte: u8?) {
+  var source = copy small_json.bytes
+  index = Int(position) % source.size
+  if new_byte is some(byte) { source[index] = byte } else { source.truncate(index) }
+  _ = parse(source) catch InvalidPlan(_) { return }
+}
