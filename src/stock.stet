@@ -1,0 +1,154 @@
+// One product's vials, from the freezer to an arm or the bin.
+//
+// Several methods take `until`, the minute by which a dose that's handed out now would have been
+// given. A dose has to be in date until then.
+import ./plan { Count, VialType }
+
+// A vial that has left the freezer. Vials are numbered from 1, in the order that they leave it.
+pub data SealedVial { number: Int, thawed_at: Int }
+pub data OpenVial { number: Int, thawed_at: Int, opened_at: Int, doses: Int }
+
+// Doses that were discarded.
+pub data Waste {
+  expired: Int = 0,    // in an open vial whose time ran out
+  left_open: Int = 0,  // in an open vial at closing
+  unopened: Int = 0,   // in a thawed vial that couldn't be kept
+}
+
+pub fn Waste.total(self) -> Int { @expired + @left_open + @unopened }
+
+pub type Stock {
+  pub readonly kind: VialType,
+  pub readonly received: Count,  // vials
+  pub readonly frozen: Count,    // vials
+  pub readonly sealed: List<SealedVial> = [],
+  pub readonly opened: List<OpenVial> = [],
+  pub readonly given: Int = 0,
+  pub readonly waste: Waste = Waste {},
+}
+  // Every dose is exactly one of given, discarded or still in stock.
+  claim @given
+      + @waste.expired
+      + @waste.left_open
+      + @waste.unopened
+      + (@frozen + @sealed.size) * @kind.doses
+      + @opened.sum(vial => vial.doses)
+    == @received * @kind.doses
+  claim @given >= 0, @waste.expired >= 0, @waste.left_open >= 0, @waste.unopened >= 0
+  claim every vial in @opened { vial.doses >= 1 }
+  // No vial is opened while it's still frozen.
+  claim every vial in @opened { vial.thawed_at <= vial.opened_at }
+
+pub fn Stock.new(kind: VialType, vials: Count) -> Stock {
+  Stock { kind, received: vials, frozen: vials }
+}
+
+pub fn Stock.open_doses(self) -> Int { @opened.sum(vial => vial.doses) }
+pub fn Stock.doses_left(self) -> Int { (@frozen + @sealed.size) * @kind.doses + @open_doses() }
+
+pub fn SealedVial.use_by(self, kind: VialType) -> Int { @thawed_at + kind.keeps_thawed_minutes }
+
+// Opening a vial never gives it longer than it had sealed.
+pub fn OpenVial.use_by(self, kind: VialType) -> Int {
+  min(@thawed_at + kind.keeps_thawed_minutes, @opened_at + kind.keeps_open_minutes)
+}
+
+pub fn OpenVial.ready_at(self, kind: VialType) -> Int { @opened_at + kind.prepare_minutes }
+
+pub fn Stock.thaw(edit self, now: Int) -> SealedVial {
+  require @frozen > 0
+
+  @frozen -= 1
+  vial = SealedVial { number: @received - @frozen, thawed_at: now + @kind.thaw_minutes }
+  @sealed.push(vial)
+  vial
+}
+
+pub fn Stock.can_open(self, now: Int) -> Bool { @sealed.any(vial => vial.thawed_at <= now) }
+
+// Opens the thawed vial that expires soonest.
+pub fn Stock.open(edit self, now: Int) -> OpenVial {
+  require @can_open(now)
+
+  index = @sealed.find_min_by(vial => vial.thawed_at) else panic("a vial has thawed")
+  SealedVial { number, thawed_at } = @sealed.remove(index)
+  vial = OpenVial { number, thawed_at, opened_at: now, doses: @kind.doses }
+  @opened.push(vial)
+  vial
+}
+
+// Whether a dose from this vial is drawn up now, and in date until `until`.
+spec fn is_usable(vial: OpenVial, kind: VialType, now: Int, until: Int) -> Bool {
+  vial.opened_at + kind.prepare_minutes <= now
+    and until <= vial.thawed_at + kind.keeps_thawed_minutes
+    and until <= vial.opened_at + kind.keeps_open_minutes
+}
+
+// Gives one dose, and returns its vial as it was before.
+pub fn Stock.give(edit self, now: Int, until: Int) -> OpenVial? {
+  // A dose is refused only if none is usable.
+  claim (result is none) == every vial in old @opened { not is_usable(vial, @kind, now, until) }
+  claim if result is none { identical(self, old self) }
+
+  // No dose is given after its time runs out.
+  claim if result is some(used) {
+    (old @opened).has(used) and is_usable(used, @kind, now, until)
+  }
+
+  // The usable dose that expires soonest goes first.
+  claim if result is some(used) {
+    every vial in old @opened {
+      if is_usable(vial, @kind, now, until) { used.use_by(@kind) <= vial.use_by(@kind) }
+    }
+  }
+
+  index = try @find_soonest(now, until)
+  vial = @opened[index]
+  if vial.doses == 1 { _ = @opened.remove(index) } else { @opened[index].doses -= 1 }
+  @given += 1
+  vial
+}
+
+fn Stock.find_soonest(self, now: Int, until: Int) -> Size? {
+  var soonest: Size? = none
+  for index, vial in @opened {
+    use_by = vial.use_by(@kind)
+    if now < vial.ready_at(@kind) or use_by < until { continue }
+    if soonest is some(best) and @opened[best].use_by(@kind) <= use_by { continue }
+    soonest = index
+  }
+
+  soonest
+}
+
+pub type Reason = expired | left_open | unopened
+pub data Discard { vial: Int, doses: Int, reason: Reason }
+
+// Discards the vials that are too near their use-by time for a dose to be given from them.
+pub fn Stock.discard_expired(edit self, until: Int) -> List<Discard> {
+  kind = @kind
+  expired = @opened.filter(vial => vial.use_by(kind) < until)
+  @opened.retain(vial => vial.use_by(kind) >= until)
+  @waste.expired += expired.sum(vial => vial.doses)
+
+  expired.map(vial => Discard { vial: vial.number, doses: vial.doses, reason: :expired })
+    + @discard_sealed(until + kind.prepare_minutes)
+}
+
+// Discards the open vials, and the thawed ones that won't keep until `reopening`.
+pub fn Stock.close(edit self, reopening: Int) -> List<Discard> {
+  left = @opened.map(vial => Discard { vial: vial.number, doses: vial.doses, reason: :left_open })
+  @waste.left_open += @open_doses()
+  @opened.clear()
+
+  left + @discard_sealed(reopening)
+}
+
+fn Stock.discard_sealed(edit self, needed_until: Int) -> List<Discard> {
+  kind = @kind
+  spoiled = @sealed.filter(vial => vial.use_by(kind) < needed_until)
+  @sealed.retain(vial => vial.use_by(kind) >= needed_until)
+  @waste.unopened += spoiled.size * kind.doses
+
+  spoiled.map(vial => Discard { vial: vial.number, doses: kind.doses, reason: :unopened })
+}
