@@ -1,0 +1,89 @@
+// The vaccinators' tables and the observation chairs. Every dose is given here.
+import ./places { Places }
+import ./plan { Count, Positive, VialType }
+import ./stock { OpenVial, Stock }
+
+// One vaccination. The visitor is at the table from `at` until `done_at`. Their chair is held for
+// them from `at` too, so that nobody else can take it meanwhile.
+pub data Shot {
+  at: Int,
+  done_at: Int,
+  table: Size,
+  chair: Size,
+  chair_free_at: Int,
+  vial: OpenVial,
+  kind: VialType,
+}
+
+pub type Clinic {
+  pub readonly longest_visit: Int,
+  pub readonly observation: Positive,
+  pub readonly tables: Places,
+  pub readonly chairs: Places,
+  pub readonly shots: List<Shot> = [],
+}
+  // No dose is given after its time runs out.
+  claim every shot in @shots {
+    shot.done_at <= shot.vial.thawed_at + shot.kind.keeps_thawed_minutes
+      and shot.done_at <= shot.vial.opened_at + shot.kind.keeps_open_minutes
+  }
+
+  // Everyone who is vaccinated has one of the hall's chairs for the whole of their observation.
+  claim every shot in @shots {
+    shot.chair < @chairs.free_at.size
+      and shot.at < shot.done_at
+      and shot.done_at + @observation == shot.chair_free_at
+      and shot.chair_free_at <= @chairs.free_at[shot.chair]
+  }
+
+  // No chair holds two people.
+  claim every later in 0..@shots.size {
+    every earlier in 0..later {
+      if @shots[earlier].chair == @shots[later].chair {
+        @shots[earlier].chair_free_at <= @shots[later].at
+      }
+    }
+  }
+
+pub fn Clinic.new(
+  tables: Count,
+  chairs: Count,
+  longest_visit: Int,
+  observation: Positive,
+) -> Clinic {
+  Clinic { longest_visit, observation, tables: Places(tables), chairs: Places(chairs) }
+}
+
+// Staff don't know how long a visit will take, so a dose has to be in date for the longest.
+pub fn Clinic.needed_until(self, now: Int) -> Int { now + @longest_visit }
+
+// Vaccinates someone whose visit takes `minutes`, if there's a chair, a table and a dose for them.
+pub fn Clinic.vaccinate(edit self, edit stock: Stock, now: Int, minutes: Int) -> Shot? {
+  require 1 <= minutes <= @longest_visit
+
+  // A dose leaves the stock exactly when a shot is recorded.
+  claim if result is some(shot) {
+    @shots == old @shots + [shot] and stock.given == old stock.given + 1
+  } else {
+    identical(self, old self) and identical(stock, old stock)
+  }
+
+  claim if result is some(shot) {
+    shot.at == now
+      and shot.done_at == now + minutes
+      and shot.kind == old stock.kind
+      and (old stock.opened).has(shot.vial)
+  }
+
+  chair = try @chairs.first_free(now)
+  table = try @tables.first_free(now)
+  vial = try stock.give(now, @needed_until(now))
+
+  done_at = now + minutes
+  chair_free_at = done_at + @observation
+  shot = Shot { at: now, done_at, table, chair, chair_free_at, vial, kind: stock.kind }
+  @tables.occupy(table, now, done_at)
+  @chairs.occupy(chair, now, chair_free_at)
+  @shots.push(shot)
+  shot
+}

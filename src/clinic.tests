@@ -1,0 +1,43 @@
+// Vials of five doses, which were opened at minute 0, are ready at 1 and run out at 60.
+fn ready_stock(vials: Count) -> Stock {
+  kind = VialType {
+    doses: 5,
+    thaw_minutes: 0,
+    keeps_thawed_minutes: 100,
+    prepare_minutes: 1,
+    keeps_open_minutes: 60,
+  }
+
+  var stock = Stock(kind, vials)
+  for _ in 0..vials {
+    _ = stock.thaw(0)
+    _ = stock.open(0)
+  }
+
+  stock
+}
+
+fn clinic_with(tables: Count, chairs: Count) -> Clinic {
+  Clinic(tables, chairs, longest_visit: 6, observation: 15)
+}
+
+test "nobody is vaccinated until a chair is free" {
+  var clinic = clinic_with(tables: 2, chairs: 1), stock = ready_stock(1)
+  expect clinic.vaccinate(edit stock, 10, 4)?.chair_free_at == 29
+  expect clinic.vaccinate(edit stock, each(10, 28), 4) is none
+  expect stock.given == 1
+  expect clinic.vaccinate(edit stock, 29, 4) is not none
+}
+
+test "nobody is vaccinated until a table is free" {
+  var clinic = clinic_with(tables: 1, chairs: 2), stock = ready_stock(1)
+  expect clinic.vaccinate(edit stock, 10, 4) is not none
+  expect clinic.vaccinate(edit stock, 13, 4) is none
+  expect clinic.vaccinate(edit stock, 14, 4)?.chair == 1
+}
+
+test "a dose has to outlast the longest visit" {
+  var clinic = clinic_with(tables: 2, chairs: 2), stock = ready_stock(1)
+  expect clinic.vaccinate(edit stock, 54, 2) is not none
+  expect clinic.vaccinate(edit stock, 55, 2) is none
+}
