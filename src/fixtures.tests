@@ -1,5 +1,6 @@
 // Plans that the tests share.
-import ./plan { Plan }
+import ./clock { ClockTime }
+import ./plan { Count, Plan, Wave }
 
 // Three people are booked, at 09:00, 09:10 and 09:20. Check-in and vaccination take one minute,
 // which is too short to vary, so a day can be worked out by hand.
@@ -26,3 +27,9 @@ pub const small_json = """
   """
 
 pub fn small_plan() -> Plan { plan.parse(small_json) }
+
+pub fn clock_time(text: Str) -> ClockTime { ClockTime.read(text) else panic("not a time") }
+
+pub fn wave(from: Str, until: Str, people: Count) -> Wave {
+  Wave { from: clock_time(from), until: clock_time(until), people }
+}

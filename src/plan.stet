@@ -63,6 +63,8 @@ pub data VialType {
 pub data Wave { from: ClockTime, until: ClockTime, people: Count }
   where from.minute < until.minute, "must end after it begins"
 
+pub fn Wave.minutes(self) -> Int { @until.minute - @from.minute }
+
 // Staff cover the people in line, and those who are expected within so many minutes.
 pub data Rule { name: Name, thaw_ahead_minutes: Count, open_ahead_minutes: Count }
   where open_ahead_minutes <= thaw_ahead_minutes, "can't open further ahead than it thaws"

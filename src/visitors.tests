@@ -1,0 +1,40 @@
+import ./fixtures { small_plan, wave }
+
+fn busy_plan() -> Plan {
+  var plan = small_plan()
+  plan.no_show_percent = 20
+  plan.minutes.early_or_late = 45
+  plan.minutes.vaccination = 5
+  plan.products[0].bookings = [wave("09:00", "10:00", 50)]
+  plan.products[0].walk_ins = [wave("09:15", "09:45", 30)]
+  plan
+}
+
+test "punctual bookings are evenly spaced" {
+  expect invent(small_plan(), 1, 1).visitors.map(visitor => visitor.arrives_at) == [540, 550, 560]
+}
+
+test "a seed and a day always give the same crowd, and no other's" {
+  crowd = invent(busy_plan(), 7, 1)
+  expect crowd == invent(busy_plan(), 7, 1)
+  expect crowd != invent(busy_plan(), 7, 2) and crowd != invent(busy_plan(), 8, 1)
+}
+
+test "visitors come in order, while the doors are open" (seed: Int) {
+  visitors = invent(busy_plan(), seed, 1).visitors
+  expect visitors.map(visitor => visitor.arrives_at).is_sorted()
+  for index, visitor in visitors {
+    expect visitor.number == index + 1
+    expect 540 <= visitor.arrives_at < 600
+    expect visitor.origin == :booked or 555 <= visitor.arrives_at < 585
+    expect 3 <= visitor.pace.vaccination <= 7
+  }
+}
+
+test "over many days, the averages are the plan's" {
+  plan = busy_plan()
+  visitors = List.filled_by(400, day => invent(plan, 1, day + 1).visitors).join([])
+  expect 395 <= visitors.count(visitor => visitor.origin == :booked) / 40 <= 405
+  expect 292 <= visitors.count(visitor => visitor.origin == :walk_in) / 40 <= 308
+  expect 495 <= visitors.sum(visitor => visitor.pace.vaccination) * 100 / visitors.size <= 505
+}
