@@ -1,0 +1,61 @@
+// How many vials a rule calls for. Staff see the line and the plan, but not who will really come.
+import ./plan { Plan, Product, Rule, Wave }
+import ./stock { Stock }
+
+// What staff know about one product at one minute.
+pub data Outlook { plan: read Plan, product: read Product, now: Int, in_line: Int }
+
+// The people who are expected after this minute, and within so many more, rounded up.
+pub fn Outlook.expected_within(self, minutes: Int) -> Int {
+  from = @now + 1
+  until = from + minutes
+  slots = @product.bookings.sum(wave => slots_before(wave, until) - slots_before(wave, from))
+  booked = slots * (100 - @plan.no_show_percent) * 10
+  walking = @product.walk_ins.sum(wave => thousandths_between(wave, from, until))
+  (booked + walking).ceil_div(1000)
+}
+
+fn minutes_before(wave: Wave, minute: Int) -> Int {
+  minute.clamp(wave.from.minute, wave.until.minute) - wave.from.minute
+}
+
+fn slots_before(wave: Wave, minute: Int) -> Int {
+  (minutes_before(wave, minute) * wave.people).ceil_div(wave.minutes())
+}
+
+// The walk-ins who are expected between two minutes, in thousandths of a person.
+fn thousandths_between(wave: Wave, from: Int, until: Int) -> Int {
+  (minutes_before(wave, until) - minutes_before(wave, from)) * wave.people * 1000 / wave.minutes()
+}
+
+// About the most vaccinations that could begin within so many minutes, and before closing.
+fn Outlook.capacity_within(self, minutes: Int) -> Int {
+  span = min(minutes, @plan.hours.closes.minute - @now)
+  visit = @plan.minutes.vaccination
+  by_tables = @plan.staff.vaccinators * (1 + span.ceil_div(visit))
+  by_chairs = @plan.chairs * (1 + span.ceil_div(visit + @plan.minutes.observation))
+  min(by_tables, by_chairs)
+}
+
+// The people to provide for, by a step whose doses will be ready in `delay` minutes. The back of a
+// long line is left out, since its doses would only age.
+fn Outlook.people_to_cover(self, ahead: Int, delay: Int) -> Int {
+  if @now + delay >= @plan.hours.closes.minute { return 0 }
+  min(@in_line + @expected_within(ahead), @capacity_within(delay + ahead))
+}
+
+// How many more vials would have to be open to serve these people.
+fn vials_short(stock: Stock, people: Int) -> Int {
+  max(people - stock.open_doses(), 0).ceil_div(stock.kind.doses)
+}
+
+pub fn Outlook.vials_to_thaw(self, rule: Rule, stock: Stock) -> Int {
+  delay = stock.kind.thaw_minutes + stock.kind.prepare_minutes
+  short = vials_short(stock, @people_to_cover(rule.thaw_ahead_minutes, delay))
+  (short - stock.sealed.size).clamp(0, stock.frozen)
+}
+
+// This may be more than have thawed.
+pub fn Outlook.vials_to_open(self, rule: Rule, stock: Stock) -> Int {
+  vials_short(stock, @people_to_cover(rule.open_ahead_minutes, stock.kind.prepare_minutes))
+}

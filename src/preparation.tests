@@ -1,0 +1,56 @@
+import ./fixtures { clock_time, small_plan, wave }
+
+fn outlook_at(plan: Plan, time: Str, in_line: Int = 0) -> Outlook {
+  Outlook { plan, product: plan.products[0], now: clock_time(time).minute, in_line }
+}
+
+fn full_stock(plan: Plan) -> Stock { Stock(plan.products[0].vial, plan.products[0].vials) }
+
+test "appointments are expected at their times" {
+  plan = small_plan()
+  expect outlook_at(plan, "08:00").expected_within(59) == 0
+  expect outlook_at(plan, "08:00").expected_within(60) == 1
+  expect outlook_at(plan, "09:00").expected_within(20) == 2
+  expect outlook_at(plan, "09:20").expected_within(600) == 0
+}
+
+test "no-shows and walk-ins are expected in proportion" {
+  var plan = small_plan()
+  plan.no_show_percent = 10
+  plan.products[0].bookings = [wave("09:00", "10:00", 100)]
+  plan.products[0].walk_ins = [wave("09:00", "10:00", 15)]
+  expect outlook_at(plan, "08:00").expected_within(600) == 105
+  expect outlook_at(plan, "09:29").expected_within(600) == 53
+}
+
+test "vials are thawed for the line, as far as the freezer allows" {
+  plan = small_plan()
+  (in_line, vials) = each((0, 0), (1, 1), (5, 1), (6, 2))
+  expect outlook_at(plan, "09:00", in_line).vials_to_thaw(plan.rules[1], full_stock(plan)) == vials
+  expect outlook_at(plan, "09:00", 6).vials_to_thaw(plan.rules[1], Stock(plan.products[0].vial, 1))
+    == 1
+}
+
+test "a vial that is thawing counts as cover" {
+  plan = small_plan()
+  var stock = full_stock(plan)
+  expect outlook_at(plan, "08:00").vials_to_thaw(plan.rules[0], stock) == 1
+  _ = stock.thaw(480)
+  expect outlook_at(plan, "08:01").vials_to_thaw(plan.rules[0], stock) == 0
+}
+
+test "vials aren't opened for the back of a long line" {
+  plan = small_plan()
+
+  // Four chairs seat eight people by the time that a vial is ready.
+  expect outlook_at(plan, "09:00", 500).vials_to_open(plan.rules[1], full_stock(plan)) == 2
+}
+
+test "nothing is begun that would be ready only at closing" {
+  plan = small_plan()
+  stock = full_stock(plan)
+  expect outlook_at(plan, "10:25", 1).vials_to_thaw(plan.rules[1], stock) == 1
+  expect outlook_at(plan, "10:26", 1).vials_to_thaw(plan.rules[1], stock) == 0
+  expect outlook_at(plan, "10:55", 1).vials_to_open(plan.rules[1], stock) == 1
+  expect outlook_at(plan, "10:56", 1).vials_to_open(plan.rules[1], stock) == 0
+}
