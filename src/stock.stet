@@ -43,6 +43,7 @@ pub fn Stock.new(kind: VialType, vials: Count) -> Stock {
   Stock { kind, received: vials, frozen: vials }
 }
 
+pub fn Stock.is_empty(self) -> Bool { @frozen == 0 and @sealed.is_empty() and @opened.is_empty() }
 pub fn Stock.open_doses(self) -> Int { @opened.sum(vial => vial.doses) }
 pub fn Stock.doses_left(self) -> Int { (@frozen + @sealed.size) * @kind.doses + @open_doses() }
 

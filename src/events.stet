@@ -1,0 +1,21 @@
+// The record of a rehearsed day.
+import ./clinic { Shot }
+import ./stock { Discard, OpenVial, SealedVial, Stock }
+import ./visitors { Visitor }
+
+// Why someone left without a dose.
+pub type Refusal = gave_up | no_dose | closed
+
+// `product` is a position in the plan's list.
+pub type Action =
+  | thawed(product: Size, vial: SealedVial)
+  | opened(product: Size, vial: OpenVial)
+  | discarded(product: Size, discard: Discard)
+  | arrived(visitor: Visitor)
+  | vaccinated(visitor: Visitor, shot: Shot)
+  | turned_away(visitor: Visitor, refusal: Refusal)
+
+pub data Event { at: Int, action: Action }
+
+// The events are in order, and `stocks` has each product's stock after closing.
+pub data Day { events: List<Event>, stocks: List<Stock> }

@@ -1,0 +1,174 @@
+// Plays one day under one rule, a minute at a time.
+import ./clinic { Clinic }
+import ./clock { minutes_per_day }
+import ./events { Action, Day, Event, Refusal }
+import ./places { Places }
+import ./plan { Plan, Rule }
+import ./preparation { Outlook }
+import ./stock { Discard, Stock }
+import ./visitors { Crowd, Visitor }
+
+// Someone who is in the hall, and hasn't reached a table. `checked_in_at` is set when they reach a
+// desk, to the minute when they'll be done there.
+data Guest { visitor: Visitor, checked_in_at: Int? = none }
+
+type Hall {
+  plan: read Plan,
+  rule: read Rule,
+  now: Int,
+  to_come: Deque<Visitor>,
+  line: List<Guest> = [],  // in order of arrival
+  desks: Places,
+  preparers: Places,
+  clinic: Clinic,
+  stocks: List<Stock>,
+  events: List<Event> = [],
+}
+
+pub fn play(plan: Plan, rule: Rule, crowd: Crowd) -> Day {
+  var hall = Hall {
+    plan,
+    rule,
+    now: plan.hours.setup.minute,
+    to_come: Deque.of(crowd.visitors),
+    desks: Places(plan.staff.check_in),
+    preparers: Places(plan.staff.preparers),
+    clinic: Clinic(
+      plan.staff.vaccinators,
+      plan.chairs,
+      plan.longest_visit(),
+      plan.minutes.observation,
+    ),
+    stocks: plan.products.map(product => Stock(product.vial, product.vials)),
+  }
+
+  while hall.now < plan.hours.closes.minute {
+    hall.discard_expired()
+    hall.admit()
+    hall.check_in()
+    hall.vaccinate()
+    hall.send_home()
+    hall.thaw()
+    hall.open_vials()
+    hall.now += 1
+  }
+
+  hall.close()
+  Day { events: take hall.events, stocks: take hall.stocks }
+}
+
+fn Hall.record(edit self, action: Action) { @events.push(Event { at: @now, action }) }
+
+fn Hall.record_discards(edit self, product: Size, discards: [Discard]) {
+  for discard in discards { @record(:discarded(product, discard)) }
+}
+
+fn Hall.discard_expired(edit self) {
+  for product in 0..@stocks.size {
+    discards = @stocks[product].discard_expired(@clinic.needed_until(@now))
+    @record_discards(product, discards)
+  }
+}
+
+fn Hall.admit(edit self) {
+  while @to_come.first() is some(next) and next.arrives_at <= @now {
+    visitor = @to_come.remove(0)
+    @line.push(Guest { visitor })
+    @record(:arrived(visitor))
+  }
+}
+
+fn Hall.check_in(edit self) {
+  for edit guest in @line {
+    if guest.checked_in_at is not none { continue }
+    desk = @desks.first_free(@now) else return
+    done_at = @now + guest.visitor.pace.check_in
+    @desks.occupy(desk, @now, done_at)
+    guest.checked_in_at = done_at
+  }
+}
+
+fn Guest.is_checked_in(self, now: Int) -> Bool { @checked_in_at is some(minute) and minute <= now }
+
+// Calls people in order of arrival. Someone whose product isn't ready doesn't hold up the others.
+fn Hall.vaccinate(edit self) {
+  var is_held_up = List.filled(@stocks.size, false)
+  for guest in replace(edit @line, []) {
+    visitor = guest.visitor
+    if guest.is_checked_in(@now) and not is_held_up[visitor.product] {
+      shot = @clinic.vaccinate(edit @stocks[visitor.product], @now, visitor.pace.vaccination)
+      if shot is some(given) {
+        @record(:vaccinated(visitor, given))
+        continue
+      }
+
+      is_held_up[visitor.product] = true
+    }
+
+    @line.push(guest)
+  }
+}
+
+fn Hall.send_home(edit self) {
+  for guest in replace(edit @line, []) {
+    if reason_to_leave(guest.visitor, @stocks[guest.visitor.product], @now) is some(refusal) {
+      @record(:turned_away(guest.visitor, refusal))
+    } else {
+      @line.push(guest)
+    }
+  }
+}
+
+fn reason_to_leave(visitor: Visitor, stock: Stock, now: Int) -> Refusal? {
+  if stock.is_empty() { return :no_dose }
+  if now - visitor.arrives_at >= visitor.pace.patience { return :gave_up }
+  none
+}
+
+// One for each product.
+fn outlooks(plan: Plan, line: [Guest], now: Int) -> List<Outlook> {
+  var outlooks = List<Outlook>()
+  for index, product in plan.products {
+    in_line = line.count(guest => guest.visitor.product == index)
+    outlooks.push(Outlook { plan, product, now, in_line })
+  }
+
+  outlooks
+}
+
+fn Hall.thaw(edit self) {
+  for product, outlook in outlooks(@plan, @line, @now) {
+    for _ in 0..outlook.vials_to_thaw(@rule, @stocks[product]) {
+      vial = @stocks[product].thaw(@now)
+      @record(:thawed(product, vial))
+    }
+  }
+}
+
+// Each free preparer takes the product that is the most vials short.
+fn Hall.open_vials(edit self) {
+  var shortages = List<Int>()
+  for product, outlook in outlooks(@plan, @line, @now) {
+    stock = @stocks[product]
+    shortages.push(if stock.can_open(@now) { outlook.vials_to_open(@rule, stock) } else { 0 })
+  }
+
+  while @preparers.first_free(@now) is some(preparer) {
+    product = shortages.find_max_by(vials => vials) else return
+    if shortages[product] == 0 { return }
+
+    edit stock = @stocks[product]
+    vial = stock.open(@now)
+    @preparers.occupy(preparer, @now, vial.ready_at(stock.kind))
+    shortages[product] = if stock.can_open(@now) { shortages[product] - 1 } else { 0 }
+    @record(:opened(product, vial))
+  }
+}
+
+fn Hall.close(edit self) {
+  for guest in replace(edit @line, []) { @record(:turned_away(guest.visitor, :closed)) }
+  for product in 0..@stocks.size {
+    discards = @stocks[product].close(reopening: @plan.hours.opens.minute + minutes_per_day)
+    @record_discards(product, discards)
+  }
+}
