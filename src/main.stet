@@ -1,10 +1,16 @@
 import cli
 import io
 import system
-import ./plan
+import ./plan { Positive }
+import ./report
+import ./summary
 
 // Rehearses a vaccination day, and compares rules for preparing vials.
-data Options { plan: cli.File }
+data Options {
+  plan: cli.File,
+  days: Positive = 200,  // play this many days under each rule
+  seed: Int = 1,         // the same seed invents the same visitors
+}
 
 Options is cli.Cli { plan as "PLAN" }
 
@@ -17,6 +23,9 @@ fn main() -> u8 {
   source = io.read(options.plan.path()) catch e { return report_error(2, "{e}") }
   hall_plan = plan.parse(source) catch e { return report_error(2, "{e.place}: {e.reason}") }
 
-  Console.print("The plan has {hall_plan.rules.size} rules to compare.")
+  summaries = summary.rehearse(hall_plan, options.seed, options.days)
+  output = report.render(hall_plan, summaries, options.seed, options.days)
+  io.write_stdout(output) catch e { return report_error(3, "the output is incomplete: {e}") }
+
   0
 }

@@ -10,10 +10,51 @@ fn refusal(message: Str) -> CommandResult {
   CommandResult { exit_code: 2, stderr: "rehearse: {message}\n" }
 }
 
-test "a plan is accepted" with scenarios {
+// The early rule has a vial ready. Under the late one, the three wait 34, 24 and 15 minutes.
+const small_report = """
+  3 days from seed 5. Counts are for an average day.
+
+  Rule   Vaccinated  Mean wait  Discarded  Waste  Turned away
+  early         3.0    1.0 min        2.0  40.0%          0.0
+  late          3.0   24.3 min        2.0  40.0%          0.0
+
+  Shortest wait:       early
+  Fewest discarded:    all the same
+  Fewest turned away:  all the same
+
+  Extremes  90% within  Longest wait  Most discarded  Most turned away
+  early          1 min         1 min               2                 0
+  late          34 min        34 min               2                 0
+
+  Turned away  Gave up  No dose  At closing  Of whom booked
+  early            0.0      0.0         0.0             0.0
+  late             0.0      0.0         0.0             0.0
+
+  Doses of Flu  Given  Expired  Left open  Unopened  In stock
+  early           3.0      0.0        2.0       0.0      15.0
+  late            3.0      0.0        2.0       0.0      15.0
+
+  """
+
+test "the rules are compared" with scenarios {
   with_tool(() => {
-    expect run_command("plan.json")
-      == CommandResult { stdout: "The plan has 2 rules to compare.\n" }
+    expect run_command("plan.json --days 3 --seed 5") == CommandResult { stdout: small_report }
+  })
+}
+
+test "a hall that vaccinates nobody has no waits to report" with scenarios {
+  with_tool(() => {
+    write_file("empty.json", small_json.replace(`"vials": 4`, `"vials": 0`))
+    output = run_command("empty.json --days 1").stdout
+    expect output.contains("early         0.0          -        0.0      -          3.0\n")
+    expect output.contains("Shortest wait:       -\n")
+    expect output.contains("early            0.0      3.0         0.0             3.0\n")
+  })
+}
+
+test "a wrong option is refused" with scenarios {
+  with_tool(() => {
+    expect run_command(each("", "plan.json --days 0", "plan.json --seed x")).exit_code == 2
   })
 }
 
