@@ -38,6 +38,14 @@
     {"name": "all at dawn", "thaw_ahead_minutes": 600, "open_ahead_minutes": 60},
     {"name": "an hour ahead", "thaw_ahead_minutes": 60, "open_ahead_minutes": 15},
     {"name": "open on arrival", "thaw_ahead_minutes": 60, "open_ahead_minutes": 0},
-    {"name": "thaw on arrival", "thaw_ahead_minutes": 0, "open_ahead_minutes": 0}
+    {"name": "thaw on arrival", "thaw_ahead_minutes": 0, "open_ahead_minutes": 0},
+    {
+      "name": "own vials", "thaw_ahead_minutes": 60, "open_ahead_minutes": 15,
+      "share_vials": "never"
+    },
+    {
+      "name": "share from 15:00", "thaw_ahead_minutes": 60, "open_ahead_minutes": 15,
+      "share_vials": {"from": "15:00"}
+    }
   ]
 }

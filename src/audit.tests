@@ -5,10 +5,18 @@ import ./clinic { Shot }
 import ./clock { ClockTime }
 import ./events { Day, Event }
 import ./hall
-import ./plan { Durations, Hours, Plan, Product, Rule, Staff, VialType, Wave }
+import ./plan { Durations, Hours, Plan, Product, Rule, Sharing, Staff, VialType, Wave }
+import ./stock { OpenVial }
 import ./visitors { Crowd, Visitor }
 
-data Vial { product: Int, number: Int, thawed_at: Int, opened_at: Int? = none, doses: Int }
+data Vial {
+  product: Int,
+  number: Int,
+  thawed_at: Int,
+  opened_at: Int? = none,
+  table: Int? = none,
+  doses: Int,
+}
 
 type Auditor {
   plan: read Plan,
@@ -38,8 +46,14 @@ fn Auditor.is_table_free(self, table: Int, now: Int) -> Bool {
   @treated.all(((visitor, at, used)) => used != table or at + visitor.pace.vaccination <= now)
 }
 
+// The only table that may use this vial, if it isn't shared by now.
+fn Auditor.owner(self, vial: Vial, now: Int) -> Int? {
+  if @plan.rules[0].share_vials is :from(time) and time.minute <= now { none } else { vial.table }
+}
+
 fn Auditor.is_usable(self, vial: Vial, now: Int) -> Bool {
   opened_at = vial.opened_at else return false
+  if @owner(vial, now) is some(table) and not @is_table_free(table, now) { return false }
   vial.doses > 0
     and opened_at + @plan.products[vial.product].vial.prepare_minutes <= now
     and now + @plan.minutes.vaccination * 3 / 2 <= @expiry(vial)
@@ -62,6 +76,7 @@ fn Auditor.check_shot(edit self, now: Int, visitor: Visitor, shot: Shot) {
 
   used = @vial(visitor.product, shot.vial.number)
   expect @is_usable(used, now) and now + visitor.pace.vaccination <= @expiry(used)
+  if @owner(used, now) is some(table) { expect shot.table == table }
   for other in @vials {
     if other.product == used.product and @is_usable(other, now) {
       expect @expiry(used) <= @expiry(other)
@@ -73,16 +88,25 @@ fn Auditor.check_shot(edit self, now: Int, visitor: Visitor, shot: Shot) {
   @leave(visitor)
 }
 
-fn Auditor.check_opening(edit self, now: Int, product: Int, number: Int) {
+fn Auditor.check_opening(edit self, now: Int, product: Int, opened: OpenVial) {
   being_prepared = @vials.count(vial => {
     vial.opened_at is some(at) and now < at + @plan.products[vial.product].vial.prepare_minutes
   })
 
   expect being_prepared < @plan.staff.preparers
 
-  edit vial = @vial(product, number)
+  is_shared = match @plan.rules[0].share_vials {
+    :always => true
+    :never => false
+    :from(time) => time.minute <= now
+  }
+
+  expect (opened.table is none) == is_shared
+
+  edit vial = @vial(product, opened.number)
   expect vial.opened_at is none and vial.doses > 0 and vial.thawed_at <= now
   vial.opened_at = now
+  vial.table = opened.table
 }
 
 fn Auditor.check(edit self, event: Event) {
@@ -93,7 +117,7 @@ fn Auditor.check(edit self, event: Event) {
       @vials.push(Vial { product, number: vial.number, thawed_at, doses: kind.doses })
       expect @vials.count(each => each.product == product) <= @plan.products[product].vials
     }
-    :opened(product, vial) => @check_opening(event.at, product, vial.number)
+    :opened(product, vial) => @check_opening(event.at, product, vial)
     :discarded(product, discard) => {
       expect replace(edit @vial(product, discard.vial).doses, 0) == discard.doses
       @discarded.get_or_insert(product, 0) += discard.doses
@@ -167,6 +191,11 @@ fn any_plan(edit rng: Rng) -> Plan {
   hours = Hours { setup, opens, last_entry, closes }
   open_ahead_minutes = rng.below(30)
   thaw_ahead_minutes = open_ahead_minutes + rng.below(90)
+  share_vials: Sharing = match rng.below(3) {
+    0 => :always
+    1 => :never
+    else => :from(any_time(edit rng, setup.minute, closes.minute))
+  }
 
   Plan {
     hours,
@@ -185,7 +214,7 @@ fn any_plan(edit rng: Rng) -> Plan {
     },
     no_show_percent: rng.below(30),
     products: List.filled_by(rng.between(1, 3), _ => any_product(edit rng, hours)),
-    rules: [Rule { name: "r", thaw_ahead_minutes, open_ahead_minutes }],
+    rules: [Rule { name: "r", thaw_ahead_minutes, open_ahead_minutes, share_vials }],
   }
 }
 

@@ -76,9 +76,10 @@ pub fn Clinic.vaccinate(edit self, edit stock: Stock, now: Int, minutes: Int) ->
   }
 
   chair = try @chairs.first_free(now)
-  table = try @tables.first_free(now)
-  vial = try stock.give(now, @needed_until(now))
+  first_table = try @tables.first_free(now)
+  vial = try stock.give(now, @needed_until(now), @tables)
 
+  table = vial.table else first_table
   done_at = now + minutes
   chair_free_at = done_at + @observation
   shot = Shot { at: now, done_at, table, chair, chair_free_at, vial, kind: stock.kind }

@@ -4,7 +4,7 @@ import ./clock { minutes_per_day }
 import ./events { Action, Day, Event, Refusal }
 import ./places { Places }
 import ./plan { Plan, Rule }
-import ./preparation { Outlook }
+import ./preparation { Outlook, neediest_table }
 import ./stock { Discard, Stock }
 import ./visitors { Crowd, Visitor }
 
@@ -44,6 +44,7 @@ pub fn play(plan: Plan, rule: Rule, crowd: Crowd) -> Day {
 
   while hall.now < plan.hours.closes.minute {
     hall.discard_expired()
+    hall.share_vials()
     hall.admit()
     hall.check_in()
     hall.vaccinate()
@@ -67,6 +68,12 @@ fn Hall.discard_expired(edit self) {
   for product in 0..@stocks.size {
     discards = @stocks[product].discard_expired(@clinic.needed_until(@now))
     @record_discards(product, discards)
+  }
+}
+
+fn Hall.share_vials(edit self) {
+  if @rule.shares_at(@now) {
+    for edit stock in @stocks { stock.share() }
   }
 }
 
@@ -158,7 +165,13 @@ fn Hall.open_vials(edit self) {
     if shortages[product] == 0 { return }
 
     edit stock = @stocks[product]
-    vial = stock.open(@now)
+    table: Size? = if @rule.shares_at(@now) {
+      none
+    } else {
+      neediest_table(stock, @plan.staff.vaccinators)
+    }
+
+    vial = stock.open(@now, table)
     @preparers.occupy(preparer, @now, vial.ready_at(stock.kind))
     shortages[product] = if stock.can_open(@now) { shortages[product] - 1 } else { 0 }
     @record(:opened(product, vial))

@@ -94,3 +94,20 @@ test "a product that is still thawing doesn't hold up another" {
   plan.products.push(chilled)
   expect play_rule(plan, late).shot_times() == ["09:09", "09:34", "09:34", "09:35"]
 }
+
+test "tables that don't share open a vial each, and waste more" {
+  var plan = small_plan()
+  plan.products[0].bookings = [wave("09:00", "09:01", 2)]
+  expect play_rule(plan, early).stocks[0].waste == Waste { left_open: 3 }
+  plan.rules[early].share_vials = :never
+  expect play_rule(plan, early).stocks[0].waste == Waste { left_open: 8 }
+}
+
+test "a table with no vial stands idle until sharing begins" {
+  var plan = small_plan()
+  plan.products[0].vials = 1
+  plan.rules[late].share_vials = :never
+  expect play_rule(plan, late).shot_times() == ["09:34", "09:35", "09:36"]
+  plan.rules[late].share_vials = :from(clock_time("09:35"))
+  expect play_rule(plan, late).shot_times() == ["09:34", "09:35", "09:35"]
+}

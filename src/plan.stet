@@ -66,8 +66,23 @@ pub data Wave { from: ClockTime, until: ClockTime, people: Count }
 pub fn Wave.minutes(self) -> Int { @until.minute - @from.minute }
 
 // Staff cover the people in line, and those who are expected within so many minutes.
-pub data Rule { name: Name, thaw_ahead_minutes: Count, open_ahead_minutes: Count }
-  where open_ahead_minutes <= thaw_ahead_minutes, "can't open further ahead than it thaws"
+pub data Rule {
+  name: Name,
+  thaw_ahead_minutes: Count,
+  open_ahead_minutes: Count,
+  share_vials: Sharing = :always,
+} where open_ahead_minutes <= thaw_ahead_minutes, "can't open further ahead than it thaws"
+
+// When every table draws on the same open vials. At other times, each vial belongs to one table.
+pub type Sharing = always | never | from(ClockTime)
+
+pub fn Rule.shares_at(self, minute: Int) -> Bool {
+  match @share_vials {
+    :always => true
+    :never => false
+    :from(time) => time.minute <= minute
+  }
+}
 
 // How far a visitor's own time can be from the plan's average, either way.
 pub fn spread(average: Positive) -> Int { average / 2 }

@@ -48,3 +48,14 @@ test "a damaged plan is read or refused, without a panic" (position: u16, new_by
   if new_byte is some(byte) { source[index] = byte } else { source.truncate(index) }
   _ = parse(source) catch InvalidPlan(_) { return }
 }
+
+test "sharing is written as a word, or as the time when it begins" {
+  (text, sharing) = each(
+    (`"always"`, Sharing.always),
+    (`"never"`, Sharing.never),
+    (`{"from": "10:00"}`, Sharing.from(ClockTime { minute: 600 })),
+  )
+
+  source = small_json.replace(`"name": "early"`, `"name": "early", "share_vials": ` + text)
+  expect parse(source).rules[0].share_vials == sharing
+}

@@ -1,5 +1,5 @@
 // How many vials a rule calls for. Staff see the line and the plan, but not who will really come.
-import ./plan { Plan, Product, Rule, Wave }
+import ./plan { Plan, Positive, Product, Rule, Wave }
 import ./stock { Stock }
 
 // What staff know about one product at one minute.
@@ -45,17 +45,32 @@ fn Outlook.people_to_cover(self, ahead: Int, delay: Int) -> Int {
 }
 
 // How many more vials would have to be open to serve these people.
-fn vials_short(stock: Stock, people: Int) -> Int {
-  max(people - stock.open_doses(), 0).ceil_div(stock.kind.doses)
+fn Outlook.vials_short(self, rule: Rule, stock: Stock, people: Int) -> Int {
+  for_doses = max(people - stock.open_doses(), 0).ceil_div(stock.kind.doses)
+  if rule.shares_at(@now) { return for_doses }
+
+  // A table can't work without a vial of its own, so each one that there's a visitor for needs one.
+  supplied = Set.of(stock.opened.filter_map(vial => vial.table)).size
+  max(for_doses, min(people, @plan.staff.vaccinators) - supplied)
 }
 
 pub fn Outlook.vials_to_thaw(self, rule: Rule, stock: Stock) -> Int {
   delay = stock.kind.thaw_minutes + stock.kind.prepare_minutes
-  short = vials_short(stock, @people_to_cover(rule.thaw_ahead_minutes, delay))
+  short = @vials_short(rule, stock, @people_to_cover(rule.thaw_ahead_minutes, delay))
   (short - stock.sealed.size).clamp(0, stock.frozen)
 }
 
 // This may be more than have thawed.
 pub fn Outlook.vials_to_open(self, rule: Rule, stock: Stock) -> Int {
-  vials_short(stock, @people_to_cover(rule.open_ahead_minutes, stock.kind.prepare_minutes))
+  @vials_short(rule, stock, @people_to_cover(rule.open_ahead_minutes, stock.kind.prepare_minutes))
+}
+
+// Where a vial goes when tables don't share: to the one with the fewest doses of this product.
+pub fn neediest_table(stock: Stock, tables: Positive) -> Size {
+  var doses = List.filled(tables, 0)
+  for vial in stock.opened {
+    if vial.table is some(table) { doses[table] += vial.doses }
+  }
+
+  doses.find_min_by(count => count) else panic("there is a table")
 }

@@ -2,11 +2,14 @@
 //
 // Several methods take `until`, the minute by which a dose that's handed out now would have been
 // given. A dose has to be in date until then.
+import ./places { Places }
 import ./plan { Count, VialType }
 
 // A vial that has left the freezer. Vials are numbered from 1, in the order that they leave it.
 pub data SealedVial { number: Int, thawed_at: Int }
-pub data OpenVial { number: Int, thawed_at: Int, opened_at: Int, doses: Int }
+
+// `table` is the only table that may use the vial, or none if it's shared.
+pub data OpenVial { number: Int, thawed_at: Int, opened_at: Int, doses: Int, table: Size? }
 
 // Doses that were discarded.
 pub data Waste {
@@ -68,53 +71,61 @@ pub fn Stock.thaw(edit self, now: Int) -> SealedVial {
 pub fn Stock.can_open(self, now: Int) -> Bool { @sealed.any(vial => vial.thawed_at <= now) }
 
 // Opens the thawed vial that expires soonest.
-pub fn Stock.open(edit self, now: Int) -> OpenVial {
+pub fn Stock.open(edit self, now: Int, table: Size? = none) -> OpenVial {
   require @can_open(now)
 
   index = @sealed.find_min_by(vial => vial.thawed_at) else panic("a vial has thawed")
   SealedVial { number, thawed_at } = @sealed.remove(index)
-  vial = OpenVial { number, thawed_at, opened_at: now, doses: @kind.doses }
+  vial = OpenVial { number, thawed_at, opened_at: now, doses: @kind.doses, table }
   @opened.push(vial)
   vial
 }
 
-// Whether a dose from this vial is drawn up now, and in date until `until`.
-spec fn is_usable(vial: OpenVial, kind: VialType, now: Int, until: Int) -> Bool {
+// Lets every table use the vials that are open.
+pub fn Stock.share(edit self) {
+  for edit vial in @opened { vial.table = none }
+}
+
+// Whether a dose from this vial is drawn up now, in date until `until`, and not at a busy table.
+spec fn is_usable(vial: OpenVial, kind: VialType, now: Int, until: Int, tables: Places) -> Bool {
   vial.opened_at + kind.prepare_minutes <= now
     and until <= vial.thawed_at + kind.keeps_thawed_minutes
     and until <= vial.opened_at + kind.keeps_open_minutes
+    and (if vial.table is some(table) { tables.is_free(table, now) } else { true })
 }
 
 // Gives one dose, and returns its vial as it was before.
-pub fn Stock.give(edit self, now: Int, until: Int) -> OpenVial? {
+pub fn Stock.give(edit self, now: Int, until: Int, tables: Places) -> OpenVial? {
   // A dose is refused only if none is usable.
-  claim (result is none) == every vial in old @opened { not is_usable(vial, @kind, now, until) }
+  claim (result is none)
+    == every vial in old @opened { not is_usable(vial, @kind, now, until, tables) }
   claim if result is none { identical(self, old self) }
 
   // No dose is given after its time runs out.
   claim if result is some(used) {
-    (old @opened).has(used) and is_usable(used, @kind, now, until)
+    (old @opened).has(used) and is_usable(used, @kind, now, until, tables)
   }
 
   // The usable dose that expires soonest goes first.
   claim if result is some(used) {
     every vial in old @opened {
-      if is_usable(vial, @kind, now, until) { used.use_by(@kind) <= vial.use_by(@kind) }
+      if is_usable(vial, @kind, now, until, tables) { used.use_by(@kind) <= vial.use_by(@kind) }
     }
   }
 
-  index = try @find_soonest(now, until)
+  index = try @find_soonest(now, until, tables)
   vial = @opened[index]
   if vial.doses == 1 { _ = @opened.remove(index) } else { @opened[index].doses -= 1 }
   @given += 1
   vial
 }
 
-fn Stock.find_soonest(self, now: Int, until: Int) -> Size? {
+fn Stock.find_soonest(self, now: Int, until: Int, tables: Places) -> Size? {
   var soonest: Size? = none
   for index, vial in @opened {
     use_by = vial.use_by(@kind)
     if now < vial.ready_at(@kind) or use_by < until { continue }
+    if vial.table is some(table) and not tables.is_free(table, now) { continue }
     if soonest is some(best) and @opened[best].use_by(@kind) <= use_by { continue }
     soonest = index
   }

@@ -19,18 +19,18 @@ test "a vial has to thaw and be prepared before it's used" {
   expect stock.thaw(0) == SealedVial { number: 1, thawed_at: 10 }
   expect not stock.can_open(9) and stock.can_open(10)
   _ = stock.open(10)
-  expect stock.give(14, 15) is none
-  expect stock.give(15, 16)?.doses == 2
-  expect stock.give(15, 16)?.doses == 1
-  expect stock.give(15, 16) is none
+  expect stock.give(14, 15, Places(1)) is none
+  expect stock.give(15, 16, Places(1))?.doses == 2
+  expect stock.give(15, 16, Places(1))?.doses == 1
+  expect stock.give(15, 16, Places(1)) is none
   expect stock.given == 2 and stock.doses_left() == 4
 }
 
 test "the earlier of the two use-by times counts" {
   (minute, use_by) = each((10, 70), (90, 110))
   var stock = opened_at(minute)
-  expect stock.give(use_by - 1, use_by + 1) is none
-  expect stock.give(use_by - 1, use_by) is not none
+  expect stock.give(use_by - 1, use_by + 1, Places(1)) is none
+  expect stock.give(use_by - 1, use_by, Places(1)) is not none
   expect stock.discard_expired(use_by).is_empty()
   expect stock.discard_expired(use_by + 1) == [Discard { vial: 1, doses: 1, reason: :expired }]
 }
@@ -39,7 +39,7 @@ test "the vial that expires soonest is emptied first" {
   var stock = opened_at(10)
   _ = stock.thaw(10)
   _ = stock.open(20)
-  expect List.filled_by(3, _ => stock.give(30, 31)?.number else 0) == [1, 1, 2]
+  expect List.filled_by(3, _ => stock.give(30, 31, Places(1))?.number else 0) == [1, 1, 2]
 }
 
 test "a sealed vial goes once it couldn't be prepared in time" {
@@ -56,4 +56,20 @@ test "closing discards open vials, and thawed ones that won't keep" {
   expect stock.close(111).map(discard => discard.vial) == [1, 2]
   expect stock.waste == Waste { left_open: 2, unopened: 2 }
   expect stock.doses_left() == 2
+}
+
+test "a vial at a busy table is out of reach until it's shared" {
+  var stock = Stock(pair, 3), tables = Places(2)
+  for table in 0..2 {
+    _ = stock.thaw(0)
+    _ = stock.open(10 + table, table)
+  }
+
+  expect stock.give(20, 21, tables)?.number == 1
+  tables.occupy(0, 20, 25)
+  expect stock.give(20, 21, tables)?.number == 2
+  tables.occupy(1, 20, 25)
+  expect stock.give(20, 21, tables) is none
+  stock.share()
+  expect stock.give(20, 21, tables)?.number == 1
 }
