@@ -5,7 +5,7 @@ import ./clinic { Shot }
 import ./clock { ClockTime }
 import ./events { Day, Event }
 import ./hall
-import ./plan { Durations, Hours, Plan, Product, Rule, Sharing, Staff, VialType, Wave }
+import ./plan { Durations, Hours, Plan, Product, Rule, Sharing, Staff, StandbyList, VialType, Wave }
 import ./stock { OpenVial }
 import ./visitors { Crowd, Visitor }
 
@@ -23,6 +23,8 @@ type Auditor {
   vials: List<Vial> = [],
   present: List<Visitor> = [],
   arrivals: List<Visitor> = [],
+  called: Set<Int> = Set(),
+  on_the_way: Set<Int> = Set(),
   treated: List<(Visitor, Int, Int)> = [],  // with the minute and the table
   discarded: Map<Int, Int> = Map(),
 }
@@ -63,6 +65,11 @@ fn Auditor.leave(edit self, visitor: Visitor) {
   _ = @present.remove(@present.find(visitor) else panic("that visitor isn't in the hall"))
 }
 
+fn Auditor.end_journey(edit self, visitor: Visitor) {
+  expect @on_the_way.has(visitor.number)
+  _ = @on_the_way.swap_remove(visitor.number)
+}
+
 fn Auditor.check_shot(edit self, now: Int, visitor: Visitor, shot: Shot) {
   expect visitor.arrives_at + visitor.pace.check_in <= now < @plan.hours.closes.minute
   expect now <= visitor.arrives_at + visitor.pace.patience
@@ -86,6 +93,13 @@ fn Auditor.check_shot(edit self, now: Int, visitor: Visitor, shot: Shot) {
   @vial(visitor.product, shot.vial.number).doses -= 1
   @treated.push((visitor, now, shot.table))
   @leave(visitor)
+
+  // Someone from the standby list leaves an open dose for everyone else who is in line.
+  if visitor.origin is :standby {
+    open = @vials.filter(vial => vial.product == visitor.product and vial.opened_at is not none)
+    expect open.sum(vial => vial.doses)
+      >= @present.count(other => other.product == visitor.product and other.origin != :standby)
+  }
 }
 
 fn Auditor.check_opening(edit self, now: Int, product: Int, opened: OpenVial) {
@@ -122,13 +136,25 @@ fn Auditor.check(edit self, event: Event) {
       expect replace(edit @vial(product, discard.vial).doses, 0) == discard.doses
       @discarded.get_or_insert(product, 0) += discard.doses
     }
+    :called(_, number, accepts) => {
+      expect @plan.rules[0].call_standby_from is some(time) and time.minute <= event.at
+      expect not @called.has(number)
+      @called.add(number)
+      if accepts { @on_the_way.add(number) }
+    }
     :arrived(visitor) => {
-      expect event.at == visitor.arrives_at
-      @arrivals.push(visitor)
+      expect event.at == visitor.arrives_at and event.at >= @plan.hours.opens.minute
+      if visitor.origin is :standby { @end_journey(visitor) } else { @arrivals.push(visitor) }
       @present.push(visitor)
     }
     :vaccinated(visitor, shot) => @check_shot(event.at, visitor, shot)
-    :turned_away(visitor, _) => @leave(visitor)
+    :turned_away(visitor, _) => {
+      if visitor.arrives_at >= @plan.hours.closes.minute {
+        @end_journey(visitor)
+      } else {
+        @leave(visitor)
+      }
+    }
   }
 }
 
@@ -137,6 +163,7 @@ fn audit(plan: Plan, crowd: Crowd, day: Day) {
   expect day.events.map(event => event.at).is_sorted()
   for event in day.events { auditor.check(event) }
   expect auditor.arrivals == crowd.visitors and auditor.present.is_empty()
+  expect auditor.on_the_way.is_empty()
 
   for index, product in plan.products {
     vials = auditor.vials.filter(vial => vial.product == index)
@@ -180,7 +207,14 @@ fn any_product(edit rng: Rng, hours: Hours) -> Product {
   }
 
   bookings = any_waves(edit rng, hours)
-  Product { name: "p", vials: rng.below(20), vial, bookings, walk_ins: any_waves(edit rng, hours) }
+  walk_ins = any_waves(edit rng, hours)
+  standby = StandbyList {
+    people: rng.below(15),
+    accept_percent: rng.between(0, 100),
+    travel_minutes: rng.between(1, 25),
+  }
+
+  Product { name: "p", vials: rng.below(20), vial, bookings, walk_ins, standby }
 }
 
 fn any_plan(edit rng: Rng) -> Plan {
@@ -196,6 +230,8 @@ fn any_plan(edit rng: Rng) -> Plan {
     1 => :never
     else => :from(any_time(edit rng, setup.minute, closes.minute))
   }
+
+  call_standby_from = any_time(edit rng, setup.minute, closes.minute)
 
   Plan {
     hours,
@@ -214,7 +250,9 @@ fn any_plan(edit rng: Rng) -> Plan {
     },
     no_show_percent: rng.below(30),
     products: List.filled_by(rng.between(1, 3), _ => any_product(edit rng, hours)),
-    rules: [Rule { name: "r", thaw_ahead_minutes, open_ahead_minutes, share_vials }],
+    rules: [
+      Rule { name: "r", thaw_ahead_minutes, open_ahead_minutes, share_vials, call_standby_from },
+    ],
   }
 }
 

@@ -11,6 +11,7 @@ pub type Action =
   | thawed(product: Size, vial: SealedVial)
   | opened(product: Size, vial: OpenVial)
   | discarded(product: Size, discard: Discard)
+  | called(product: Size, number: Int, accepts: Bool)
   | arrived(visitor: Visitor)
   | vaccinated(visitor: Visitor, shot: Shot)
   | turned_away(visitor: Visitor, refusal: Refusal)

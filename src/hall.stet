@@ -6,7 +6,7 @@ import ./places { Places }
 import ./plan { Plan, Rule }
 import ./preparation { Outlook, neediest_table }
 import ./stock { Discard, Stock }
-import ./visitors { Crowd, Visitor }
+import ./visitors { Crowd, Visitor, Volunteer }
 
 // Someone who is in the hall, and hasn't reached a table. `checked_in_at` is set when they reach a
 // desk, to the minute when they'll be done there.
@@ -17,7 +17,9 @@ type Hall {
   rule: read Rule,
   now: Int,
   to_come: Deque<Visitor>,
-  line: List<Guest> = [],  // in order of arrival
+  to_call: List<Deque<Volunteer>>,
+  on_the_way: List<Visitor> = [],  // from the standby lists
+  line: List<Guest> = [],          // in order of arrival
   desks: Places,
   preparers: Places,
   clinic: Clinic,
@@ -31,6 +33,7 @@ pub fn play(plan: Plan, rule: Rule, crowd: Crowd) -> Day {
     rule,
     now: plan.hours.setup.minute,
     to_come: Deque.of(crowd.visitors),
+    to_call: crowd.standby.map(list => Deque.of(list)),
     desks: Places(plan.staff.check_in),
     preparers: Places(plan.staff.preparers),
     clinic: Clinic(
@@ -51,6 +54,7 @@ pub fn play(plan: Plan, rule: Rule, crowd: Crowd) -> Day {
     hall.send_home()
     hall.thaw()
     hall.open_vials()
+    hall.call_standby()
     hall.now += 1
   }
 
@@ -79,10 +83,17 @@ fn Hall.share_vials(edit self) {
 
 fn Hall.admit(edit self) {
   while @to_come.first() is some(next) and next.arrives_at <= @now {
-    visitor = @to_come.remove(0)
-    @line.push(Guest { visitor })
-    @record(:arrived(visitor))
+    @join_line(@to_come.remove(0))
   }
+
+  for visitor in replace(edit @on_the_way, []) {
+    if visitor.arrives_at <= @now { @join_line(visitor) } else { @on_the_way.push(visitor) }
+  }
+}
+
+fn Hall.join_line(edit self, visitor: Visitor) {
+  @line.push(Guest { visitor })
+  @record(:arrived(visitor))
 }
 
 fn Hall.check_in(edit self) {
@@ -97,19 +108,33 @@ fn Hall.check_in(edit self) {
 
 fn Guest.is_checked_in(self, now: Int) -> Bool { @checked_in_at is some(minute) and minute <= now }
 
-// Calls people in order of arrival. Someone whose product isn't ready doesn't hold up the others.
+// People from the standby list go last, and only get doses that the rest of the line can spare.
 fn Hall.vaccinate(edit self) {
-  var is_held_up = List.filled(@stocks.size, false)
+  @serve(from_standby: false, doses: @stocks.map(stock => stock.open_doses()))
+
+  var spare = List<Int>()
+  for product, outlook in outlooks(@plan, @line, @now) {
+    spare.push(@stocks[product].open_doses() - outlook.in_line)
+  }
+
+  @serve(from_standby: true, doses: spare)
+}
+
+// Serves people in order of arrival, with at most so many doses of each product. Someone whose
+// product isn't ready doesn't hold up those who came for another.
+fn Hall.serve(edit self, from_standby: Bool, take doses: List<Int>) {
   for guest in replace(edit @line, []) {
     visitor = guest.visitor
-    if guest.is_checked_in(@now) and not is_held_up[visitor.product] {
+    is_next = visitor.is_standby() == from_standby and guest.is_checked_in(@now)
+    if is_next and doses[visitor.product] > 0 {
       shot = @clinic.vaccinate(edit @stocks[visitor.product], @now, visitor.pace.vaccination)
       if shot is some(given) {
+        doses[visitor.product] -= 1
         @record(:vaccinated(visitor, given))
         continue
       }
 
-      is_held_up[visitor.product] = true
+      doses[visitor.product] = 0
     }
 
     @line.push(guest)
@@ -127,7 +152,7 @@ fn Hall.send_home(edit self) {
 }
 
 fn reason_to_leave(visitor: Visitor, stock: Stock, now: Int) -> Refusal? {
-  if stock.is_empty() { return :no_dose }
+  if stock.is_empty() or (visitor.is_standby() and stock.opened.is_empty()) { return :no_dose }
   if now - visitor.arrives_at >= visitor.pace.patience { return :gave_up }
   none
 }
@@ -136,7 +161,7 @@ fn reason_to_leave(visitor: Visitor, stock: Stock, now: Int) -> Refusal? {
 fn outlooks(plan: Plan, line: [Guest], now: Int) -> List<Outlook> {
   var outlooks = List<Outlook>()
   for index, product in plan.products {
-    in_line = line.count(guest => guest.visitor.product == index)
+    in_line = line.count(guest => guest.visitor.product == index and not guest.visitor.is_standby())
     outlooks.push(Outlook { plan, product, now, in_line })
   }
 
@@ -178,7 +203,34 @@ fn Hall.open_vials(edit self) {
   }
 }
 
+// Calls down each list until someone is coming for every spare dose.
+fn Hall.call_standby(edit self) {
+  if not @rule.calls_at(@now) or @now < @plan.hours.opens.minute { return }
+
+  for product, outlook in outlooks(@plan, @line, @now) {
+    promised = @on_the_way.count(visitor => visitor.product == product)
+      + @line.count(guest => guest.visitor.product == product and guest.visitor.is_standby())
+    var spare = outlook.spare_doses(@stocks[product], promised)
+    while spare > 0 {
+      Volunteer { number, accepts, travel, pace } = @to_call[product].pop_front() else break
+      @record(:called(product, number, accepts))
+      if accepts {
+        @on_the_way.push(Visitor {
+          number,
+          product,
+          origin: :standby,
+          arrives_at: @now + travel,
+          pace,
+        })
+
+        spare -= 1
+      }
+    }
+  }
+}
+
 fn Hall.close(edit self) {
+  for visitor in replace(edit @on_the_way, []) { @record(:turned_away(visitor, :closed)) }
   for guest in replace(edit @line, []) { @record(:turned_away(guest.visitor, :closed)) }
   for product in 0..@stocks.size {
     discards = @stocks[product].close(reopening: @plan.hours.opens.minute + minutes_per_day)

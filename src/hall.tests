@@ -1,6 +1,7 @@
 // Days that were worked out by hand.
 import ./clock { ClockTime }
 import ./fixtures { clock_time, small_plan, wave }
+import ./plan { Percent, StandbyList }
 import ./stock { Waste }
 
 const early = 0
@@ -110,4 +111,53 @@ test "a table with no vial stands idle until sharing begins" {
   expect play_rule(plan, late).shot_times() == ["09:34", "09:35", "09:36"]
   plan.rules[late].share_vials = :from(clock_time("09:35"))
   expect play_rule(plan, late).shot_times() == ["09:34", "09:35", "09:35"]
+}
+
+// The early rule, which leaves two doses over, with a list of people who live a minute away.
+fn standby_plan(from: Str, accept_percent: Percent = 100) -> Plan {
+  var plan = small_plan()
+  plan.products[0].standby = StandbyList { people: 4, accept_percent, travel_minutes: 1 }
+  plan.rules[early].call_standby_from = clock_time(from)
+  plan
+}
+
+fn Day.calls(self) -> Int { @events.count(event => event.action is :called(_, _, _)) }
+
+test "one person is called in for each leftover dose" {
+  day = play_rule(standby_plan("10:30"), early)
+  expect day.shot_times() == ["09:01", "09:11", "09:21", "10:32", "10:33"]
+  expect day.calls() == 2 and day.stocks[0].waste.total() == 0
+}
+
+test "doses for people who are still expected aren't offered" {
+  day = play_rule(standby_plan("08:00"), early)
+  expect day.shot_times() == ["09:01", "09:02", "09:03", "09:11", "09:21"]
+  expect day.calls() == 2 and day.stocks[0].doses_left() == 15
+}
+
+test "everyone on the list is called once, if they all decline" {
+  day = play_rule(standby_plan("10:30", accept_percent: 0), early)
+  expect day.calls() == 4 and day.stocks[0].waste == Waste { left_open: 2 }
+}
+
+test "nobody is called who couldn't be at a table before closing" {
+  expect play_rule(standby_plan("10:57"), early).calls() == 2
+  expect play_rule(standby_plan("10:58"), early).calls() == 0
+}
+
+test "nobody is called for a dose that would expire first" {
+  var plan = standby_plan("10:30")
+  plan.products[0].vial.keeps_open_minutes = 103  // It's opened at 08:50.
+  expect play_rule(plan, early).calls() == 2
+  plan.products[0].vial.keeps_open_minutes = 102
+  expect play_rule(plan, early).calls() == 0
+}
+
+test "walk-ins come before the standby list, for whom no vial is opened" {
+  plan = standby_plan("09:40")
+  var crowd = visitors.invent(plan, 1, 1)
+  surprise = Visitor { ..crowd.visitors[0], origin: :walk_in, arrives_at: 581 }
+  crowd.visitors += [Visitor { ..surprise, number: 8 }, Visitor { ..surprise, number: 9 }]
+  day = play(plan, plan.rules[early], crowd)
+  expect day.refusals() == [:no_dose, :no_dose] and day.stocks[0].doses_left() == 15
 }

@@ -49,7 +49,11 @@ pub data Product {
   vial: VialType,
   bookings: List<Wave> = [],
   walk_ins: List<Wave> = [],
+  standby: StandbyList? = none,
 }
+
+// People who can be called in for leftover doses. `travel_minutes` is an average.
+pub data StandbyList { people: Count, accept_percent: Percent, travel_minutes: Positive }
 
 pub data VialType {
   doses: Positive,
@@ -71,6 +75,7 @@ pub data Rule {
   thaw_ahead_minutes: Count,
   open_ahead_minutes: Count,
   share_vials: Sharing = :always,
+  call_standby_from: ClockTime? = none,
 } where open_ahead_minutes <= thaw_ahead_minutes, "can't open further ahead than it thaws"
 
 // When every table draws on the same open vials. At other times, each vial belongs to one table.
@@ -82,6 +87,10 @@ pub fn Rule.shares_at(self, minute: Int) -> Bool {
     :never => false
     :from(time) => time.minute <= minute
   }
+}
+
+pub fn Rule.calls_at(self, minute: Int) -> Bool {
+  @call_standby_from is some(time) and time.minute <= minute
 }
 
 // How far a visitor's own time can be from the plan's average, either way.

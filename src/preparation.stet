@@ -2,7 +2,8 @@
 import ./plan { Plan, Positive, Product, Rule, Wave }
 import ./stock { Stock }
 
-// What staff know about one product at one minute.
+// What staff know about one product at one minute. `in_line` leaves out people from the standby
+// list, since no vial is thawed or opened for them.
 pub data Outlook { plan: read Plan, product: read Product, now: Int, in_line: Int }
 
 // The people who are expected after this minute, and within so many more, rounded up.
@@ -73,4 +74,18 @@ pub fn neediest_table(stock: Stock, tables: Positive) -> Size {
   }
 
   doses.find_min_by(count => count) else panic("there is a table")
+}
+
+// The open doses that someone who is called now could reach in time, and that nobody else is
+// expected to need. `promised` counts those who have accepted a call and are still to be served.
+pub fn Outlook.spare_doses(self, stock: Stock, promised: Int) -> Int {
+  list = @product.standby else return 0
+  at_table = @now + list.travel_minutes + @plan.minutes.check_in
+  if at_table >= @plan.hours.closes.minute { return 0 }
+
+  in_reach =
+    stock.opened.filter(vial => at_table + @plan.longest_visit() <= vial.use_by(stock.kind))
+  last_use = in_reach.map(vial => vial.use_by(stock.kind)).max() else return 0
+  needed = @in_line + promised + @expected_within(last_use - @plan.longest_visit() - @now)
+  max(in_reach.sum(vial => vial.doses) - needed, 0)
 }

@@ -6,6 +6,7 @@ import ./plan { Plan, Positive, Wave, spread }
 pub table Origin | label: Str {
   booked         | "booked"
   walk_in        | "walk-in"
+  standby        | "standby"
 }
 
 // How long this person takes at each step, and how long they'll wait for a table before leaving.
@@ -14,8 +15,13 @@ pub data Pace { check_in: Int, vaccination: Int, patience: Int }
 // `product` is a position in the plan's list.
 pub data Visitor { number: Int, product: Size, origin: Origin, arrives_at: Int, pace: Pace }
 
-// `visitors` is in order of arrival.
-pub data Crowd { visitors: List<Visitor> }
+pub fn Visitor.is_standby(self) -> Bool { @origin is :standby }
+
+// Someone on a standby list, and what they'll do if they're called.
+pub data Volunteer { number: Int, accepts: Bool, travel: Int, pace: Pace }
+
+// `visitors` is in order of arrival. `standby` has each product's list, in the order of calling.
+pub data Crowd { visitors: List<Visitor>, standby: List<List<Volunteer>> }
 
 // Days are numbered from 1. A day depends on its seed and number, and not on the days before it.
 pub fn invent(plan: Plan, seed: Int, day: Int) -> Crowd {
@@ -35,7 +41,21 @@ pub fn invent(plan: Plan, seed: Int, day: Int) -> Crowd {
   rng.shuffle(edit visitors)
   visitors.sort_by_int(visitor => visitor.arrives_at)
   for index in 0..visitors.size { visitors[index].number = index + 1 }
-  Crowd { visitors }
+  Crowd { visitors, standby: standby_lists(edit rng, plan, visitors.size) }
+}
+
+// Volunteers are numbered after the other visitors.
+fn standby_lists(edit rng: Rng, plan: Plan, visitor_count: Int) -> List<List<Volunteer>> {
+  var number = visitor_count
+  plan.products.map(product => {
+    list = product.standby else return List<Volunteer>()
+    List.filled_by(list.people, _ => {
+      number += 1
+      accepts = rng.below(100) < list.accept_percent
+      travel = vary(edit rng, list.travel_minutes)
+      Volunteer { number, accepts, travel, pace: draw_pace(edit rng, plan) }
+    })
+  })
 }
 
 // Appointments are evenly spaced. Someone who'd be too early comes at opening, and someone who'd
