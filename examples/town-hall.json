@@ -21,7 +21,8 @@
       "walk_ins": [
         {"from": "09:00", "until": "16:20", "people": 45},
         {"from": "12:00", "until": "13:30", "people": 20}
-      ]
+      ],
+      "standby": {"people": 15, "accept_percent": 60, "travel_minutes": 15}
     },
     {
       "name": "Child",
@@ -31,7 +32,8 @@
         "prepare_minutes": 5, "keeps_open_minutes": 120
       },
       "bookings": [{"from": "14:00", "until": "16:10", "people": 24}],
-      "walk_ins": [{"from": "09:00", "until": "16:20", "people": 12}]
+      "walk_ins": [{"from": "09:00", "until": "16:20", "people": 12}],
+      "standby": {"people": 6, "accept_percent": 50, "travel_minutes": 20}
     }
   ],
   "rules": [
@@ -46,6 +48,10 @@
     {
       "name": "share from 15:00", "thaw_ahead_minutes": 60, "open_ahead_minutes": 15,
       "share_vials": {"from": "15:00"}
+    },
+    {
+      "name": "standby at 16:20", "thaw_ahead_minutes": 60, "open_ahead_minutes": 15,
+      "call_standby_from": "16:20"
     }
   ]
 }

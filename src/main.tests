@@ -52,6 +52,19 @@ test "a hall that vaccinates nobody has no waits to report" with scenarios {
   })
 }
 
+test "calls to a standby list are reported" with scenarios {
+  list = `"standby": {"people": 4, "accept_percent": 100, "travel_minutes": 1}, "vials"`
+  rule = `"call_standby_from": "10:30", "name": "early"`
+  with_tool(() => {
+    write_file("list.json", small_json.replace(`"vials"`, list).replace(`"name": "early"`, rule))
+    output = run_command("list.json").stdout
+    expect output.contains("Fewest discarded:    early\n")
+    expect output.contains(
+      "Vaccinated  Turned away\nearly            2.0         2.0          0.0\n\n"
+    )
+  })
+}
+
 test "a wrong option is refused" with scenarios {
   with_tool(() => {
     expect run_command(each("", "plan.json --days 0", "plan.json --seed x")).exit_code == 2

@@ -1,7 +1,7 @@
 // Lays out the comparison of the rules.
 import unicode { Align }
 import ./plan { Plan, Positive }
-import ./summary { Doses, Summary }
+import ./summary { Doses, Standby, Summary }
 
 pub fn render(plan: Plan, summaries: [Summary], seed: Int, days: Positive) -> Text {
   heading = "{days.with_noun("day", "days")} from seed {seed}. Counts are for an average day.\n"
@@ -11,10 +11,11 @@ pub fn render(plan: Plan, summaries: [Summary], seed: Int, days: Positive) -> Te
     winners(summaries),
     extremes(summaries),
     people(summaries, days),
+    standby(summaries, days),
     doses(plan, summaries, days),
   ]
 
-  sections.join("\n")
+  sections.filter(section => not section.is_empty()).join("\n")
 }
 
 fn overview(summaries: [Summary], days: Positive) -> Text {
@@ -66,6 +67,17 @@ fn people(summaries: [Summary], days: Positive) -> Text {
   })
 
   columns(["Turned away", "Gave up", "No dose", "At closing", "Of whom booked"], rows)
+}
+
+// This is empty if no rule called anyone.
+fn standby(summaries: [Summary], days: Positive) -> Text {
+  rows = summaries.filter(summary => summary.standby.called > 0).map(summary => {
+    Standby { called, vaccinated, turned_away } = summary.standby
+    averages(summary, [called, vaccinated, turned_away], days)
+  })
+
+  if rows.is_empty() { return "" }
+  columns(["Standby list", "Called", "Vaccinated", "Turned away"], rows)
 }
 
 // A table for each product.

@@ -1,10 +1,10 @@
 // Adds up the days that each rule has played.
 import ./clock { minutes_per_day }
-import ./events { Day }
+import ./events { Day, Event, Refusal }
 import ./hall
 import ./plan { Plan, Positive }
 import ./stock { Stock, Waste }
-import ./visitors
+import ./visitors { Visitor }
 
 // How many vaccinated people waited each number of minutes, from the door to a table.
 pub type Waits { people: List<Int> = List.filled(minutes_per_day, 0) }
@@ -35,6 +35,18 @@ pub data TurnedAway { gave_up: Int = 0, no_dose: Int = 0, closed: Int = 0, booke
 
 pub fn TurnedAway.total(self) -> Int { @gave_up + @no_dose + @closed }
 
+fn TurnedAway.add(edit self, visitor: Visitor, refusal: Refusal) {
+  if visitor.origin is :booked { @booked += 1 }
+  match refusal {
+    :gave_up => @gave_up += 1
+    :no_dose => @no_dose += 1
+    :closed => @closed += 1
+  }
+}
+
+// Those who accept a call are counted in the other totals too.
+pub data Standby { called: Int = 0, vaccinated: Int = 0, turned_away: Int = 0 }
+
 pub data Doses { given: Int = 0, waste: Waste = Waste {}, in_stock: Int = 0 }
 
 fn Doses.add(edit self, stock: Stock) {
@@ -51,26 +63,31 @@ pub data Summary {
   doses: List<Doses>,
   waits: Waits = Waits {},
   turned_away: TurnedAway = TurnedAway {},
+  standby: Standby = Standby {},
   most_turned_away: Int = 0,  // on one day
   most_discarded: Int = 0,    // on one day
 }
 
 pub fn Summary.discarded(self) -> Int { @doses.sum(doses => doses.waste.total()) }
 
+fn Summary.count(edit self, event: Event) {
+  match event.action {
+    :called(_, _, _) => @standby.called += 1
+    :vaccinated(visitor, _) => {
+      @waits.people[event.at - visitor.arrives_at] += 1
+      if visitor.is_standby() { @standby.vaccinated += 1 }
+    }
+    :turned_away(visitor, refusal) => {
+      @turned_away.add(visitor, refusal)
+      if visitor.is_standby() { @standby.turned_away += 1 }
+    }
+    :thawed(_, _) | :opened(_, _) | :discarded(_, _) | :arrived(_) => {}
+  }
+}
+
 fn Summary.add(edit self, day: Day) {
   earlier = @turned_away.total()
-  for event in day.events {
-    if event.action is :vaccinated(visitor, _) { @waits.people[event.at - visitor.arrives_at] += 1 }
-    if event.action is :turned_away(visitor, refusal) {
-      if visitor.origin is :booked { @turned_away.booked += 1 }
-      match refusal {
-        :gave_up => @turned_away.gave_up += 1
-        :no_dose => @turned_away.no_dose += 1
-        :closed => @turned_away.closed += 1
-      }
-    }
-  }
-
+  for event in day.events { @count(event) }
   for product, stock in day.stocks { @doses[product].add(stock) }
   @most_turned_away = max(@most_turned_away, @turned_away.total() - earlier)
   @most_discarded = max(@most_discarded, day.stocks.sum(stock => stock.waste.total()))
