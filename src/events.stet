@@ -4,7 +4,11 @@ import ./stock { Discard, OpenVial, SealedVial, Stock }
 import ./visitors { Visitor }
 
 // Why someone left without a dose.
-pub type Refusal = gave_up | no_dose | closed
+pub table Refusal | label: Str {
+  gave_up         | "gave up waiting"
+  no_dose         | "no dose is left"
+  closed          | "the hall has closed"
+}
 
 // `product` is a position in the plan's list.
 pub type Action =

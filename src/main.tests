@@ -65,9 +65,33 @@ test "calls to a standby list are reported" with scenarios {
   })
 }
 
+const small_diary = """
+  08:00  Flu vial 1 is taken out to thaw
+  08:50  Flu vial 1 is opened for all tables
+  09:00  booked #1 arrives for Flu
+  09:01  booked #1 is vaccinated from Flu vial 1 after 1 min: table 1, chair 1
+  09:10  booked #2 arrives for Flu
+  09:11  booked #2 is vaccinated from Flu vial 1 after 1 min: table 1, chair 2
+  09:20  booked #3 arrives for Flu
+  09:21  booked #3 is vaccinated from Flu vial 1 after 1 min: table 1, chair 1
+  11:00  Flu vial 1 is discarded with 2 doses: left open at closing
+  Flu: 3 given, 2 discarded, 15 in stock
+
+  """
+
+test "a diary tells one day" with scenarios {
+  with_tool(() => {
+    expect run_command("plan.json --diary early --day 7") == CommandResult { stdout: small_diary }
+    expect run_command("plan.json --diary soon")
+      == refusal(`no rule is named "soon". The plan has: early; late`)
+  })
+}
+
 test "a wrong option is refused" with scenarios {
   with_tool(() => {
-    expect run_command(each("", "plan.json --days 0", "plan.json --seed x")).exit_code == 2
+    expect run_command(
+      each("", "plan.json --days 0", "plan.json --seed x", "plan.json --day 2")
+    ).exit_code == 2
   })
 }
 

@@ -133,7 +133,12 @@ fn Stock.find_soonest(self, now: Int, until: Int, tables: Places) -> Size? {
   soonest
 }
 
-pub type Reason = expired | left_open | unopened
+pub table Reason | label: Str {
+  expired        | "expired"
+  left_open      | "left open at closing"
+  unopened       | "thawed but unopened"
+}
+
 pub data Discard { vial: Int, doses: Int, reason: Reason }
 
 // Discards the vials that are too near their use-by time for a dose to be given from them.
