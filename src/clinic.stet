@@ -1,7 +1,7 @@
 // The vaccinators' tables and the observation chairs. Every dose is given here.
 import ./places { Places }
 import ./plan { Count, Positive, VialType }
-import ./stock { OpenVial, Stock }
+import ./stock { OpenVial, Stock, is_usable }
 
 // One vaccination. The visitor is at the table from `at` until `done_at`. Their chair is held for
 // them from `at` too, so that nobody else can take it meanwhile.
@@ -22,9 +22,10 @@ pub type Clinic {
   pub readonly chairs: Places,
   pub readonly shots: List<Shot> = [],
 }
-  // No dose is given after its time runs out.
+  // No dose is given before it has thawed, or after its time runs out.
   claim every shot in @shots {
-    shot.done_at <= shot.vial.thawed_at + shot.kind.keeps_thawed_minutes
+    shot.vial.thawed_at <= shot.at
+      and shot.done_at <= shot.vial.thawed_at + shot.kind.keeps_thawed_minutes
       and shot.done_at <= shot.vial.opened_at + shot.kind.keeps_open_minutes
   }
 
@@ -45,6 +46,9 @@ pub type Clinic {
     }
   }
 
+  // No chair is added to make room.
+  claim every method { @chairs.free_at.size == old @chairs.free_at.size }
+
 pub fn Clinic.new(
   tables: Count,
   chairs: Count,
@@ -60,6 +64,14 @@ pub fn Clinic.needed_until(self, now: Int) -> Int { now + @longest_visit }
 // Vaccinates someone whose visit takes `minutes`, if there's a chair, a table and a dose for them.
 pub fn Clinic.vaccinate(edit self, edit stock: Stock, now: Int, minutes: Int) -> Shot? {
   require 1 <= minutes <= @longest_visit
+
+  // Nobody is refused while there's a free chair, a free table and a usable dose.
+  claim (result is not none)
+    == old (@chairs.free_at.any(minute => minute <= now)
+      and @tables.free_at.any(minute => minute <= now)
+      and any vial in stock.opened {
+        is_usable(vial, stock.kind, now, now + @longest_visit, @tables)
+      })
 
   // A dose leaves the stock exactly when a shot is recorded.
   claim if result is some(shot) {

@@ -41,6 +41,10 @@ pub type Stock {
   claim every vial in @opened { vial.doses >= 1 }
   // No vial is opened while it's still frozen.
   claim every vial in @opened { vial.thawed_at <= vial.opened_at }
+  // The books can't be balanced by rewriting the delivery, or by taking a dose back.
+  claim every method {
+    @received == old @received and @kind == old @kind and @given >= old @given
+  }
 
 pub fn Stock.new(kind: VialType, vials: Count) -> Stock {
   Stock { kind, received: vials, frozen: vials }
@@ -48,7 +52,13 @@ pub fn Stock.new(kind: VialType, vials: Count) -> Stock {
 
 pub fn Stock.is_empty(self) -> Bool { @frozen == 0 and @sealed.is_empty() and @opened.is_empty() }
 pub fn Stock.open_doses(self) -> Int { @opened.sum(vial => vial.doses) }
-pub fn Stock.doses_left(self) -> Int { (@frozen + @sealed.size) * @kind.doses + @open_doses() }
+
+pub fn Stock.doses_left(self) -> Int {
+  claim result >= 0
+  claim @given + @waste.total() + result == @received * @kind.doses
+
+  (@frozen + @sealed.size) * @kind.doses + @open_doses()
+}
 
 pub fn SealedVial.use_by(self, kind: VialType) -> Int { @thawed_at + kind.keeps_thawed_minutes }
 
@@ -86,11 +96,20 @@ pub fn Stock.share(edit self) {
   for edit vial in @opened { vial.table = none }
 }
 
+spec fn expiry(vial: OpenVial, kind: VialType) -> Int {
+  min(vial.thawed_at + kind.keeps_thawed_minutes, vial.opened_at + kind.keeps_open_minutes)
+}
+
 // Whether a dose from this vial is drawn up now, in date until `until`, and not at a busy table.
-spec fn is_usable(vial: OpenVial, kind: VialType, now: Int, until: Int, tables: Places) -> Bool {
+pub spec fn is_usable(
+  vial: OpenVial,
+  kind: VialType,
+  now: Int,
+  until: Int,
+  tables: Places,
+) -> Bool {
   vial.opened_at + kind.prepare_minutes <= now
-    and until <= vial.thawed_at + kind.keeps_thawed_minutes
-    and until <= vial.opened_at + kind.keeps_open_minutes
+    and until <= expiry(vial, kind)
     and (if vial.table is some(table) { tables.is_free(table, now) } else { true })
 }
 
@@ -109,7 +128,7 @@ pub fn Stock.give(edit self, now: Int, until: Int, tables: Places) -> OpenVial? 
   // The usable dose that expires soonest goes first.
   claim if result is some(used) {
     every vial in old @opened {
-      if is_usable(vial, @kind, now, until, tables) { used.use_by(@kind) <= vial.use_by(@kind) }
+      if is_usable(vial, @kind, now, until, tables) { expiry(used, @kind) <= expiry(vial, @kind) }
     }
   }
 
@@ -143,6 +162,9 @@ pub data Discard { vial: Int, doses: Int, reason: Reason }
 
 // Discards the vials that are too near their use-by time for a dose to be given from them.
 pub fn Stock.discard_expired(edit self, until: Int) -> List<Discard> {
+  // An open vial is thrown away only if its time has run out.
+  claim @opened == (old @opened).filter(vial => until <= expiry(vial, @kind))
+
   kind = @kind
   expired = @opened.filter(vial => vial.use_by(kind) < until)
   @opened.retain(vial => vial.use_by(kind) >= until)
