@@ -72,7 +72,7 @@ fn Auditor.end_journey(edit self, visitor: Visitor) {
 
 fn Auditor.check_shot(edit self, now: Int, visitor: Visitor, shot: Shot) {
   expect visitor.arrives_at + visitor.pace.check_in <= now < @plan.hours.closes.minute
-  expect now <= visitor.arrives_at + visitor.pace.patience
+  expect now <= visitor.arrives_at + visitor.pace.patience + visitor.pace.check_in
   expect shot.table < @plan.staff.vaccinators and @is_table_free(shot.table, now)
 
   seated = @treated.count(((other, at, _)) => {

@@ -106,6 +106,7 @@ fn Hall.check_in(edit self) {
   }
 }
 
+fn Guest.is_at_desk(self, now: Int) -> Bool { @checked_in_at is some(minute) and now < minute }
 fn Guest.is_checked_in(self, now: Int) -> Bool { @checked_in_at is some(minute) and minute <= now }
 
 // People from the standby list go last, and only get doses that the rest of the line can spare.
@@ -143,7 +144,7 @@ fn Hall.serve(edit self, from_standby: Bool, take doses: List<Int>) {
 
 fn Hall.send_home(edit self) {
   for guest in replace(edit @line, []) {
-    if reason_to_leave(guest.visitor, @stocks[guest.visitor.product], @now) is some(refusal) {
+    if reason_to_leave(guest, @stocks[guest.visitor.product], @now) is some(refusal) {
       @record(:turned_away(guest.visitor, refusal))
     } else {
       @line.push(guest)
@@ -151,9 +152,13 @@ fn Hall.send_home(edit self) {
   }
 }
 
-fn reason_to_leave(visitor: Visitor, stock: Stock, now: Int) -> Refusal? {
+fn reason_to_leave(guest: Guest, stock: Stock, now: Int) -> Refusal? {
+  visitor = guest.visitor
   if stock.is_empty() or (visitor.is_standby() and stock.opened.is_empty()) { return :no_dose }
-  if now - visitor.arrives_at >= visitor.pace.patience { return :gave_up }
+  if now - visitor.arrives_at >= visitor.pace.patience and not guest.is_at_desk(now) {
+    return :gave_up
+  }
+
   none
 }
 

@@ -65,6 +65,14 @@ test "people give up when their patience ends" {
   expect day.stocks[0].waste == Waste { unopened: 5 }
 }
 
+test "nobody gives up in the middle of check-in" {
+  var plan = small_plan()
+  plan.minutes.patience = 1
+  plan.products[0].bookings = [wave("09:00", "09:01", 3)]
+  day = play_rule(plan, early)
+  expect day.shot_times() == ["09:01", "09:02"] and day.refusals() == [:gave_up]
+}
+
 test "a thawed vial that keeps overnight stays in stock" {
   var plan = small_plan()
   plan.minutes.patience = 8
