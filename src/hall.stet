@@ -201,6 +201,7 @@ fn Hall.open_vials(edit self) {
       neediest_table(stock, @plan.staff.vaccinators)
     }
 
+    // allow(slow-guard): the check stops at the first thawed vial, which is at the list's front.
     vial = stock.open(@now, table)
     @preparers.occupy(preparer, @now, vial.ready_at(stock.kind))
     shortages[product] = if stock.can_open(@now) { shortages[product] - 1 } else { 0 }

@@ -80,9 +80,13 @@ pub fn Stock.thaw(edit self, now: Int) -> SealedVial {
 
 pub fn Stock.can_open(self, now: Int) -> Bool { @sealed.any(vial => vial.thawed_at <= now) }
 
-// Opens the thawed vial that expires soonest.
 pub fn Stock.open(edit self, now: Int, table: Size? = none) -> OpenVial {
   require @can_open(now)
+
+  // Of the sealed vials, the one that expires soonest is opened first.
+  claim every vial in old @sealed { result.thawed_at <= vial.thawed_at }
+  claim (old @sealed).has(SealedVial { number: result.number, thawed_at: result.thawed_at })
+  claim result.opened_at == now and @opened == old @opened + [result]
 
   index = @sealed.find_min_by(vial => vial.thawed_at) else panic("a vial has thawed")
   SealedVial { number, thawed_at } = @sealed.remove(index)
@@ -110,7 +114,11 @@ pub spec fn is_usable(
 ) -> Bool {
   vial.opened_at + kind.prepare_minutes <= now
     and until <= expiry(vial, kind)
-    and (if vial.table is some(table) { tables.is_free(table, now) } else { true })
+    and (if vial.table is some(table) {
+      table < tables.free_at.size and tables.free_at[table] <= now
+    } else {
+      true
+    })
 }
 
 // Gives one dose, and returns its vial as it was before.
@@ -119,6 +127,13 @@ pub fn Stock.give(edit self, now: Int, until: Int, tables: Places) -> OpenVial? 
   claim (result is none)
     == every vial in old @opened { not is_usable(vial, @kind, now, until, tables) }
   claim if result is none { identical(self, old self) }
+
+  // The dose comes out of the vial that's named, and no other.
+  claim if result is some(used) {
+    @opened.filter(vial => vial.number != used.number)
+        == (old @opened).filter(vial => vial.number != used.number)
+      and @open_doses() == old @open_doses() - 1
+  }
 
   // No dose is given after its time runs out.
   claim if result is some(used) {
@@ -139,9 +154,36 @@ pub fn Stock.give(edit self, now: Int, until: Int, tables: Places) -> OpenVial? 
   vial
 }
 
+// Whether `choice` is the position of the usable vial that expires soonest, or none if there's
+// none.
+spec fn is_soonest(
+  choice: Size?,
+  vials: [OpenVial],
+  kind: VialType,
+  now: Int,
+  until: Int,
+  tables: Places,
+) -> Bool {
+  if choice is some(index) {
+    index < vials.size
+      and is_usable(vials[index], kind, now, until, tables)
+      and every vial in vials {
+        if is_usable(vial, kind, now, until, tables) {
+          expiry(vials[index], kind) <= expiry(vial, kind)
+        }
+      }
+  } else {
+    every vial in vials { not is_usable(vial, kind, now, until, tables) }
+  }
+}
+
 fn Stock.find_soonest(self, now: Int, until: Int, tables: Places) -> Size? {
+  claim is_soonest(result, @opened, @kind, now, until, tables)
+
   var soonest: Size? = none
   for index, vial in @opened {
+    invariant is_soonest(soonest, @opened[..index], @kind, now, until, tables)
+
     use_by = vial.use_by(@kind)
     if now < vial.ready_at(@kind) or use_by < until { continue }
     if vial.table is some(table) and not tables.is_free(table, now) { continue }
