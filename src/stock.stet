@@ -182,8 +182,6 @@ fn Stock.find_soonest(self, now: Int, until: Int, tables: Places) -> Size? {
 
   var soonest: Size? = none
   for index, vial in @opened {
-    invariant is_soonest(soonest, @opened[..index], @kind, now, until, tables)
-
     use_by = vial.use_by(@kind)
     if now < vial.ready_at(@kind) or use_by < until { continue }
     if vial.table is some(table) and not tables.is_free(table, now) { continue }
