@@ -7,7 +7,7 @@ import ./stock { Stock, Waste }
 import ./visitors { Visitor }
 
 // How many vaccinated people waited each number of minutes, from the door to a table.
-pub type Waits { people: List<Int> = List.filled(minutes_per_day, 0) }
+pub data Waits { people: List<Int> = List.filled(minutes_per_day, 0) }
 
 pub fn Waits.count(self) -> Int { @people.sum() }
 

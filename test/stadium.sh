@@ -1,0 +1,41 @@
+#!/bin/sh
+# Runs a stadium's day, with 50,000 visitors, through the built program.
+set -eu
+
+cat > plan.json <<'PLAN'
+{
+  "hours": {"setup": "00:00", "opens": "01:00", "last_entry": "23:00", "closes": "24:00"},
+  "staff": {"check_in": 100, "preparers": 50, "vaccinators": 200},
+  "chairs": 900,
+  "minutes": {"check_in": 2, "vaccination": 4, "observation": 15, "patience": 60},
+  "products": [{
+    "name": "Flu",
+    "vials": 10000,
+    "vial": {
+      "doses": 6, "thaw_minutes": 30, "keeps_thawed_minutes": 720,
+      "prepare_minutes": 5, "keeps_open_minutes": 360
+    },
+    "bookings": [{"from": "01:00", "until": "23:00", "people": 40000}],
+    "walk_ins": [{"from": "01:00", "until": "23:00", "people": 10000}],
+    "standby": {"people": 500, "accept_percent": 50, "travel_minutes": 15}
+  }],
+  "rules": [{
+    "name": "mixed", "thaw_ahead_minutes": 60, "open_ahead_minutes": 15,
+    "share_vials": {"from": "22:00"}, "call_standby_from": "23:00"
+  }]
+}
+PLAN
+
+"$PROGRAM" plan.json --days 2 > first
+"$PROGRAM" plan.json --days 2 > again
+"$PROGRAM" plan.json --days 2 --seed 2 > other
+cmp first again
+[ "$(tail -n 1 first)" != "$(tail -n 1 other)" ]
+
+# The diary's last line accounts for all 60,000 doses, and its lines show each one that was given.
+"$PROGRAM" plan.json --diary mixed > diary
+set -- $(tail -n 1 diary)
+given=$2 discarded=$4 in_stock=$6
+[ $((given + discarded + in_stock)) = 60000 ]
+[ "$given" -gt 49000 ]
+[ "$(grep -c 'is vaccinated' diary)" = "$given" ]
