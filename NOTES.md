@@ -22,6 +22,7 @@
 - A chair is held from the moment that its visitor is called to a table. Observation may go on after closing.
 - People leave when their patience ends (but not in the middle of check-in), when their product has run out, or at closing.
 - Staff forecast from the plan, and round up to a whole person. They don't prepare for more people than the tables and chairs could take in that time, or begin a vial that wouldn't be ready before closing.
+- A vial counts as cover until it is discarded, so staff replace one that expires only once it has.
 - A free preparer takes the product that is the most vials short. An unshared vial goes to the table with the fewest doses of that product.
 - A vial is discarded as soon as it's too near its use-by time for a dose to be prepared and given. A plan whose vials could never be used in time is refused.
 - At closing, open vials are discarded. A thawed, sealed vial stays in stock only if it keeps until the next day's opening time.
