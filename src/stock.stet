@@ -41,12 +41,44 @@ pub type Stock {
   claim every vial in @opened { vial.doses >= 1 }
   // No vial is opened while it's still frozen.
   claim every vial in @opened { vial.thawed_at <= vial.opened_at }
+  // A number names one vial, which is either sealed or open.
+  claim @frozen <= @received
+  claim every later in 0..@sealed.size {
+    every earlier in 0..later { @sealed[earlier].number != @sealed[later].number }
+  }
+  claim every later in 0..@opened.size {
+    every earlier in 0..later { @opened[earlier].number != @opened[later].number }
+  }
+  claim every vial in @sealed { 1 <= vial.number <= @received - @frozen }
+  claim every vial in @opened {
+    1 <= vial.number <= @received - @frozen
+      and every other in @sealed { other.number != vial.number }
+  }
   // The books can't be balanced by rewriting the delivery, or by taking a dose back.
   claim every method {
     @received == old @received and @kind == old @kind and @given >= old @given
   }
+  // A vial's times are written once, as it's thawed and as it's opened, and never change.
+  claim every method except [thaw] {
+    @frozen == old @frozen and every vial in @sealed { (old @sealed).has(vial) }
+  }
+  claim every method except [open] {
+    every vial in @opened {
+      any earlier in old @opened { has_same_times(vial, earlier) }
+    }
+  }
+  // A dose counts as given only if it came through `give`, and so through the clinic.
+  claim every method except [give] { @given == old @given }
+
+pub spec fn has_same_times(vial: OpenVial, other: OpenVial) -> Bool {
+  vial.number == other.number
+    and vial.thawed_at == other.thawed_at
+    and vial.opened_at == other.opened_at
+}
 
 pub fn Stock.new(kind: VialType, vials: Count) -> Stock {
+  claim result.kind == kind and result.received == vials and result.frozen == vials
+
   Stock { kind, received: vials, frozen: vials }
 }
 
@@ -72,6 +104,11 @@ pub fn OpenVial.ready_at(self, kind: VialType) -> Int { @opened_at + kind.prepar
 pub fn Stock.thaw(edit self, now: Int) -> SealedVial {
   require @frozen > 0
 
+  // The vial's time counts from the end of thawing, and no other vial is touched.
+  claim result.thawed_at == now + @kind.thaw_minutes
+  claim result.number == @received - @frozen and @frozen == old @frozen - 1
+  claim @sealed == old @sealed + [result] and @opened == old @opened
+
   @frozen -= 1
   vial = SealedVial { number: @received - @frozen, thawed_at: now + @kind.thaw_minutes }
   @sealed.push(vial)
@@ -87,6 +124,8 @@ pub fn Stock.open(edit self, now: Int, table: Size? = none) -> OpenVial {
   claim every vial in old @sealed { result.thawed_at <= vial.thawed_at }
   claim (old @sealed).has(SealedVial { number: result.number, thawed_at: result.thawed_at })
   claim result.opened_at == now and @opened == old @opened + [result]
+  claim @sealed == (old @sealed).filter(vial => vial.number != result.number)
+  claim result.doses == @kind.doses and result.table == table and @waste == old @waste
 
   index = @sealed.find_min_by(vial => vial.thawed_at) else panic("a vial has thawed")
   SealedVial { number, thawed_at } = @sealed.remove(index)
@@ -97,6 +136,9 @@ pub fn Stock.open(edit self, now: Int, table: Size? = none) -> OpenVial {
 
 // Lets every table use the vials that are open.
 pub fn Stock.share(edit self) {
+  claim @opened == (old @opened).map(vial => OpenVial { ..vial, table: none })
+  claim @sealed == old @sealed
+
   for edit vial in @opened { vial.table = none }
 }
 
@@ -134,6 +176,12 @@ pub fn Stock.give(edit self, now: Int, until: Int, tables: Places) -> OpenVial? 
         == (old @opened).filter(vial => vial.number != used.number)
       and @open_doses() == old @open_doses() - 1
   }
+
+  claim if result is some(used) {
+    used.doses == 1 or @opened.has(OpenVial { ..used, doses: used.doses - 1 })
+  }
+
+  claim @sealed == old @sealed and @waste == old @waste
 
   // No dose is given after its time runs out.
   claim if result is some(used) {
