@@ -69,6 +69,8 @@ pub type Stock {
   }
   // A dose counts as given only if it came through `give`, and so through the clinic.
   claim every method except [give] { @given == old @given }
+  // Nothing is thrown away except by the methods that say what may be.
+  claim every method except [discard_expired, close, discard_sealed] { @waste == old @waste }
 
 pub spec fn has_same_times(vial: OpenVial, other: OpenVial) -> Bool {
   vial.number == other.number
@@ -125,7 +127,7 @@ pub fn Stock.open(edit self, now: Int, table: Size? = none) -> OpenVial {
   claim (old @sealed).has(SealedVial { number: result.number, thawed_at: result.thawed_at })
   claim result.opened_at == now and @opened == old @opened + [result]
   claim @sealed == (old @sealed).filter(vial => vial.number != result.number)
-  claim result.doses == @kind.doses and result.table == table and @waste == old @waste
+  claim result.doses == @kind.doses and result.table == table
 
   index = @sealed.find_min_by(vial => vial.thawed_at) else panic("a vial has thawed")
   SealedVial { number, thawed_at } = @sealed.remove(index)
@@ -181,7 +183,7 @@ pub fn Stock.give(edit self, now: Int, until: Int, tables: Places) -> OpenVial? 
     used.doses == 1 or @opened.has(OpenVial { ..used, doses: used.doses - 1 })
   }
 
-  claim @sealed == old @sealed and @waste == old @waste
+  claim @sealed == old @sealed
 
   // No dose is given after its time runs out.
   claim if result is some(used) {
@@ -248,10 +250,23 @@ pub table Reason | label: Str {
 
 pub data Discard { vial: Int, doses: Int, reason: Reason }
 
+spec fn keeps_until(vial: SealedVial, kind: VialType, minute: Int) -> Bool {
+  minute <= vial.thawed_at + kind.keeps_thawed_minutes
+}
+
 // Discards the vials that are too near their use-by time for a dose to be given from them.
 pub fn Stock.discard_expired(edit self, until: Int) -> List<Discard> {
   // An open vial is thrown away only if its time has run out.
   claim @opened == (old @opened).filter(vial => until <= expiry(vial, @kind))
+
+  // A sealed one goes only if it couldn't be prepared in time.
+  claim @sealed
+    == (old @sealed).filter(vial => keeps_until(vial, @kind, until + @kind.prepare_minutes))
+
+  // The doses are booked under the right reason.
+  claim @waste.expired - old @waste.expired == old @open_doses() - @open_doses()
+  claim @waste.unopened - old @waste.unopened == (old @sealed.size - @sealed.size) * @kind.doses
+  claim @waste.left_open == old @waste.left_open
 
   kind = @kind
   expired = @opened.filter(vial => vial.use_by(kind) < until)
@@ -264,6 +279,14 @@ pub fn Stock.discard_expired(edit self, until: Int) -> List<Discard> {
 
 // Discards the open vials, and the thawed ones that won't keep until `reopening`.
 pub fn Stock.close(edit self, reopening: Int) -> List<Discard> {
+  claim @opened.is_empty()
+  claim @sealed == (old @sealed).filter(vial => keeps_until(vial, @kind, reopening))
+
+  // The doses are booked under the right reason.
+  claim @waste.left_open - old @waste.left_open == old @open_doses()
+  claim @waste.unopened - old @waste.unopened == (old @sealed.size - @sealed.size) * @kind.doses
+  claim @waste.expired == old @waste.expired
+
   left = @opened.map(vial => Discard { vial: vial.number, doses: vial.doses, reason: :left_open })
   @waste.left_open += @open_doses()
   @opened.clear()
@@ -272,6 +295,9 @@ pub fn Stock.close(edit self, reopening: Int) -> List<Discard> {
 }
 
 fn Stock.discard_sealed(edit self, needed_until: Int) -> List<Discard> {
+  claim @sealed == (old @sealed).filter(vial => keeps_until(vial, @kind, needed_until))
+  claim @opened == old @opened
+
   kind = @kind
   spoiled = @sealed.filter(vial => vial.use_by(kind) < needed_until)
   @sealed.retain(vial => vial.use_by(kind) >= needed_until)
