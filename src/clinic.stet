@@ -1,7 +1,7 @@
 // The vaccinators' tables and the observation chairs. Every dose is given here.
 import ./places { Places }
 import ./plan { Count, Positive, VialType }
-import ./stock { OpenVial, Stock, is_usable }
+import ./stock { OpenVial, Stock, expiry, is_usable }
 
 // One vaccination. The visitor is at the table from `at` until `done_at`. Their chair is held for
 // them from `at` too, so that nobody else can take it meanwhile.
@@ -46,8 +46,26 @@ pub type Clinic {
     }
   }
 
-  // No chair is added to make room.
-  claim every method { @chairs.free_at.size == old @chairs.free_at.size }
+  // Nor does any table.
+  claim every shot in @shots {
+    shot.table < @tables.free_at.size and shot.done_at <= @tables.free_at[shot.table]
+  }
+  claim every later in 0..@shots.size {
+    every earlier in 0..later {
+      if @shots[earlier].table == @shots[later].table {
+        @shots[earlier].done_at <= @shots[later].at
+      }
+    }
+  }
+
+  // Room isn't made by adding a chair or a table, by cutting a time short or by forgetting a shot.
+  claim every method {
+    @chairs.free_at.size == old @chairs.free_at.size
+      and @tables.free_at.size == old @tables.free_at.size
+      and @observation == old @observation
+      and @longest_visit == old @longest_visit
+      and (old @shots).is_prefix_of(@shots)
+  }
 
 pub fn Clinic.new(
   tables: Count,
@@ -55,6 +73,9 @@ pub fn Clinic.new(
   longest_visit: Int,
   observation: Positive,
 ) -> Clinic {
+  claim result.tables.free_at.size == tables and result.chairs.free_at.size == chairs
+  claim result.longest_visit == longest_visit and result.observation == observation
+
   Clinic { longest_visit, observation, tables: Places(tables), chairs: Places(chairs) }
 }
 
@@ -85,6 +106,17 @@ pub fn Clinic.vaccinate(edit self, edit stock: Stock, now: Int, minutes: Int) ->
       and shot.done_at == now + minutes
       and shot.kind == old stock.kind
       and (old stock.opened).has(shot.vial)
+      and (shot.vial.table is none or shot.vial.table == shot.table)
+  }
+
+  // The usable dose that expires soonest goes first.
+  claim if result is some(shot) {
+    is_usable(shot.vial, stock.kind, now, now + @longest_visit, old @tables)
+      and every vial in old stock.opened {
+        if is_usable(vial, stock.kind, now, now + @longest_visit, old @tables) {
+          expiry(shot.vial, stock.kind) <= expiry(vial, stock.kind)
+        }
+      }
   }
 
   chair = try @chairs.first_free(now)

@@ -144,7 +144,7 @@ pub fn Stock.share(edit self) {
   for edit vial in @opened { vial.table = none }
 }
 
-spec fn expiry(vial: OpenVial, kind: VialType) -> Int {
+pub spec fn expiry(vial: OpenVial, kind: VialType) -> Int {
   min(vial.thawed_at + kind.keeps_thawed_minutes, vial.opened_at + kind.keeps_open_minutes)
 }
 
