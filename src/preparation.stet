@@ -8,6 +8,8 @@ pub data Outlook { plan: read Plan, product: read Product, now: Int, in_line: In
 
 // The people who are expected after this minute, and within so many more, rounded up.
 pub fn Outlook.expected_within(self, minutes: Int) -> Int {
+  claim if minutes >= 0 { result >= 0 }
+
   from = @now + 1
   until = from + minutes
   slots = @product.bookings.sum(wave => slots_before(wave, until) - slots_before(wave, from))
@@ -29,8 +31,25 @@ fn thousandths_between(wave: Wave, from: Int, until: Int) -> Int {
   (minutes_before(wave, until) - minutes_before(wave, from)) * wave.people * 1000 / wave.minutes()
 }
 
+// The people that some places take, if each takes one now and one for each turn that fits in
+// `span`, rounding up.
+spec fn people_taken(places: Int, turn: Int, span: Int) -> Int {
+  places * (1 + span.ceil_div(max(turn, 1)))
+}
+
+// The people that both the tables and the chairs could take within so many minutes.
+spec fn room_within(plan: Plan, now: Int, minutes: Int) -> Int {
+  span = min(minutes, plan.hours.closes.minute - now)
+  min(
+    people_taken(plan.staff.vaccinators, plan.minutes.vaccination, span),
+    people_taken(plan.chairs, plan.minutes.vaccination + plan.minutes.observation, span),
+  )
+}
+
 // About the most vaccinations that could begin within so many minutes, and before closing.
 fn Outlook.capacity_within(self, minutes: Int) -> Int {
+  claim result == room_within(@plan, @now, minutes)
+
   span = min(minutes, @plan.hours.closes.minute - @now)
   visit = @plan.minutes.vaccination
   by_tables = @plan.staff.vaccinators * (1 + span.ceil_div(visit))
@@ -56,6 +75,20 @@ fn Outlook.vials_short(self, rule: Rule, stock: Stock, people: Int) -> Int {
 }
 
 pub fn Outlook.vials_to_thaw(self, rule: Rule, stock: Stock) -> Int {
+  spec ready_in = stock.kind.thaw_minutes + stock.kind.prepare_minutes
+  spec room = room_within(@plan, @now, ready_in + rule.thaw_ahead_minutes)
+  spec covered = stock.open_doses() + (stock.sealed.size + result) * stock.kind.doses
+  spec is_in_time = @now + ready_in < @plan.hours.closes.minute
+
+  claim 0 <= result <= stock.frozen
+
+  // No vial is spoiled for people who couldn't be vaccinated.
+  claim if not is_in_time or @plan.chairs == 0 { result == 0 }
+  claim if rule.shares_at(@now) and result > 0 { covered - stock.kind.doses < room }
+
+  // Nobody in line goes without while there's time, room and a vial in the freezer.
+  claim if is_in_time and result < stock.frozen { covered >= min(@in_line, room) }
+
   delay = stock.kind.thaw_minutes + stock.kind.prepare_minutes
   short = @vials_short(rule, stock, @people_to_cover(rule.thaw_ahead_minutes, delay))
   (short - stock.sealed.size).clamp(0, stock.frozen)
@@ -63,6 +96,19 @@ pub fn Outlook.vials_to_thaw(self, rule: Rule, stock: Stock) -> Int {
 
 // This may be more than have thawed.
 pub fn Outlook.vials_to_open(self, rule: Rule, stock: Stock) -> Int {
+  spec room = room_within(@plan, @now, stock.kind.prepare_minutes + rule.open_ahead_minutes)
+  spec covered = stock.open_doses() + result * stock.kind.doses
+  spec is_in_time = @now + stock.kind.prepare_minutes < @plan.hours.closes.minute
+
+  claim result >= 0
+
+  // No vial is spoiled for people who couldn't be vaccinated.
+  claim if not is_in_time or @plan.chairs == 0 { result == 0 }
+  claim if rule.shares_at(@now) and result > 0 { covered - stock.kind.doses < room }
+
+  // Nobody in line goes without while there's time and room.
+  claim if is_in_time { covered >= min(@in_line, room) }
+
   @vials_short(rule, stock, @people_to_cover(rule.open_ahead_minutes, stock.kind.prepare_minutes))
 }
 

@@ -46,6 +46,34 @@ test "vials aren't opened for the back of a long line" {
   expect outlook_at(plan, "09:00", 500).vials_to_open(plan.rules[1], full_stock(plan)) == 2
 }
 
+test "the tables or the chairs limit what is prepared, whichever take fewer people" {
+  // A vial is ready in 4 minutes, or in 34 from the freezer. A table takes 5 or 35 people in that
+  // time, and a chair takes 2 or 4.
+  (tables, chairs, to_open, to_thaw) = each(
+    (3, 0, 0, 0),
+    (3, 1, 2, 4),
+    (3, 7, 14, 28),
+    (3, 8, 15, 32),
+    (3, 100, 15, 105),
+    (1, 100, 5, 35),
+  )
+
+  var plan = Plan { ..small_plan(), chairs }
+  plan.staff.vaccinators = tables
+  plan.products[0].vials = 500
+  plan.products[0].vial.doses = 1
+  outlook = outlook_at(plan, "09:00", 500)
+  expect outlook.vials_to_open(plan.rules[1], full_stock(plan)) == to_open
+  expect outlook.vials_to_thaw(plan.rules[1], full_stock(plan)) == to_thaw
+}
+
+test "nothing is prepared for people who could only be seated after closing" {
+  var plan = small_plan()
+  plan.rules[0].open_ahead_minutes = 60
+  plan.products[0].vial.doses = 1
+  expect outlook_at(plan, "10:44", 500).vials_to_open(plan.rules[0], full_stock(plan)) == 8
+}
+
 test "nothing is begun that would be ready only at closing" {
   plan = small_plan()
   stock = full_stock(plan)
