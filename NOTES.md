@@ -23,7 +23,7 @@
 - People leave when their patience ends (but not in the middle of check-in), when their product has run out, or at closing.
 - Staff forecast from the plan, and round up to a whole person. They don't prepare for more people than the tables and chairs could take in that time, or begin a vial that wouldn't be ready before closing.
 - A vial counts as cover until it is discarded, so staff replace one that expires only once it has.
-- A free preparer takes the product that is the most vials short. An unshared vial goes to the table with the fewest doses of that product.
+- A free preparer takes the product that is the most vials short, of those with a vial that has thawed. An unshared vial goes to the table with the fewest doses of that product. Ties go to the first product in the plan, and to the first table.
 - A vial is discarded as soon as it's too near its use-by time for a dose to be prepared and given. A plan whose vials could never be used in time is refused.
 - At closing, open vials are discarded. A thawed, sealed vial stays in stock only if it keeps until the next day's opening time.
 - Standby calls are made only while the hall is open, and only for doses that an average journey would reach in time. A call takes no time, and nobody is called twice in a day.

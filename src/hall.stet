@@ -4,7 +4,7 @@ import ./clock { minutes_per_day }
 import ./events { Action, Day, Event, Refusal }
 import ./places { Places }
 import ./plan { Plan, Rule }
-import ./preparation { Outlook, neediest_table }
+import ./preparation { Outlook, neediest_product, neediest_table }
 import ./stock { Discard, Stock }
 import ./visitors { Crowd, Visitor, Volunteer }
 
@@ -191,9 +191,7 @@ fn Hall.open_vials(edit self) {
   }
 
   while @preparers.first_free(@now) is some(preparer) {
-    product = shortages.find_max_by(vials => vials) else return
-    if shortages[product] == 0 { return }
-
+    product = neediest_product(shortages) else return
     edit stock = @stocks[product]
     table: Size? = if @rule.shares_at(@now) {
       none

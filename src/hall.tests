@@ -104,6 +104,21 @@ test "a product that is still thawing doesn't hold up another" {
   expect play_rule(plan, late).shot_times() == ["09:09", "09:34", "09:34", "09:35"]
 }
 
+test "a free preparer takes the product that is the most vials short" {
+  var plan = small_plan()
+  plan.chairs = 20
+  plan.products[0].vial.doses = 1
+  plan.products.push(plan.products[0])
+  plan.products[0].bookings = [wave("09:00", "09:01", 1)]
+  plan.products[1].bookings = [wave("09:00", "09:01", 3)]
+  opened = play_rule(plan, late).events.filter_map(event => {
+    if event.action is :opened(product, _) { some(product) } else { none }
+  })
+
+  // Once both are one vial short, the first in the plan goes first.
+  expect opened == [1, 1, 0, 1]
+}
+
 test "tables that don't share open a vial each, and waste more" {
   var plan = small_plan()
   plan.products[0].bookings = [wave("09:00", "09:01", 2)]

@@ -112,6 +112,17 @@ pub fn Outlook.vials_to_open(self, rule: Rule, stock: Stock) -> Int {
   @vials_short(rule, stock, @people_to_cover(rule.open_ahead_minutes, stock.kind.prepare_minutes))
 }
 
+// The product that a free preparer takes, given how many vials each is short.
+pub fn neediest_product(shortages: [Int]) -> Size? {
+  claim (result is none) == every vials in shortages { vials <= 0 }
+  claim if result is some(product) {
+    product < shortages.size and every vials in shortages { vials <= shortages[product] }
+  }
+
+  product = try shortages.find_max_by(vials => vials)
+  if shortages[product] > 0 { product } else { none }
+}
+
 // Where a vial goes when tables don't share: to the one with the fewest doses of this product.
 pub fn neediest_table(stock: Stock, tables: Positive) -> Size {
   var doses = List.filled(tables, 0)
