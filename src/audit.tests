@@ -3,7 +3,7 @@
 import random { Rng }
 import ./clinic { Shot }
 import ./clock { ClockTime }
-import ./events { Day, Event }
+import ./events { Action, Day, Event }
 import ./hall
 import ./plan { Durations, Hours, Plan, Product, Rule, Sharing, Staff, StandbyList, VialType, Wave }
 import ./stock { OpenVial }
@@ -18,10 +18,27 @@ data Vial {
   doses: Int,
 }
 
+// `checked_in_at` is none until they reach a desk.
+data Waiting { visitor: Visitor, checked_in_at: Int? = none }
+
+// The parts of a minute, in order.
+type Stage = discards | arrivals | shots | refusals | thawing | opening | calls
+
+table stage_of(action: Action) -> Stage {
+  :discarded(_, _)   => :discards
+  :arrived(_)        => :arrivals
+  :vaccinated(_, _)  => :shots
+  :turned_away(_, _) => :refusals
+  :thawed(_, _)      => :thawing
+  :opened(_, _)      => :opening
+  :called(_, _, _)   => :calls
+}
+
 type Auditor {
   plan: read Plan,
   vials: List<Vial> = [],
-  present: List<Visitor> = [],
+  present: List<Waiting> = [],
+  desks_busy_until: List<Int> = [],
   arrivals: List<Visitor> = [],
   called: Set<Int> = Set(),
   on_the_way: Set<Int> = Set(),
@@ -61,8 +78,51 @@ fn Auditor.is_usable(self, vial: Vial, now: Int) -> Bool {
     and now + @plan.minutes.vaccination * 3 / 2 <= @expiry(vial)
 }
 
-fn Auditor.leave(edit self, visitor: Visitor) {
-  _ = @present.remove(@present.find(visitor) else panic("that visitor isn't in the hall"))
+fn Auditor.open_vials(self, product: Int) -> List<Vial> {
+  @vials.filter(vial => vial.product == product and vial.opened_at is not none and vial.doses > 0)
+}
+
+fn Auditor.open_doses(self, product: Int) -> Int { @open_vials(product).sum(vial => vial.doses) }
+
+// The people who are waiting for a product, apart from those from the standby list.
+fn Auditor.in_line(self, product: Int) -> Int {
+  @present.count(each => each.visitor.product == product and each.visitor.origin != :standby)
+}
+
+fn Auditor.has_free_chair(self, now: Int) -> Bool {
+  seated = @treated.count(((visitor, at, _)) => {
+    now < at + visitor.pace.vaccination + @plan.minutes.observation
+  })
+
+  seated < @plan.chairs
+}
+
+// The diary doesn't tell of check-in, so the auditor works the desks itself.
+fn Auditor.check_in(edit self, now: Int) {
+  @desks_busy_until.retain(minute => now < minute)
+  for edit waiting in @present {
+    if waiting.checked_in_at is none and @desks_busy_until.size < @plan.staff.check_in {
+      waiting.checked_in_at = now + waiting.visitor.pace.check_in
+      @desks_busy_until.push(now + waiting.visitor.pace.check_in)
+    }
+  }
+}
+
+// Whose turn it is, or none if nobody could be vaccinated now.
+fn Auditor.next_to_serve(self, now: Int) -> Visitor? {
+  checked_in = @present.filter(each => each.checked_in_at is some(minute) and minute <= now)
+  if checked_in.is_empty() or not @has_free_chair(now) { return none }
+  if not any table in 0..@plan.staff.vaccinators { @is_table_free(table, now) } { return none }
+
+  in_stock = Set.of(@vials.filter(vial => @is_usable(vial, now)).map(vial => vial.product))
+  ready = checked_in.map(each => each.visitor).filter(visitor => in_stock.has(visitor.product))
+  ready.first_where(visitor => visitor.origin != :standby)
+    else ready.first_where(visitor => @open_doses(visitor.product) > @in_line(visitor.product))
+}
+
+fn Auditor.leave(edit self, visitor: Visitor) -> ignorable Waiting {
+  place = @present.find_where(each => each.visitor == visitor)
+  @present.remove(place else panic("that visitor isn't in the hall"))
 }
 
 fn Auditor.end_journey(edit self, visitor: Visitor) {
@@ -74,12 +134,8 @@ fn Auditor.check_shot(edit self, now: Int, visitor: Visitor, shot: Shot) {
   expect visitor.arrives_at + visitor.pace.check_in <= now < @plan.hours.closes.minute
   expect now <= visitor.arrives_at + visitor.pace.patience + visitor.pace.check_in
   expect shot.table < @plan.staff.vaccinators and @is_table_free(shot.table, now)
-
-  seated = @treated.count(((other, at, _)) => {
-    now < at + other.pace.vaccination + @plan.minutes.observation
-  })
-
-  expect seated < @plan.chairs
+  expect @has_free_chair(now)
+  expect @next_to_serve(now) == visitor
 
   used = @vial(visitor.product, shot.vial.number)
   expect @is_usable(used, now) and now + visitor.pace.vaccination <= @expiry(used)
@@ -96,9 +152,7 @@ fn Auditor.check_shot(edit self, now: Int, visitor: Visitor, shot: Shot) {
 
   // Someone from the standby list leaves an open dose for everyone else who is in line.
   if visitor.origin is :standby {
-    open = @vials.filter(vial => vial.product == visitor.product and vial.opened_at is not none)
-    expect open.sum(vial => vial.doses)
-      >= @present.count(other => other.product == visitor.product and other.origin != :standby)
+    expect @open_doses(visitor.product) >= @in_line(visitor.product)
   }
 }
 
@@ -145,7 +199,7 @@ fn Auditor.check(edit self, event: Event) {
     :arrived(visitor) => {
       expect event.at == visitor.arrives_at and event.at >= @plan.hours.opens.minute
       if visitor.origin is :standby { @end_journey(visitor) } else { @arrivals.push(visitor) }
-      @present.push(visitor)
+      @present.push(Waiting { visitor })
     }
     :vaccinated(visitor, shot) => @check_shot(event.at, visitor, shot)
     :turned_away(visitor, _) => {
@@ -158,10 +212,39 @@ fn Auditor.check(edit self, event: Event) {
   }
 }
 
+// Checks that a stage has left nothing undone.
+fn Auditor.finish(edit self, stage: Stage, now: Int) {
+  match stage {
+    :arrivals => @check_in(now)
+    :shots => expect @next_to_serve(now) is none
+    :discards | :refusals | :thawing | :opening | :calls => {}
+  }
+}
+
+// Goes through every minute, since something may be due in one when nothing was recorded.
+fn Auditor.replay(edit self, day: Day) {
+  var events = Deque.of(day.events)
+  for now in @plan.hours.setup.minute..@plan.hours.closes.minute {
+    for stage in Stage.all {
+      while events.first() is some(next) and next.at == now and stage_of(next.action) == stage {
+        @check(events.remove(0))
+      }
+
+      @finish(stage, now)
+    }
+  }
+
+  for event in events {
+    expect event.at == @plan.hours.closes.minute
+    expect stage_of(event.action) is :refusals | :discards
+    @check(event)
+  }
+}
+
 fn audit(plan: Plan, crowd: Crowd, day: Day) {
   var auditor = Auditor { plan }
   expect day.events.map(event => event.at).is_sorted()
-  for event in day.events { auditor.check(event) }
+  auditor.replay(day)
   expect auditor.arrivals == crowd.visitors and auditor.present.is_empty()
   expect auditor.on_the_way.is_empty()
 
