@@ -20,13 +20,14 @@
 - Booked visitors who are early or late still come between opening and last entry.
 - People are served in order of arrival, but someone whose product isn't ready doesn't hold up the others.
 - A chair is held from the moment that its visitor is called to a table. Observation may go on after closing.
-- People leave when their patience ends (but not in the middle of check-in), when their product has run out, or at closing.
+- People leave when their patience ends (but not in the middle of check-in), when their product has run out, or at closing. If the product has run out and their patience ends too, it counts as no dose.
+- A check-in that has begun holds its desk for its whole time, even if the visitor leaves because the product has run out.
 - Staff forecast from the plan, and round up to a whole person. They don't prepare for more people than the tables and chairs could take in that time, or begin a vial that wouldn't be ready before closing.
 - A vial counts as cover until it is discarded, so staff replace one that expires only once it has.
 - A free preparer takes the product that is the most vials short, of those with a vial that has thawed. An unshared vial goes to the table with the fewest doses of that product. Ties go to the first product in the plan, and to the first table.
 - A vial is discarded as soon as it's too near its use-by time for a dose to be prepared and given. A plan whose vials could never be used in time is refused.
 - At closing, open vials are discarded. A thawed, sealed vial stays in stock only if it keeps until the next day's opening time.
 - Standby calls are made only while the hall is open, and only for doses that an average journey would reach in time. A call takes no time, and nobody is called twice in a day.
-- People from the standby list may enter after last entry. They're served last, no vial is opened for them, and they count as turned away if they accept and get no dose.
+- People from the standby list may enter after last entry. They're served last, and only from open doses that the rest of the line can spare. No vial is opened for them, and they leave as soon as none is open. They count as turned away if they accept and get no dose.
 - Rules are ranked by their exact totals, so one can come first where the rounded figures look the same.
 - No number in a plan may be above 1,000,000, and nor may `--days`. That keeps the arithmetic from overflowing.

@@ -3,10 +3,10 @@
 import random { Rng }
 import ./clinic { Shot }
 import ./clock { ClockTime }
-import ./events { Action, Day, Event }
+import ./events { Action, Day, Event, Refusal }
 import ./hall
 import ./plan { Durations, Hours, Plan, Product, Rule, Sharing, Staff, StandbyList, VialType, Wave }
-import ./stock { OpenVial }
+import ./stock { Discard, OpenVial, Reason, Waste }
 import ./visitors { Crowd, Visitor }
 
 data Vial {
@@ -43,7 +43,7 @@ type Auditor {
   called: Set<Int> = Set(),
   on_the_way: Set<Int> = Set(),
   treated: List<(Visitor, Int, Int)> = [],  // with the minute and the table
-  discarded: Map<Int, Int> = Map(),
+  discarded: List<(Int, Discard)> = [],     // with the product
 }
 
 fn Auditor.vial(self, product: Int, number: Int) -> edit Vial {
@@ -120,6 +120,52 @@ fn Auditor.next_to_serve(self, now: Int) -> Visitor? {
     else ready.first_where(visitor => @open_doses(visitor.product) > @in_line(visitor.product))
 }
 
+fn Auditor.has_run_out(self, product: Int) -> Bool {
+  vials = @vials.filter(vial => vial.product == product)
+  vials.size == @plan.products[product].vials and vials.all(vial => vial.doses == 0)
+}
+
+// Why this person has to leave now, or none if they stay.
+fn Auditor.due_refusal(self, waiting: Waiting, now: Int) -> Refusal? {
+  visitor = waiting.visitor
+  if now == @plan.hours.closes.minute { return :closed }
+  if @has_run_out(visitor.product) { return :no_dose }
+  if visitor.origin is :standby and @open_doses(visitor.product) == 0 { return :no_dose }
+  if waiting.checked_in_at is some(minute) and minute > now { return none }
+  if visitor.arrives_at + visitor.pace.patience <= now { :gave_up } else { none }
+}
+
+// Why this vial has to be thrown away now, or none if it's kept.
+fn Auditor.due_discard(self, vial: Vial, now: Int) -> Reason? {
+  if vial.doses == 0 { return none }
+  is_open = vial.opened_at is not none
+  if now == @plan.hours.closes.minute {
+    if is_open { return :left_open }
+    return if @expiry(vial) < @plan.hours.opens.minute + 24 * 60 { :unopened } else { none }
+  }
+
+  minutes_left = @expiry(vial) - now - @plan.minutes.vaccination * 3 / 2
+  if is_open {
+    return if minutes_left < 0 { :expired } else { none }
+  }
+
+  if minutes_left < @plan.products[vial.product].vial.prepare_minutes { :unopened } else { none }
+}
+
+fn Auditor.waste(self, product: Int) -> Waste {
+  var waste = Waste {}
+  for (from, discard) in @discarded {
+    if from != product { continue }
+    match discard.reason {
+      :expired => waste.expired += discard.doses
+      :left_open => waste.left_open += discard.doses
+      :unopened => waste.unopened += discard.doses
+    }
+  }
+
+  waste
+}
+
 fn Auditor.leave(edit self, visitor: Visitor) -> ignorable Waiting {
   place = @present.find_where(each => each.visitor == visitor)
   @present.remove(place else panic("that visitor isn't in the hall"))
@@ -187,8 +233,9 @@ fn Auditor.check(edit self, event: Event) {
     }
     :opened(product, vial) => @check_opening(event.at, product, vial)
     :discarded(product, discard) => {
+      expect @due_discard(@vial(product, discard.vial), event.at) == discard.reason
       expect replace(edit @vial(product, discard.vial).doses, 0) == discard.doses
-      @discarded.get_or_insert(product, 0) += discard.doses
+      @discarded.push((product, discard))
     }
     :called(_, number, accepts) => {
       expect @plan.rules[0].call_standby_from is some(time) and time.minute <= event.at
@@ -202,11 +249,13 @@ fn Auditor.check(edit self, event: Event) {
       @present.push(Waiting { visitor })
     }
     :vaccinated(visitor, shot) => @check_shot(event.at, visitor, shot)
-    :turned_away(visitor, _) => {
+    :turned_away(visitor, refusal) => {
       if visitor.arrives_at >= @plan.hours.closes.minute {
+        expect event.at == @plan.hours.closes.minute and refusal == :closed
         @end_journey(visitor)
       } else {
-        @leave(visitor)
+        waiting = @leave(visitor)
+        expect @due_refusal(waiting, event.at) == refusal
       }
     }
   }
@@ -215,9 +264,11 @@ fn Auditor.check(edit self, event: Event) {
 // Checks that a stage has left nothing undone.
 fn Auditor.finish(edit self, stage: Stage, now: Int) {
   match stage {
+    :discards => expect @vials.all(vial => @due_discard(vial, now) is none)
     :arrivals => @check_in(now)
     :shots => expect @next_to_serve(now) is none
-    :discards | :refusals | :thawing | :opening | :calls => {}
+    :refusals => expect @present.all(waiting => @due_refusal(waiting, now) is none)
+    :thawing | :opening | :calls => {}
   }
 }
 
@@ -256,7 +307,7 @@ fn audit(plan: Plan, crowd: Crowd, day: Day) {
 
     stock = day.stocks[index]
     expect stock.given == auditor.treated.count(((visitor, _, _)) => visitor.product == index)
-    expect stock.waste.total() == (auditor.discarded.get(index) else 0)
+    expect stock.waste == auditor.waste(index)
     expect stock.doses_left() == (product.vials - vials.size + kept.size) * product.vial.doses
     expect stock.given + stock.waste.total() + stock.doses_left()
       == product.vials * product.vial.doses
