@@ -23,6 +23,7 @@
 - People leave when their patience ends (but not in the middle of check-in), when their product has run out, or at closing. If the product has run out and their patience ends too, it counts as no dose.
 - A check-in that has begun holds its desk for its whole time, even if the visitor leaves because the product has run out.
 - Staff forecast from the plan, and round up to a whole person. They don't prepare for more people than the tables and chairs could take in that time, or begin a vial that wouldn't be ready before closing.
+- For that limit, a table or a chair takes one person at once, and one more for each average turn that fits in the time, rounded up.
 - A vial counts as cover until it is discarded, so staff replace one that expires only once it has.
 - A free preparer takes the product that is the most vials short, of those with a vial that has thawed. An unshared vial goes to the table with the fewest doses of that product. Ties go to the first product in the plan, and to the first table.
 - A vial is discarded as soon as it's too near its use-by time for a dose to be prepared and given. A plan whose vials could never be used in time is refused.

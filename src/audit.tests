@@ -202,20 +202,98 @@ fn Auditor.check_shot(edit self, now: Int, visitor: Visitor, shot: Shot) {
   }
 }
 
-fn Auditor.check_opening(edit self, now: Int, product: Int, opened: OpenVial) {
-  being_prepared = @vials.count(vial => {
-    vial.opened_at is some(at) and now < at + @plan.products[vial.product].vial.prepare_minutes
-  })
+// The people who are expected after `now` and by `last`, counted one appointment at a time.
+fn Auditor.forecast(self, product: Int, now: Int, last: Int) -> Int {
+  var thousandths = 0
+  for Wave { from, until, people } in @plan.products[product].bookings {
+    for slot in 0..people {
+      appointment = from.minute + slot * (until.minute - from.minute) / people
+      if now < appointment <= last { thousandths += 1000 - 10 * @plan.no_show_percent }
+    }
+  }
 
-  expect being_prepared < @plan.staff.preparers
+  for Wave { from, until, people } in @plan.products[product].walk_ins {
+    overlap = min(last + 1, until.minute) - max(now + 1, from.minute)
+    if overlap > 0 {
+      thousandths += 1000 * people * overlap / (until.minute - from.minute)
+    }
+  }
 
-  is_shared = match @plan.rules[0].share_vials {
+  thousandths.ceil_div(1000)
+}
+
+fn Auditor.is_shared(self, now: Int) -> Bool {
+  match @plan.rules[0].share_vials {
     :always => true
     :never => false
     :from(time) => time.minute <= now
   }
+}
 
-  expect (opened.table is none) == is_shared
+fn Auditor.doses_by_table(self, product: Int) -> List<Int> {
+  vials = @open_vials(product)
+  List.filled_by(@plan.staff.vaccinators, table => {
+    vials.sum(vial => if vial.table == table { vial.doses } else { 0 })
+  })
+}
+
+// How many more vials the rule wants open, for a step that takes `delay` and looks so far `ahead`.
+fn Auditor.shortage(self, product: Int, now: Int, delay: Int, ahead: Int) -> Int {
+  if now + delay >= @plan.hours.closes.minute { return 0 }
+  span = min(delay + ahead, @plan.hours.closes.minute - now)
+  visit = @plan.minutes.vaccination
+  by_tables = @plan.staff.vaccinators * (span.ceil_div(visit) + 1)
+  by_chairs = @plan.chairs * (span.ceil_div(visit + @plan.minutes.observation) + 1)
+  people = min(@in_line(product) + @forecast(product, now, now + ahead), min(by_tables, by_chairs))
+
+  var vials = 0
+  while @open_doses(product) + vials * @plan.products[product].vial.doses < people { vials += 1 }
+  if @is_shared(now) { return vials }
+
+  supplied = @doses_by_table(product).count(doses => doses > 0)
+  max(vials, min(people, @plan.staff.vaccinators) - supplied)
+}
+
+fn Auditor.sealed_vials(self, product: Int) -> List<Vial> {
+  @vials.filter(vial => vial.product == product and vial.opened_at is none and vial.doses > 0)
+}
+
+fn Auditor.is_thaw_due(self, product: Int, now: Int) -> Bool {
+  Product { vials, vial, .. } = @plan.products[product]
+  delay = vial.thaw_minutes + vial.prepare_minutes
+  @vials.count(each => each.product == product) < vials
+    and @sealed_vials(product).size
+      < @shortage(product, now, delay, @plan.rules[0].thaw_ahead_minutes)
+}
+
+// The product that a preparer has to take now, or none if they're all busy or have nothing to do.
+fn Auditor.next_to_open(self, now: Int) -> Int? {
+  being_prepared = @vials.count(vial => {
+    vial.opened_at is some(at) and now < at + @plan.products[vial.product].vial.prepare_minutes
+  })
+
+  if being_prepared >= @plan.staff.preparers { return none }
+
+  var neediest: Int? = none, most = 0
+  for index, product in @plan.products {
+    if @sealed_vials(index).all(vial => now < vial.thawed_at) { continue }
+    short = @shortage(index, now, product.vial.prepare_minutes, @plan.rules[0].open_ahead_minutes)
+    if short > most {
+      neediest = index
+      most = short
+    }
+  }
+
+  neediest
+}
+
+fn Auditor.check_opening(edit self, now: Int, product: Int, opened: OpenVial) {
+  expect @next_to_open(now) == product
+  expect @sealed_vials(product).first()?.number == opened.number
+  expect (opened.table is none) == @is_shared(now)
+  if opened.table is some(table) {
+    expect @doses_by_table(product).find_min_by(doses => doses) == table
+  }
 
   edit vial = @vial(product, opened.number)
   expect vial.opened_at is none and vial.doses > 0 and vial.thawed_at <= now
@@ -226,6 +304,7 @@ fn Auditor.check_opening(edit self, now: Int, product: Int, opened: OpenVial) {
 fn Auditor.check(edit self, event: Event) {
   match event.action {
     :thawed(product, vial) => {
+      expect @is_thaw_due(product, event.at)
       kind = @plan.products[product].vial
       thawed_at = event.at + kind.thaw_minutes
       @vials.push(Vial { product, number: vial.number, thawed_at, doses: kind.doses })
@@ -268,7 +347,9 @@ fn Auditor.finish(edit self, stage: Stage, now: Int) {
     :arrivals => @check_in(now)
     :shots => expect @next_to_serve(now) is none
     :refusals => expect @present.all(waiting => @due_refusal(waiting, now) is none)
-    :thawing | :opening | :calls => {}
+    :thawing => for product in 0..@plan.products.size { expect not @is_thaw_due(product, now) }
+    :opening => expect @next_to_open(now) is none
+    :calls => {}
   }
 }
 
