@@ -7,7 +7,7 @@ import ./events { Action, Day, Event, Refusal }
 import ./hall
 import ./plan { Durations, Hours, Plan, Product, Rule, Sharing, Staff, StandbyList, VialType, Wave }
 import ./stock { Discard, OpenVial, Reason, Waste }
-import ./visitors { Crowd, Visitor }
+import ./visitors { Crowd, Visitor, Volunteer }
 
 data Vial {
   product: Int,
@@ -36,12 +36,13 @@ table stage_of(action: Action) -> Stage {
 
 type Auditor {
   plan: read Plan,
+  crowd: read Crowd,
   vials: List<Vial> = [],
   present: List<Waiting> = [],
   desks_busy_until: List<Int> = [],
   arrivals: List<Visitor> = [],
   called: Set<Int> = Set(),
-  on_the_way: Set<Int> = Set(),
+  on_the_way: List<Visitor> = [],
   treated: List<(Visitor, Int, Int)> = [],  // with the minute and the table
   discarded: List<(Int, Discard)> = [],     // with the product
 }
@@ -172,8 +173,7 @@ fn Auditor.leave(edit self, visitor: Visitor) -> ignorable Waiting {
 }
 
 fn Auditor.end_journey(edit self, visitor: Visitor) {
-  expect @on_the_way.has(visitor.number)
-  _ = @on_the_way.swap_remove(visitor.number)
+  _ = @on_the_way.remove(@on_the_way.find(visitor) else panic("that visitor isn't on the way"))
 }
 
 fn Auditor.check_shot(edit self, now: Int, visitor: Visitor, shot: Shot) {
@@ -301,6 +301,49 @@ fn Auditor.check_opening(edit self, now: Int, product: Int, opened: OpenVial) {
   vial.table = opened.table
 }
 
+// Who has to be called now for this product, or none if there's no dose to spare for them.
+fn Auditor.next_to_call(self, product: Int, now: Int) -> Volunteer? {
+  from = try @plan.rules[0].call_standby_from
+  list = try @plan.products[product].standby
+  at_table = now + list.travel_minutes + @plan.minutes.check_in
+  if now < max(from.minute, @plan.hours.opens.minute) { return none }
+  if at_table >= @plan.hours.closes.minute { return none }
+
+  var doses = 0, last_call = now
+  for vial in @open_vials(product) {
+    latest = @expiry(vial) - @plan.minutes.vaccination * 3 / 2
+    if at_table <= latest {
+      doses += vial.doses
+      last_call = max(last_call, latest)
+    }
+  }
+
+  needed = @present.count(waiting => waiting.visitor.product == product)
+    + @on_the_way.count(visitor => visitor.product == product)
+    + @forecast(product, now, last_call)
+  if doses <= needed { return none }
+  @crowd.standby[product].first_where(volunteer => not @called.has(volunteer.number))
+}
+
+fn Auditor.check_call(edit self, now: Int, product: Size, number: Int, accepts: Bool) {
+  expect @plan.rules[0].call_standby_from is some(time) and time.minute <= now
+  expect not @called.has(number)
+
+  volunteer = @next_to_call(product, now) else panic("no call is due")
+  expect volunteer.number == number and volunteer.accepts == accepts
+  @called.add(number)
+  if accepts {
+    arrives_at = now + volunteer.travel
+    @on_the_way.push(Visitor {
+      number,
+      product,
+      origin: :standby,
+      arrives_at,
+      pace: volunteer.pace,
+    })
+  }
+}
+
 fn Auditor.check(edit self, event: Event) {
   match event.action {
     :thawed(product, vial) => {
@@ -316,12 +359,7 @@ fn Auditor.check(edit self, event: Event) {
       expect replace(edit @vial(product, discard.vial).doses, 0) == discard.doses
       @discarded.push((product, discard))
     }
-    :called(_, number, accepts) => {
-      expect @plan.rules[0].call_standby_from is some(time) and time.minute <= event.at
-      expect not @called.has(number)
-      @called.add(number)
-      if accepts { @on_the_way.add(number) }
-    }
+    :called(product, number, accepts) => @check_call(event.at, product, number, accepts)
     :arrived(visitor) => {
       expect event.at == visitor.arrives_at and event.at >= @plan.hours.opens.minute
       if visitor.origin is :standby { @end_journey(visitor) } else { @arrivals.push(visitor) }
@@ -349,7 +387,7 @@ fn Auditor.finish(edit self, stage: Stage, now: Int) {
     :refusals => expect @present.all(waiting => @due_refusal(waiting, now) is none)
     :thawing => for product in 0..@plan.products.size { expect not @is_thaw_due(product, now) }
     :opening => expect @next_to_open(now) is none
-    :calls => {}
+    :calls => for product in 0..@plan.products.size { expect @next_to_call(product, now) is none }
   }
 }
 
@@ -374,7 +412,7 @@ fn Auditor.replay(edit self, day: Day) {
 }
 
 fn audit(plan: Plan, crowd: Crowd, day: Day) {
-  var auditor = Auditor { plan }
+  var auditor = Auditor { plan, crowd }
   expect day.events.map(event => event.at).is_sorted()
   auditor.replay(day)
   expect auditor.arrivals == crowd.visitors and auditor.present.is_empty()

@@ -1,4 +1,5 @@
 import ./fixtures { small_plan, wave }
+import ./plan { StandbyList }
 
 fn busy_plan() -> Plan {
   var plan = small_plan()
@@ -29,6 +30,22 @@ test "visitors come in order, while the doors are open" (seed: Int) {
     expect visitor.origin == :booked or 555 <= visitor.arrives_at < 585
     expect 3 <= visitor.pace.vaccination <= 7
   }
+}
+
+test "people on standby lists have their own numbers, and the plan's averages" {
+  var plan = busy_plan()
+  plan.products[0].standby = StandbyList { people: 5000, accept_percent: 30, travel_minutes: 10 }
+  plan.products.push(plan.products[0])
+  crowd = invent(plan, 1, 1)
+  expect crowd.standby.map(list => list.size) == [5000, 5000]
+
+  volunteers = crowd.standby.join([])
+  for index, volunteer in volunteers { expect volunteer.number == crowd.visitors.size + index + 1 }
+  expect 2900 <= volunteers.count(volunteer => volunteer.accepts) <= 3100
+
+  journeys = volunteers.map(volunteer => volunteer.travel)
+  expect journeys.min() == 5 and journeys.max() == 15
+  expect 99_000 <= journeys.sum() <= 101_000
 }
 
 test "over many days, the averages are the plan's" {
