@@ -7,6 +7,7 @@ import ./events { Action, Day, Event, Refusal }
 import ./hall
 import ./plan { Durations, Hours, Plan, Product, Rule, Sharing, Staff, StandbyList, VialType, Wave }
 import ./stock { Discard, OpenVial, Reason, Waste }
+import ./summary { Doses, Standby, Summary, TurnedAway, Waits }
 import ./visitors { Crowd, Visitor, Volunteer }
 
 data Vial {
@@ -153,15 +154,18 @@ fn Auditor.due_discard(self, vial: Vial, now: Int) -> Reason? {
   if minutes_left < @plan.products[vial.product].vial.prepare_minutes { :unopened } else { none }
 }
 
+fn Waste.book(edit self, discard: Discard) {
+  match discard.reason {
+    :expired => @expired += discard.doses
+    :left_open => @left_open += discard.doses
+    :unopened => @unopened += discard.doses
+  }
+}
+
 fn Auditor.waste(self, product: Int) -> Waste {
   var waste = Waste {}
   for (from, discard) in @discarded {
-    if from != product { continue }
-    match discard.reason {
-      :expired => waste.expired += discard.doses
-      :left_open => waste.left_open += discard.doses
-      :unopened => waste.unopened += discard.doses
-    }
+    if from == product { waste.book(discard) }
   }
 
   waste
@@ -467,7 +471,22 @@ fn any_product(edit rng: Rng, hours: Hours) -> Product {
     travel_minutes: rng.between(1, 25),
   }
 
-  Product { name: "p", vials: rng.below(20), vial, bookings, walk_ins, standby }
+  product = Product { name: "p", vials: rng.below(20), vial, bookings, walk_ins }
+  if rng.below(8) == 0 { product } else { Product { ..product, standby } }
+}
+
+fn any_rule(edit rng: Rng, hours: Hours) -> Rule {
+  open_ahead_minutes = rng.below(30)
+  thaw_ahead_minutes = open_ahead_minutes + rng.below(90)
+  share_vials: Sharing = match rng.below(3) {
+    0 => :always
+    1 => :never
+    else => :from(any_time(edit rng, hours.setup.minute, hours.closes.minute))
+  }
+
+  call_standby_from = any_time(edit rng, hours.setup.minute, hours.closes.minute)
+  rule = Rule { name: "r", thaw_ahead_minutes, open_ahead_minutes, share_vials }
+  if rng.below(8) == 0 { rule } else { Rule { ..rule, call_standby_from } }
 }
 
 fn any_plan(edit rng: Rng) -> Plan {
@@ -476,15 +495,6 @@ fn any_plan(edit rng: Rng) -> Plan {
   last_entry = any_time(edit rng, opens.minute + 1, opens.minute + 150)
   closes = any_time(edit rng, last_entry.minute, last_entry.minute + 50)
   hours = Hours { setup, opens, last_entry, closes }
-  open_ahead_minutes = rng.below(30)
-  thaw_ahead_minutes = open_ahead_minutes + rng.below(90)
-  share_vials: Sharing = match rng.below(3) {
-    0 => :always
-    1 => :never
-    else => :from(any_time(edit rng, setup.minute, closes.minute))
-  }
-
-  call_standby_from = any_time(edit rng, setup.minute, closes.minute)
 
   Plan {
     hours,
@@ -503,9 +513,7 @@ fn any_plan(edit rng: Rng) -> Plan {
     },
     no_show_percent: rng.below(30),
     products: List.filled_by(rng.between(1, 3), _ => any_product(edit rng, hours)),
-    rules: [
-      Rule { name: "r", thaw_ahead_minutes, open_ahead_minutes, share_vials, call_standby_from },
-    ],
+    rules: [any_rule(edit rng, hours)],
   }
 }
 
@@ -516,4 +524,91 @@ test "any day in any hall keeps the rules" (seed: Int) {
     crowd = visitors.invent(plan, seed, day)
     audit(plan, crowd, hall.play(plan, plan.rules[0], crowd))
   }
+}
+
+// The auditor can only judge what happens, so the invented halls mustn't become too easy.
+test "the invented halls meet every kind of trouble" {
+  var seen = Set<Text>()
+  for day in 1..=100 {
+    var rng = random.stream(1, -day)
+    plan = any_plan(edit rng)
+    for event in hall.play(plan, plan.rules[0], visitors.invent(plan, 1, day)).events {
+      when = if event.at == plan.hours.closes.minute { "at closing" } else { "in the day" }
+      match event.action {
+        :discarded(_, discard) => seen.add("{discard.reason.name} {when}")
+        :turned_away(visitor, refusal) => seen.add("{visitor.origin.name} {refusal.name}")
+        :vaccinated(visitor, _) => seen.add("{visitor.origin.name} vaccinated")
+        else => {}
+      }
+    }
+  }
+
+  expect seen.has("expired in the day") and seen.has("unopened in the day")
+  expect seen.has("left_open at closing") and seen.has("unopened at closing")
+  for origin in ["booked", "walk_in", "standby"] {
+    for end in ["vaccinated", "gave_up", "no_dose", "closed"] { expect seen.has("{origin} {end}") }
+  }
+}
+
+fn Day.refusals(self) -> List<(Visitor, Refusal)> {
+  @events.filter_map(event => {
+    if event.action is :turned_away(visitor, why) { some((visitor, why)) } else { none }
+  })
+}
+
+fn Day.doses_discarded(self) -> Int {
+  @events.sum(event => if event.action is :discarded(_, discard) { discard.doses } else { 0 })
+}
+
+// What the report has to say of these days, from the auditor's books and the events that it passed.
+fn expected_summary(plan: Plan, crowds: [Crowd]) -> Summary {
+  var days = List<Day>(), waits = Waits {}, standby = Standby {}
+  var doses = plan.products.map(product => {
+    Doses { in_stock: crowds.size * product.vials * product.vial.doses }
+  })
+
+  for crowd in crowds {
+    day = hall.play(plan, plan.rules[0], crowd)
+    var auditor = Auditor { plan, crowd }
+    auditor.replay(day)
+    standby.called += auditor.called.size
+    for (visitor, at, _) in auditor.treated {
+      waits.people[at - visitor.arrives_at] += 1
+      doses[visitor.product].given += 1
+      doses[visitor.product].in_stock -= 1
+      if visitor.origin is :standby { standby.vaccinated += 1 }
+    }
+
+    for (product, discard) in auditor.discarded {
+      doses[product].waste.book(discard)
+      doses[product].in_stock -= discard.doses
+    }
+
+    days.push(day)
+  }
+
+  refusals = days.flat_map(day => day.refusals())
+  standby.turned_away = refusals.count(((visitor, _)) => visitor.origin is :standby)
+  Summary {
+    rule: plan.rules[0].name,
+    doses,
+    waits,
+    turned_away: TurnedAway {
+      gave_up: refusals.count(((_, why)) => why is :gave_up),
+      no_dose: refusals.count(((_, why)) => why is :no_dose),
+      closed: refusals.count(((_, why)) => why is :closed),
+      booked: refusals.count(((visitor, _)) => visitor.origin is :booked),
+    },
+    standby,
+    most_turned_away: days.map(day => day.refusals().size).max() else 0,
+    most_discarded: days.map(day => day.doses_discarded()).max() else 0,
+  }
+}
+
+test "each rule's totals are those of the same audited days" (seed: Int) {
+  var rng = random.stream(seed, 0), plan = any_plan(edit rng)
+  plan.rules.push(Rule { ..any_rule(edit rng, plan.hours), name: "other" })
+  crowds = [1, 2].map(day => visitors.invent(plan, seed, day))
+  expect summary.rehearse(plan, seed, 2)
+    == plan.rules.map(rule => expected_summary(Plan { ..plan, rules: [rule] }, crowds))
 }
