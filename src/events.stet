@@ -1,5 +1,6 @@
 // The record of a rehearsed day.
 import ./clinic { Shot }
+import ./plan { Plan }
 import ./stock { Discard, OpenVial, SealedVial, Stock }
 import ./visitors { Visitor }
 
@@ -24,3 +25,20 @@ pub data Event { at: Int, action: Action }
 
 // The events are in order, and `stocks` has each product's stock after closing.
 pub data Day { events: List<Event>, stocks: List<Stock> }
+
+// Whether a vaccination is of the visitor's own product, and is in date and has a chair and a table
+// by the plan's own numbers.
+pub spec fn keeps_to_plan(event: Event, plan: Plan) -> Bool {
+  :vaccinated(visitor, shot) = event.action else return true
+  product = plan.products.get(visitor.product) else return false
+  done_at = event.at + visitor.pace.vaccination
+  shot.at == event.at
+    and shot.done_at == done_at
+    and shot.vial.thawed_at <= shot.vial.opened_at
+    and shot.vial.opened_at + product.vial.prepare_minutes <= event.at
+    and done_at <= shot.vial.thawed_at + product.vial.keeps_thawed_minutes
+    and done_at <= shot.vial.opened_at + product.vial.keeps_open_minutes
+    and shot.table < plan.staff.vaccinators
+    and shot.chair < plan.chairs
+    and shot.chair_free_at == done_at + plan.minutes.observation
+}

@@ -1,7 +1,7 @@
 // Plays one day under one rule, a minute at a time.
 import ./clinic { Clinic }
 import ./clock { minutes_per_day }
-import ./events { Action, Day, Event, Refusal }
+import ./events { Action, Day, Event, Refusal, keeps_to_plan }
 import ./places { Places }
 import ./plan { Plan, Rule }
 import ./preparation { Outlook, neediest_product, neediest_table }
@@ -26,8 +26,23 @@ type Hall {
   stocks: List<Stock>,
   events: List<Event> = [],
 }
+  claim is_delivery(@stocks, @plan)
+  claim @clinic.chairs.free_at.size == @plan.chairs
+  claim @clinic.tables.free_at.size == @plan.staff.vaccinators
+  claim @clinic.observation == @plan.minutes.observation
+  claim every event in @events { keeps_to_plan(event, @plan) }
+
+// Whether these are the stocks that the plan delivers.
+spec fn is_delivery(stocks: [Stock], plan: Plan) -> Bool {
+  stocks.size == plan.products.size and every index, stock in stocks {
+    stock.kind == plan.products[index].vial and stock.received == plan.products[index].vials
+  }
+}
 
 pub fn play(plan: Plan, rule: Rule, crowd: Crowd) -> Day {
+  claim is_delivery(result.stocks, plan)
+  claim every event in result.events { keeps_to_plan(event, plan) }
+
   var hall = Hall {
     plan,
     rule,
@@ -62,7 +77,11 @@ pub fn play(plan: Plan, rule: Rule, crowd: Crowd) -> Day {
   Day { events: take hall.events, stocks: take hall.stocks }
 }
 
-fn Hall.record(edit self, action: Action) { @events.push(Event { at: @now, action }) }
+fn Hall.record(edit self, action: Action) {
+  proved require keeps_to_plan(Event { at: @now, action }, @plan)
+
+  @events.push(Event { at: @now, action })
+}
 
 fn Hall.record_discards(edit self, product: Size, discards: [Discard]) {
   for discard in discards { @record(:discarded(product, discard)) }
