@@ -1,6 +1,6 @@
 // The record of a rehearsed day.
 import ./clinic { Shot }
-import ./plan { Plan }
+import ./plan { Plan, VialType }
 import ./stock { Discard, OpenVial, SealedVial, Stock }
 import ./visitors { Visitor }
 
@@ -33,6 +33,7 @@ pub spec fn keeps_to_plan(event: Event, plan: Plan) -> Bool {
   product = plan.products.get(visitor.product) else return false
   done_at = event.at + visitor.pace.vaccination
   shot.at == event.at
+    and shot.kind == product.vial
     and shot.done_at == done_at
     and shot.vial.thawed_at <= shot.vial.opened_at
     and shot.vial.opened_at + product.vial.prepare_minutes <= event.at
@@ -41,4 +42,37 @@ pub spec fn keeps_to_plan(event: Event, plan: Plan) -> Bool {
     and shot.table < plan.staff.vaccinators
     and shot.chair < plan.chairs
     and shot.chair_free_at == done_at + plan.minutes.observation
+}
+
+// Whether the record shows this vial leaving the freezer so as to have thawed at `thawed_at`.
+pub spec fn shows_thawing(events: [Event], product: Int, kind: VialType, vial: SealedVial) -> Bool {
+  any event in events {
+    event.action is :thawed(which, thawed)
+      and which == product
+      and thawed.number == vial.number
+      and event.at + kind.thaw_minutes == vial.thawed_at
+  }
+}
+
+// Whether the record shows this vial being thawed and opened at the times that are written on it.
+pub spec fn shows_times(events: [Event], product: Int, kind: VialType, vial: OpenVial) -> Bool {
+  shows_thawing(events, product, kind, SealedVial {
+    number: vial.number,
+    thawed_at: vial.thawed_at,
+  })
+    and any event in events {
+      event.action is :opened(which, opened)
+        and which == product
+        and opened.number == vial.number
+        and event.at == vial.opened_at
+    }
+}
+
+// Whether every dose came from a vial whose times the record bears out.
+pub spec fn shows_times_of_shots(events: [Event]) -> Bool {
+  every event in events {
+    if event.action is :vaccinated(visitor, shot) {
+      shows_times(events, visitor.product, shot.kind, shot.vial)
+    }
+  }
 }

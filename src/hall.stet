@@ -1,7 +1,9 @@
 // Plays one day under one rule, a minute at a time.
 import ./clinic { Clinic }
 import ./clock { minutes_per_day }
-import ./events { Action, Day, Event, Refusal, keeps_to_plan }
+import ./events {
+  Action, Day, Event, Refusal, keeps_to_plan, shows_thawing, shows_times, shows_times_of_shots,
+}
 import ./places { Places }
 import ./plan { Plan, Rule }
 import ./preparation { Outlook, neediest_product, neediest_table }
@@ -31,6 +33,17 @@ type Hall {
   claim @clinic.tables.free_at.size == @plan.staff.vaccinators
   claim @clinic.observation == @plan.minutes.observation
   claim every event in @events { keeps_to_plan(event, @plan) }
+  claim every method except [record] {
+    if old is_traced(@stocks, @events) { is_traced(@stocks, @events) }
+  }
+
+// Whether the record bears out the times of every vial that's in use, or has been used.
+spec fn is_traced(stocks: [Stock], events: [Event]) -> Bool {
+  shows_times_of_shots(events) and every product, stock in stocks {
+    (every vial in stock.sealed { shows_thawing(events, product, stock.kind, vial) })
+      and every vial in stock.opened { shows_times(events, product, stock.kind, vial) }
+  }
+}
 
 // Whether these are the stocks that the plan delivers.
 spec fn is_delivery(stocks: [Stock], plan: Plan) -> Bool {
@@ -42,6 +55,7 @@ spec fn is_delivery(stocks: [Stock], plan: Plan) -> Bool {
 pub fn play(plan: Plan, rule: Rule, crowd: Crowd) -> Day {
   claim is_delivery(result.stocks, plan)
   claim every event in result.events { keeps_to_plan(event, plan) }
+  claim shows_times_of_shots(result.events)
 
   var hall = Hall {
     plan,
@@ -144,6 +158,8 @@ fn Hall.vaccinate(edit self) {
 // product isn't ready doesn't hold up those who came for another.
 fn Hall.serve(edit self, from_standby: Bool, take doses: List<Int>) {
   for guest in replace(edit @line, []) {
+    invariant if old is_traced(@stocks, @events) { is_traced(@stocks, @events) }
+
     visitor = guest.visitor
     is_next = visitor.is_standby() == from_standby and guest.is_checked_in(@now)
     if is_next and doses[visitor.product] > 0 {
@@ -194,7 +210,11 @@ fn outlooks(plan: Plan, line: [Guest], now: Int) -> List<Outlook> {
 
 fn Hall.thaw(edit self) {
   for product, outlook in outlooks(@plan, @line, @now) {
+    invariant if old is_traced(@stocks, @events) { is_traced(@stocks, @events) }
+
     for _ in 0..outlook.vials_to_thaw(@rule, @stocks[product]) {
+      invariant if old is_traced(@stocks, @events) { is_traced(@stocks, @events) }
+
       vial = @stocks[product].thaw(@now)
       @record(:thawed(product, vial))
     }
@@ -231,10 +251,14 @@ fn Hall.call_standby(edit self) {
   if not @rule.calls_at(@now) or @now < @plan.hours.opens.minute { return }
 
   for product, outlook in outlooks(@plan, @line, @now) {
+    invariant if old is_traced(@stocks, @events) { is_traced(@stocks, @events) }
+
     promised = @on_the_way.count(visitor => visitor.product == product)
       + @line.count(guest => guest.visitor.product == product and guest.visitor.is_standby())
     var spare = outlook.spare_doses(@stocks[product], promised)
     while spare > 0 {
+      invariant if old is_traced(@stocks, @events) { is_traced(@stocks, @events) }
+
       Volunteer { number, accepts, travel, pace } = @to_call[product].pop_front() else break
       @record(:called(product, number, accepts))
       if accepts {
