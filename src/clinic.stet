@@ -1,7 +1,7 @@
 // The vaccinators' tables and the observation chairs. Every dose is given here.
 import ./places { Places }
 import ./plan { Count, Positive, VialType }
-import ./stock { OpenVial, Stock, expiry, is_usable }
+import ./stock { OpenVial, Stock, expiry, has_same_times, is_usable }
 
 // One vaccination. The visitor is at the table from `at` until `done_at`. Their chair is held for
 // them from `at` too, so that nobody else can take it meanwhile.
@@ -107,6 +107,11 @@ pub fn Clinic.vaccinate(edit self, edit stock: Stock, now: Int, minutes: Int) ->
       and shot.kind == old stock.kind
       and (old stock.opened).has(shot.vial)
       and (shot.vial.table is none or shot.vial.table == shot.table)
+  }
+
+  claim stock.sealed == old stock.sealed
+  claim every vial in stock.opened {
+    any earlier in old stock.opened { has_same_times(vial, earlier) }
   }
 
   // The usable dose that expires soonest goes first.

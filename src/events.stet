@@ -76,3 +76,24 @@ pub spec fn shows_times_of_shots(events: [Event]) -> Bool {
     }
   }
 }
+
+pub spec fn shots_in(events: [Event]) -> [Shot] {
+  events.filter_map(event => if event.action is :vaccinated(_, shot) { some(shot) } else { none })
+}
+
+// Whether no chair or table is given to someone before the last person has left it.
+pub spec fn is_one_at_a_time(shots: [Shot]) -> Bool {
+  every later in 0..shots.size {
+    every earlier in 0..later {
+      (shots[earlier].chair != shots[later].chair
+          or shots[earlier].chair_free_at <= shots[later].at)
+        and (shots[earlier].table != shots[later].table
+          or shots[earlier].done_at <= shots[later].at)
+    }
+  }
+}
+
+// The doses of a product that the record shows being given.
+pub spec fn doses_given(events: [Event], product: Int) -> Int {
+  events.count(event => event.action is :vaccinated(visitor, _) and visitor.product == product)
+}

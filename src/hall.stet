@@ -2,7 +2,8 @@
 import ./clinic { Clinic }
 import ./clock { minutes_per_day }
 import ./events {
-  Action, Day, Event, Refusal, keeps_to_plan, shows_thawing, shows_times, shows_times_of_shots,
+  Action, Day, Event, Refusal, keeps_to_plan, doses_given, is_one_at_a_time, shots_in,
+  shows_thawing, shows_times, shows_times_of_shots,
 }
 import ./places { Places }
 import ./plan { Plan, Rule }
@@ -33,17 +34,17 @@ type Hall {
   claim @clinic.tables.free_at.size == @plan.staff.vaccinators
   claim @clinic.observation == @plan.minutes.observation
   claim every event in @events { keeps_to_plan(event, @plan) }
-  claim every method except [record] {
-    if old is_traced(@stocks, @events) { is_traced(@stocks, @events) }
-  }
 
-// Whether the record bears out the times of every vial that's in use, or has been used.
-spec fn is_traced(stocks: [Stock], events: [Event]) -> Bool {
-  shows_times_of_shots(events) and every product, stock in stocks {
-    (every vial in stock.sealed { shows_thawing(events, product, stock.kind, vial) })
-      and every vial in stock.opened { shows_times(events, product, stock.kind, vial) }
+  // The record agrees with the clinic and the stock, and bears out the times of every vial.
+  claim shots_in(@events) == @clinic.shots
+  claim shows_times_of_shots(@events)
+  claim every product, stock in @stocks { stock.given == doses_given(@events, product) }
+  claim every product, stock in @stocks {
+    every vial in stock.sealed { shows_thawing(@events, product, stock.kind, vial) }
   }
-}
+  claim every product, stock in @stocks {
+    every vial in stock.opened { shows_times(@events, product, stock.kind, vial) }
+  }
 
 // Whether these are the stocks that the plan delivers.
 spec fn is_delivery(stocks: [Stock], plan: Plan) -> Bool {
@@ -56,6 +57,8 @@ pub fn play(plan: Plan, rule: Rule, crowd: Crowd) -> Day {
   claim is_delivery(result.stocks, plan)
   claim every event in result.events { keeps_to_plan(event, plan) }
   claim shows_times_of_shots(result.events)
+  claim is_one_at_a_time(shots_in(result.events))
+  claim every product, stock in result.stocks { stock.given == doses_given(result.events, product) }
 
   var hall = Hall {
     plan,
@@ -91,14 +94,15 @@ pub fn play(plan: Plan, rule: Rule, crowd: Crowd) -> Day {
   Day { events: take hall.events, stocks: take hall.stocks }
 }
 
-fn Hall.record(edit self, action: Action) {
-  proved require keeps_to_plan(Event { at: @now, action }, @plan)
+// This isn't a method, since a Hall's claims don't hold between a change and its entry here.
+fn record(edit events: List<Event>, at: Int, action: Action) {
+  claim events == old events + [Event { at, action }]
 
-  @events.push(Event { at: @now, action })
+  events.push(Event { at, action })
 }
 
 fn Hall.record_discards(edit self, product: Size, discards: [Discard]) {
-  for discard in discards { @record(:discarded(product, discard)) }
+  for discard in discards { record(edit @events, @now, :discarded(product, discard)) }
 }
 
 fn Hall.discard_expired(edit self) {
@@ -126,7 +130,7 @@ fn Hall.admit(edit self) {
 
 fn Hall.join_line(edit self, visitor: Visitor) {
   @line.push(Guest { visitor })
-  @record(:arrived(visitor))
+  record(edit @events, @now, :arrived(visitor))
 }
 
 fn Hall.check_in(edit self) {
@@ -158,15 +162,14 @@ fn Hall.vaccinate(edit self) {
 // product isn't ready doesn't hold up those who came for another.
 fn Hall.serve(edit self, from_standby: Bool, take doses: List<Int>) {
   for guest in replace(edit @line, []) {
-    invariant if old is_traced(@stocks, @events) { is_traced(@stocks, @events) }
-
     visitor = guest.visitor
     is_next = visitor.is_standby() == from_standby and guest.is_checked_in(@now)
     if is_next and doses[visitor.product] > 0 {
       shot = @clinic.vaccinate(edit @stocks[visitor.product], @now, visitor.pace.vaccination)
       if shot is some(given) {
         doses[visitor.product] -= 1
-        @record(:vaccinated(visitor, given))
+        prove shows_times(@events, visitor.product, given.kind, given.vial)
+        record(edit @events, @now, :vaccinated(visitor, given))
         continue
       }
 
@@ -180,7 +183,7 @@ fn Hall.serve(edit self, from_standby: Bool, take doses: List<Int>) {
 fn Hall.send_home(edit self) {
   for guest in replace(edit @line, []) {
     if reason_to_leave(guest, @stocks[guest.visitor.product], @now) is some(refusal) {
-      @record(:turned_away(guest.visitor, refusal))
+      record(edit @events, @now, :turned_away(guest.visitor, refusal))
     } else {
       @line.push(guest)
     }
@@ -210,13 +213,9 @@ fn outlooks(plan: Plan, line: [Guest], now: Int) -> List<Outlook> {
 
 fn Hall.thaw(edit self) {
   for product, outlook in outlooks(@plan, @line, @now) {
-    invariant if old is_traced(@stocks, @events) { is_traced(@stocks, @events) }
-
     for _ in 0..outlook.vials_to_thaw(@rule, @stocks[product]) {
-      invariant if old is_traced(@stocks, @events) { is_traced(@stocks, @events) }
-
       vial = @stocks[product].thaw(@now)
-      @record(:thawed(product, vial))
+      record(edit @events, @now, :thawed(product, vial))
     }
   }
 }
@@ -242,7 +241,8 @@ fn Hall.open_vials(edit self) {
     vial = stock.open(@now, table)
     @preparers.occupy(preparer, @now, vial.ready_at(stock.kind))
     shortages[product] = if stock.can_open(@now) { shortages[product] - 1 } else { 0 }
-    @record(:opened(product, vial))
+    record(edit @events, @now, :opened(product, vial))
+    prove shows_times(@events, product, @stocks[product].kind, vial)
   }
 }
 
@@ -251,16 +251,12 @@ fn Hall.call_standby(edit self) {
   if not @rule.calls_at(@now) or @now < @plan.hours.opens.minute { return }
 
   for product, outlook in outlooks(@plan, @line, @now) {
-    invariant if old is_traced(@stocks, @events) { is_traced(@stocks, @events) }
-
     promised = @on_the_way.count(visitor => visitor.product == product)
       + @line.count(guest => guest.visitor.product == product and guest.visitor.is_standby())
     var spare = outlook.spare_doses(@stocks[product], promised)
     while spare > 0 {
-      invariant if old is_traced(@stocks, @events) { is_traced(@stocks, @events) }
-
       Volunteer { number, accepts, travel, pace } = @to_call[product].pop_front() else break
-      @record(:called(product, number, accepts))
+      record(edit @events, @now, :called(product, number, accepts))
       if accepts {
         @on_the_way.push(Visitor {
           number,
@@ -277,8 +273,14 @@ fn Hall.call_standby(edit self) {
 }
 
 fn Hall.close(edit self) {
-  for visitor in replace(edit @on_the_way, []) { @record(:turned_away(visitor, :closed)) }
-  for guest in replace(edit @line, []) { @record(:turned_away(guest.visitor, :closed)) }
+  for visitor in replace(edit @on_the_way, []) {
+    record(edit @events, @now, :turned_away(visitor, :closed))
+  }
+
+  for guest in replace(edit @line, []) {
+    record(edit @events, @now, :turned_away(guest.visitor, :closed))
+  }
+
   for product in 0..@stocks.size {
     discards = @stocks[product].close(reopening: @plan.hours.opens.minute + minutes_per_day)
     @record_discards(product, discards)
