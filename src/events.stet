@@ -97,3 +97,17 @@ pub spec fn is_one_at_a_time(shots: [Shot]) -> Bool {
 pub spec fn doses_given(events: [Event], product: Int) -> Int {
   events.count(event => event.action is :vaccinated(visitor, _) and visitor.product == product)
 }
+
+// How many times the record shows this person being vaccinated or turned away.
+pub spec fn outcomes(events: [Event], number: Int) -> Int {
+  events.count(event => {
+    event.action is :vaccinated(visitor, _) | :turned_away(visitor, _) and visitor.number == number
+  })
+}
+
+// How many times the record shows this person accepting a standby call.
+pub spec fn calls_accepted(events: [Event], number: Int) -> Int {
+  events.count(
+    event => event.action is :called(_, called, accepts) and accepts and called == number
+  )
+}

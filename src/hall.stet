@@ -2,8 +2,8 @@
 import ./clinic { Clinic }
 import ./clock { minutes_per_day }
 import ./events {
-  Action, Day, Event, Refusal, keeps_to_plan, doses_given, is_one_at_a_time, shots_in,
-  shows_thawing, shows_times, shows_times_of_shots,
+  Action, Day, Event, Refusal, keeps_to_plan, outcomes, calls_accepted, doses_given,
+  is_one_at_a_time, shots_in, shows_thawing, shows_times, shows_times_of_shots,
 }
 import ./places { Places }
 import ./plan { Plan, Rule }
@@ -46,6 +46,22 @@ type Hall {
     every vial in stock.opened { shows_times(@events, product, stock.kind, vial) }
   }
 
+  // Nobody is lost or counted twice on the way through the hall.
+  claim every method except [join_line] {
+    every number: Int { @heads(number) == old @heads(number) }
+  }
+  claim every method { @now == old @now }
+  claim every method except [admit] { @to_come == old @to_come }
+
+// How many people with this number are still to be dealt with or have been, less those called in.
+spec fn Hall.heads(self, number: Int) -> Int {
+  @to_come.items().count(visitor => visitor.number == number)
+    + @on_the_way.count(visitor => visitor.number == number)
+    + @line.count(guest => guest.visitor.number == number)
+    + outcomes(@events, number)
+    - calls_accepted(@events, number)
+}
+
 // Whether these are the stocks that the plan delivers.
 spec fn is_delivery(stocks: [Stock], plan: Plan) -> Bool {
   stocks.size == plan.products.size and every index, stock in stocks {
@@ -59,6 +75,15 @@ pub fn play(plan: Plan, rule: Rule, crowd: Crowd) -> Day {
   claim shows_times_of_shots(result.events)
   claim is_one_at_a_time(shots_in(result.events))
   claim every product, stock in result.stocks { stock.given == doses_given(result.events, product) }
+
+  // Everyone who comes is vaccinated once or turned away once, and nobody else is.
+  claim if crowd.visitors.all(visitor => visitor.arrives_at < plan.hours.closes.minute) {
+    every number: Int {
+      outcomes(result.events, number)
+        == crowd.visitors.count(visitor => visitor.number == number)
+          + calls_accepted(result.events, number)
+    }
+  }
 
   var hall = Hall {
     plan,
@@ -78,6 +103,17 @@ pub fn play(plan: Plan, rule: Rule, crowd: Crowd) -> Day {
   }
 
   while hall.now < plan.hours.closes.minute {
+    invariant every number: Int {
+      hall.heads(number) == crowd.visitors.count(visitor => visitor.number == number)
+    }
+
+    invariant every visitor in hall.to_come { crowd.visitors.has(visitor) }
+    invariant hall.now <= plan.hours.closes.minute
+    invariant if hall.now == plan.hours.closes.minute
+        and crowd.visitors.all(visitor => visitor.arrives_at < hall.now) {
+      hall.to_come.is_empty()
+    }
+
     hall.discard_expired()
     hall.share_vials()
     hall.admit()
@@ -119,11 +155,24 @@ fn Hall.share_vials(edit self) {
 }
 
 fn Hall.admit(edit self) {
+  claim if every visitor in old @to_come { visitor.arrives_at <= @now } { @to_come.is_empty() }
+  claim every visitor in @to_come { (old @to_come).items().has(visitor) }
+
   while @to_come.first() is some(next) and next.arrives_at <= @now {
+    invariant every number: Int { @heads(number) == old @heads(number) }
+
+    invariant @now == old @now and @on_the_way == old @on_the_way
+    invariant every visitor in @to_come { (old @to_come).items().has(visitor) }
+
     @join_line(@to_come.remove(0))
   }
 
-  for visitor in replace(edit @on_the_way, []) {
+  for done, visitor in replace(edit @on_the_way, []) {
+    invariant every number: Int {
+      @heads(number) + (old @on_the_way)[done..].count(each => each.number == number)
+        == old @heads(number)
+    }
+
     if visitor.arrives_at <= @now { @join_line(visitor) } else { @on_the_way.push(visitor) }
   }
 }
@@ -161,7 +210,12 @@ fn Hall.vaccinate(edit self) {
 // Serves people in order of arrival, with at most so many doses of each product. Someone whose
 // product isn't ready doesn't hold up those who came for another.
 fn Hall.serve(edit self, from_standby: Bool, take doses: List<Int>) {
-  for guest in replace(edit @line, []) {
+  for done, guest in replace(edit @line, []) {
+    invariant every number: Int {
+      @heads(number) + (old @line)[done..].count(each => each.visitor.number == number)
+        == old @heads(number)
+    }
+
     visitor = guest.visitor
     is_next = visitor.is_standby() == from_standby and guest.is_checked_in(@now)
     if is_next and doses[visitor.product] > 0 {
@@ -181,7 +235,12 @@ fn Hall.serve(edit self, from_standby: Bool, take doses: List<Int>) {
 }
 
 fn Hall.send_home(edit self) {
-  for guest in replace(edit @line, []) {
+  for done, guest in replace(edit @line, []) {
+    invariant every number: Int {
+      @heads(number) + (old @line)[done..].count(each => each.visitor.number == number)
+        == old @heads(number)
+    }
+
     if reason_to_leave(guest, @stocks[guest.visitor.product], @now) is some(refusal) {
       record(edit @events, @now, :turned_away(guest.visitor, refusal))
     } else {
@@ -213,7 +272,11 @@ fn outlooks(plan: Plan, line: [Guest], now: Int) -> List<Outlook> {
 
 fn Hall.thaw(edit self) {
   for product, outlook in outlooks(@plan, @line, @now) {
+    invariant every number: Int { @heads(number) == old @heads(number) }
+
     for _ in 0..outlook.vials_to_thaw(@rule, @stocks[product]) {
+      invariant every number: Int { @heads(number) == old @heads(number) }
+
       vial = @stocks[product].thaw(@now)
       record(edit @events, @now, :thawed(product, vial))
     }
@@ -251,10 +314,14 @@ fn Hall.call_standby(edit self) {
   if not @rule.calls_at(@now) or @now < @plan.hours.opens.minute { return }
 
   for product, outlook in outlooks(@plan, @line, @now) {
+    invariant every number: Int { @heads(number) == old @heads(number) }
+
     promised = @on_the_way.count(visitor => visitor.product == product)
       + @line.count(guest => guest.visitor.product == product and guest.visitor.is_standby())
     var spare = outlook.spare_doses(@stocks[product], promised)
     while spare > 0 {
+      invariant every each: Int { @heads(each) == old @heads(each) }
+
       Volunteer { number, accepts, travel, pace } = @to_call[product].pop_front() else break
       record(edit @events, @now, :called(product, number, accepts))
       if accepts {
@@ -273,6 +340,8 @@ fn Hall.call_standby(edit self) {
 }
 
 fn Hall.close(edit self) {
+  claim @line.is_empty() and @on_the_way.is_empty()
+
   for visitor in replace(edit @on_the_way, []) {
     record(edit @events, @now, :turned_away(visitor, :closed))
   }
