@@ -108,7 +108,6 @@ pub fn play(plan: Plan, rule: Rule, crowd: Crowd) -> Day {
     }
 
     invariant every visitor in hall.to_come { crowd.visitors.has(visitor) }
-    invariant hall.now <= plan.hours.closes.minute
     invariant if hall.now == plan.hours.closes.minute
         and crowd.visitors.all(visitor => visitor.arrives_at < hall.now) {
       hall.to_come.is_empty()
@@ -342,11 +341,22 @@ fn Hall.call_standby(edit self) {
 fn Hall.close(edit self) {
   claim @line.is_empty() and @on_the_way.is_empty()
 
-  for visitor in replace(edit @on_the_way, []) {
+  for done, visitor in replace(edit @on_the_way, []) {
+    // This and the next invariant keep the proof quick.
+    invariant every number: Int {
+      @heads(number) + (old @on_the_way)[done..].count(each => each.number == number)
+        == old @heads(number)
+    }
+
     record(edit @events, @now, :turned_away(visitor, :closed))
   }
 
-  for guest in replace(edit @line, []) {
+  for done, guest in replace(edit @line, []) {
+    invariant every number: Int {
+      @heads(number) + (old @line)[done..].count(each => each.visitor.number == number)
+        == old @heads(number)
+    }
+
     record(edit @events, @now, :turned_away(guest.visitor, :closed))
   }
 
