@@ -32,13 +32,15 @@ pub spec fn keeps_to_plan(event: Event, plan: Plan) -> Bool {
   :vaccinated(visitor, shot) = event.action else return true
   product = plan.products.get(visitor.product) else return false
   done_at = event.at + visitor.pace.vaccination
+  latest = event.at + plan.minutes.vaccination * 3 / 2  // when the longest visit would end
   shot.at == event.at
     and shot.kind == product.vial
     and shot.done_at == done_at
     and shot.vial.thawed_at <= shot.vial.opened_at
     and shot.vial.opened_at + product.vial.prepare_minutes <= event.at
-    and done_at <= shot.vial.thawed_at + product.vial.keeps_thawed_minutes
-    and done_at <= shot.vial.opened_at + product.vial.keeps_open_minutes
+    and event.at < done_at <= latest
+    and latest <= shot.vial.thawed_at + product.vial.keeps_thawed_minutes
+    and latest <= shot.vial.opened_at + product.vial.keeps_open_minutes
     and shot.table < plan.staff.vaccinators
     and shot.chair < plan.chairs
     and shot.chair_free_at == done_at + plan.minutes.observation

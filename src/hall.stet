@@ -2,8 +2,8 @@
 import ./clinic { Clinic }
 import ./clock { minutes_per_day }
 import ./events {
-  Action, Day, Event, Refusal, keeps_to_plan, outcomes, calls_accepted, doses_given,
-  is_one_at_a_time, shots_in, shows_thawing, shows_times, shows_times_of_shots,
+  Action, Day, Event, Refusal, calls_accepted, doses_given, is_one_at_a_time, keeps_to_plan,
+  outcomes, shots_in, shows_thawing, shows_times, shows_times_of_shots,
 }
 import ./places { Places }
 import ./plan { Plan, Rule }
@@ -32,6 +32,7 @@ type Hall {
   claim is_delivery(@stocks, @plan)
   claim @clinic.chairs.free_at.size == @plan.chairs
   claim @clinic.tables.free_at.size == @plan.staff.vaccinators
+  claim @clinic.longest_visit == @plan.minutes.vaccination * 3 / 2
   claim @clinic.observation == @plan.minutes.observation
   claim every event in @events { keeps_to_plan(event, @plan) }
 
@@ -70,11 +71,14 @@ spec fn is_delivery(stocks: [Stock], plan: Plan) -> Bool {
 }
 
 pub fn play(plan: Plan, rule: Rule, crowd: Crowd) -> Day {
+  // The stock's books are of the plan's delivery, and of the vaccinations that took place.
   claim is_delivery(result.stocks, plan)
+  claim every product, stock in result.stocks { stock.given == doses_given(result.events, product) }
+
+  // No dose is given after its time runs out, or without a chair that's the visitor's alone.
   claim every event in result.events { keeps_to_plan(event, plan) }
   claim shows_times_of_shots(result.events)
   claim is_one_at_a_time(shots_in(result.events))
-  claim every product, stock in result.stocks { stock.given == doses_given(result.events, product) }
 
   // Everyone who comes is vaccinated once or turned away once, and nobody else is.
   claim if crowd.visitors.all(visitor => visitor.arrives_at < plan.hours.closes.minute) {
