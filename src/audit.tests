@@ -526,6 +526,21 @@ test "any day in any hall keeps the rules" (seed: Int) {
   }
 }
 
+// Staff expect none of the bookings to be kept, and so call people in for doses that are needed.
+test "a day keeps the rules when the standby list competes with the line" (seed: Int) {
+  for day in 1..=3 {
+    var rng = random.stream(seed, -day), plan = any_plan(edit rng)
+    plan.rules[0].call_standby_from = plan.hours.opens
+    for edit product in plan.products {
+      product.standby = StandbyList { people: 30, accept_percent: 90, travel_minutes: 4 }
+    }
+
+    crowd = visitors.invent(plan, seed, day)
+    plan.no_show_percent = 100
+    audit(plan, crowd, hall.play(plan, plan.rules[0], crowd))
+  }
+}
+
 // The auditor can only judge what happens, so the invented halls mustn't become too easy.
 test "the invented halls meet every kind of trouble" {
   var seen = Set<Text>()

@@ -184,3 +184,18 @@ test "walk-ins come before the standby list, for whom no vial is opened" {
   day = play(plan, plan.rules[early], crowd)
   expect day.refusals() == [:no_dose, :no_dose] and day.stocks[0].doses_left() == 15
 }
+
+test "the standby list leaves a dose for someone who is still to be checked in" {
+  var plan = standby_plan("09:40")
+  plan.staff.check_in = each(1, 2)
+  var crowd = visitors.invent(plan, 1, 1)
+  crowd.visitors.push(Visitor { ..crowd.visitors[0], number: 8, origin: :walk_in, arrives_at: 582 })
+  day = play(plan, plan.rules[early], crowd)
+  served = day.events.filter_map(event => {
+    if event.action is :vaccinated(visitor, _) { some(visitor.number) } else { none }
+  })
+
+  // Numbers 4 and 5 were called in for the last two doses.
+  expect served == [1, 2, 3, 4, 8]
+  expect day.refusals() == [:no_dose] and day.stocks[0].doses_left() == 15
+}
