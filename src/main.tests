@@ -87,6 +87,21 @@ test "a diary tells one day" with scenarios {
   })
 }
 
+test "a diary tells of tables' own vials, calls and refusals" with scenarios {
+  list = `"standby": {"people": 1, "accept_percent": 100, "travel_minutes": 1}, "vials"`
+  rule = `"call_standby_from": "10:30", "share_vials": "never", "name": "early"`
+  with_tool(() => {
+    write_file("list.json", small_json.replace(`"vials"`, list).replace(`"name": "early"`, rule))
+    diary = run_command("list.json --diary early").stdout
+    expect diary.contains("08:50  Flu vial 1 is opened for table 1\n")
+    expect diary.contains("10:30  standby #4 is called for Flu, and accepts\n")
+
+    write_file("empty.json", small_json.replace(`"vials": 4`, `"vials": 0`))
+    expect run_command("empty.json --diary early").stdout
+      .contains("09:00  booked #1 is turned away: no dose is left\n")
+  })
+}
+
 test "a wrong option is refused" with scenarios {
   with_tool(() => {
     expect run_command(

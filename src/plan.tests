@@ -29,6 +29,19 @@ test "a mistake is reported with its place" {
     == "rules[0]: can't open further ahead than it thaws"
 }
 
+test "a plan may reach each limit, and not pass it" {
+  expect complaint(`"patience": 600`, `"patience": 1000000`) == "accepted"
+  expect complaint(`"patience": 600`, `"patience": 1000001`)
+    == "minutes.patience: must be 1 to 1000000"
+  expect complaint("08:00", each("00:00", "09:00")) == "accepted"
+  expect complaint("11:00", each("10:00", "24:00")) == "accepted"
+  expect complaint("09:30", "10:00") == "accepted"
+  expect complaint("10:00", "09:00").starts_with("hours: must be in the order")
+  expect complaint(`"from": "09:00"`, `"from": "08:59"`).starts_with("products[0].bookings[0]: ")
+  expect complaint(`"bookings": [{"from": "09:00"`, `"walk_ins": [{"from": "08:59"`)
+    .starts_with("products[0].walk_ins[0]: ")
+}
+
 test "a vial has to keep for long enough to be used" {
   expect complaint(each("180", "240"), "5") == "accepted"
   expect complaint(each("180", "240"), "4")

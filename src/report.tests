@@ -26,3 +26,21 @@ test "each figure is in its own column" {
     "r 10.0 0.4 0.6 1.5 7.5",
   ]
 }
+
+// The rules that are named for discarding the fewest, given what each of them discarded.
+fn fewest_discarded(discards: [Int]) -> Text {
+  summaries = List.filled_by(discards.size, index => {
+    Summary { rule: "r{index}", doses: [Doses { waste: Waste { expired: discards[index] } }] }
+  })
+
+  lines = render(small_plan(), summaries, 1, 100).lines()
+  named = lines.filter_map(line => line.strip_prefix("Fewest discarded:"))
+  named[0].trim()
+}
+
+test "every rule with the lowest exact total is named" {
+  expect fewest_discarded([7]) == "r0"
+  expect fewest_discarded([1001, 1000]) == "r1"
+  expect fewest_discarded([3, 4, 3]) == "r0; r2"
+  expect fewest_discarded([3, 3, 3]) == "all the same"
+}

@@ -11,6 +11,11 @@ fn busy_plan() -> Plan {
   plan
 }
 
+fn ends(values: [Int]) -> (Int, Int) {
+  sorted = values.sorted()
+  (sorted[0], sorted[sorted.size - 1])
+}
+
 test "punctual bookings are evenly spaced" {
   expect invent(small_plan(), 1, 1).visitors.map(visitor => visitor.arrives_at) == [540, 550, 560]
 }
@@ -32,6 +37,36 @@ test "visitors come in order, while the doors are open" (seed: Int) {
   }
 }
 
+test "each of a visitor's times varies from half its average to one and a half times it" {
+  var plan = busy_plan()
+  plan.minutes.check_in = 2
+  plan.minutes.patience = 20
+  plan.products[0].bookings = [wave("09:30", "09:31", 2000)]
+  plan.products[0].walk_ins = []
+  plan.minutes.early_or_late = 10
+  visitors = invent(plan, 1, 1).visitors
+  expect ends(visitors.map(visitor => visitor.pace.check_in)) == (1, 3)
+  expect ends(visitors.map(visitor => visitor.pace.vaccination)) == (3, 7)
+  expect ends(visitors.map(visitor => visitor.pace.patience)) == (10, 30)
+  expect ends(visitors.map(visitor => visitor.arrives_at)) == (560, 580)
+}
+
+test "a share of 0 or 100 percent means nobody or everybody" {
+  var plan = small_plan()
+  percent = each(0, 100)
+  plan.no_show_percent = percent
+  plan.products[0].bookings = [wave("09:00", "10:00", 1000)]
+  plan.products[0].standby = StandbyList {
+    people: 1000,
+    accept_percent: percent,
+    travel_minutes: 1,
+  }
+
+  crowd = invent(plan, 1, 1)
+  expect crowd.visitors.size == 1000 - 10 * percent
+  expect crowd.standby[0].count(volunteer => volunteer.accepts) == 10 * percent
+}
+
 test "people on standby lists have their own numbers, and the plan's averages" {
   var plan = busy_plan()
   plan.products[0].standby = StandbyList { people: 5000, accept_percent: 30, travel_minutes: 10 }
@@ -44,7 +79,7 @@ test "people on standby lists have their own numbers, and the plan's averages" {
   expect 2900 <= volunteers.count(volunteer => volunteer.accepts) <= 3100
 
   journeys = volunteers.map(volunteer => volunteer.travel)
-  expect journeys.min() == 5 and journeys.max() == 15
+  expect ends(journeys) == (5, 15)
   expect 99_000 <= journeys.sum() <= 101_000
 }
 
