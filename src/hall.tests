@@ -1,7 +1,7 @@
 // Days that were worked out by hand.
 import ./clock { ClockTime }
 import ./fixtures { clock_time, small_plan, wave }
-import ./plan { Percent, StandbyList }
+import ./plan { Percent, Product, StandbyList }
 import ./stock { Waste }
 
 const early = 0
@@ -47,6 +47,20 @@ test "one desk checks in one person at a time" {
   var plan = small_plan()
   plan.products[0].bookings = [wave("09:00", "09:01", 3)]
   expect play_rule(plan, early).shot_times() == ["09:01", "09:02", "09:03"]
+}
+
+test "someone who leaves because their product has run out doesn't keep a desk" {
+  var plan = small_plan()
+  plan.products.push(Product { ..plan.products[0], vials: 0, bookings: [] })
+  var crowd = visitors.invent(plan, 1, 1)
+
+  // They come just ahead of the booking at 09:10, and their check-in would take five minutes.
+  var unlucky = Visitor { ..crowd.visitors[0], number: 4, product: 1, arrives_at: each(549, 550) }
+  unlucky.pace.check_in = 5
+  crowd.visitors.insert(1, unlucky)
+  day = play(plan, plan.rules[early], crowd)
+  expect day.refusals() == [:no_dose]
+  expect day.shot_times() == ["09:01", "09:11", "09:21"]
 }
 
 test "a vial that expires is replaced" {
