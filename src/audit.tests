@@ -40,7 +40,6 @@ type Auditor {
   crowd: read Crowd,
   vials: List<Vial> = [],
   present: List<Waiting> = [],
-  desks_busy_until: List<Int> = [],
   arrivals: List<Visitor> = [],
   called: Set<Int> = Set(),
   on_the_way: List<Visitor> = [],
@@ -99,14 +98,13 @@ fn Auditor.has_free_chair(self, now: Int) -> Bool {
   seated < @plan.chairs
 }
 
-// The diary doesn't tell of check-in, so the auditor works the desks itself.
+// The diary doesn't tell of check-in, so the auditor works the desks itself. Nobody waits for a
+// desk unless there's someone at every one.
 fn Auditor.check_in(edit self, now: Int) {
-  @desks_busy_until.retain(minute => now < minute)
-  for edit waiting in @present {
-    if waiting.checked_in_at is none and @desks_busy_until.size < @plan.staff.check_in {
-      waiting.checked_in_at = now + waiting.visitor.pace.check_in
-      @desks_busy_until.push(now + waiting.visitor.pace.check_in)
-    }
+  while @present.find_where(each => each.checked_in_at is none) is some(next) {
+    at_desks = @present.count(each => each.checked_in_at is some(minute) and now < minute)
+    if at_desks == @plan.staff.check_in { return }
+    @present[next].checked_in_at = now + @present[next].visitor.pace.check_in
   }
 }
 
@@ -406,6 +404,8 @@ fn Auditor.replay(edit self, day: Day) {
 
       @finish(stage, now)
     }
+
+    @check_in(now)
   }
 
   for event in events {
@@ -539,6 +539,21 @@ test "a day keeps the rules when the standby list competes with the line" (seed:
     plan.no_show_percent = 100
     audit(plan, crowd, hall.play(plan, plan.rules[0], crowd))
   }
+}
+
+test "people who come for a product with no stock make no difference to anyone else" (seed: Int) {
+  var rng = random.stream(seed, 0), plan = any_plan(edit rng)
+  missing = plan.products.size
+  plan.products.push(Product { ..any_product(edit rng, plan.hours), vials: 0 })
+  crowd = visitors.invent(plan, seed, 1)
+  others = Crowd { ..crowd, visitors: crowd.visitors.filter(visitor => visitor.product != missing) }
+
+  events = hall.play(plan, plan.rules[0], crowd).events.filter(event => {
+    not (event.action is :arrived(visitor) | :turned_away(visitor, _)
+      and visitor.product == missing)
+  })
+
+  expect events == hall.play(plan, plan.rules[0], others).events
 }
 
 // The auditor can only judge what happens, so the invented halls mustn't become too easy.
