@@ -21,7 +21,7 @@
 - People are served in order of arrival, but someone whose product isn't ready doesn't hold up the others.
 - A chair is held from the moment that its visitor is called to a table. Observation may go on after closing.
 - People leave when their patience ends (but not in the middle of check-in), when their product has run out, or at closing. If the product has run out and their patience ends too, it counts as no dose.
-- A check-in that has begun holds its desk for its whole time, even if the visitor leaves because the product has run out.
+- If someone leaves a check-in desk because there's no dose for them, the next person takes it at once.
 - Staff forecast from the plan, and round up to a whole person. They don't prepare for more people than the tables and chairs could take in that time, or begin a vial that wouldn't be ready before closing.
 - For that limit, a table or a chair takes one person at once, and one more for each average turn that fits in the time, rounded up.
 - A vial counts as cover until it is discarded, so staff replace one that expires only once it has.

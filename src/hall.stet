@@ -23,7 +23,6 @@ type Hall {
   to_call: List<Deque<Volunteer>>,
   on_the_way: List<Visitor> = [],  // from the standby lists
   line: List<Guest> = [],          // in order of arrival
-  desks: Places,
   preparers: Places,
   clinic: Clinic,
   stocks: List<Stock>,
@@ -95,7 +94,6 @@ pub fn play(plan: Plan, rule: Rule, crowd: Crowd) -> Day {
     now: plan.hours.setup.minute,
     to_come: Deque.of(crowd.visitors),
     to_call: crowd.standby.map(list => Deque.of(list)),
-    desks: Places(plan.staff.check_in),
     preparers: Places(plan.staff.preparers),
     clinic: Clinic(
       plan.staff.vaccinators,
@@ -126,6 +124,7 @@ pub fn play(plan: Plan, rule: Rule, crowd: Crowd) -> Day {
     hall.thaw()
     hall.open_vials()
     hall.call_standby()
+    hall.check_in()  // Someone who was sent home may have left a desk.
     hall.now += 1
   }
 
@@ -185,13 +184,15 @@ fn Hall.join_line(edit self, visitor: Visitor) {
   record(edit @events, @now, :arrived(visitor))
 }
 
+// A desk is in use only while someone in the line is at it.
 fn Hall.check_in(edit self) {
+  var free_desks = @plan.staff.check_in - @line.count(guest => guest.is_at_desk(@now))
   for edit guest in @line {
-    if guest.checked_in_at is not none { continue }
-    desk = @desks.first_free(@now) else return
-    done_at = @now + guest.visitor.pace.check_in
-    @desks.occupy(desk, @now, done_at)
-    guest.checked_in_at = done_at
+    if free_desks == 0 { return }
+    if guest.checked_in_at is none {
+      guest.checked_in_at = @now + guest.visitor.pace.check_in
+      free_desks -= 1
+    }
   }
 }
 

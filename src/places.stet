@@ -1,4 +1,4 @@
-// A row of things that each serve one person or vial at a time: desks, preparers, tables or chairs.
+// A row of things that each serve one person or vial at a time: preparers, tables or chairs.
 import ./plan { Count }
 
 // Places are numbered from 0.
