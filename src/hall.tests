@@ -213,3 +213,18 @@ test "the standby list leaves a dose for someone who is still to be checked in" 
   expect served == [1, 2, 3, 4, 8]
   expect day.refusals() == [:no_dose] and day.stocks[0].doses_left() == 15
 }
+
+test "the standby list isn't sent home just as a vial is opened for someone else" {
+  var plan = standby_plan("09:40")
+  plan.products[0].vial.thaw_minutes = 0
+  var crowd = visitors.invent(plan, 1, 1)
+
+  // Two walk-ins take the doses that were offered. A third comes as the last of those is given.
+  for (number, arrives_at) in [(8, 581), (9, 581), (10, 583)] {
+    crowd.visitors.push(Visitor { ..crowd.visitors[0], number, origin: :walk_in, arrives_at })
+  }
+
+  day = play(plan, plan.rules[early], crowd)
+  expect day.refusals() == []
+  expect day.stocks[0].given == 10 and day.stocks[0].waste.total() == 0
+}
