@@ -23,16 +23,22 @@ data Vial {
 data Waiting { visitor: Visitor, checked_in_at: Int? = none }
 
 // The parts of a minute, in order.
-type Stage = discards | arrivals | shots | refusals | thawing | opening | calls
+type Stage = discards | arrivals | shots | refusals | thawing | opening | standby_refusals | calls
 
-table stage_of(action: Action) -> Stage {
-  :discarded(_, _)   => :discards
-  :arrived(_)        => :arrivals
-  :vaccinated(_, _)  => :shots
-  :turned_away(_, _) => :refusals
-  :thawed(_, _)      => :thawing
-  :opened(_, _)      => :opening
-  :called(_, _, _)   => :calls
+fn stage_of(action: Action) -> Stage {
+  match action {
+    :discarded(_, _) => :discards
+    :arrived(_) => :arrivals
+    :vaccinated(_, _) => :shots
+    :turned_away(visitor, _) => if visitor.origin is :standby {
+      :standby_refusals
+    } else {
+      :refusals
+    }
+    :thawed(_, _) => :thawing
+    :opened(_, _) => :opening
+    :called(_, _, _) => :calls
+  }
 }
 
 type Auditor {
@@ -130,7 +136,10 @@ fn Auditor.due_refusal(self, waiting: Waiting, now: Int) -> Refusal? {
   visitor = waiting.visitor
   if now == @plan.hours.closes.minute { return :closed }
   if @has_run_out(visitor.product) { return :no_dose }
-  if visitor.origin is :standby and @open_doses(visitor.product) == 0 { return :no_dose }
+  if visitor.origin is :standby and @open_doses(visitor.product) == 0 {
+    if @due_to_open(visitor.product, now) == 0 { return :no_dose }
+  }
+
   if waiting.checked_in_at is some(minute) and minute > now { return none }
   if visitor.arrives_at + visitor.pace.patience <= now { :gave_up } else { none }
 }
@@ -268,6 +277,13 @@ fn Auditor.is_thaw_due(self, product: Int, now: Int) -> Bool {
       < @shortage(product, now, delay, @plan.rules[0].thaw_ahead_minutes)
 }
 
+// How many more vials the rule wants open, or 0 if none has thawed.
+fn Auditor.due_to_open(self, product: Int, now: Int) -> Int {
+  if @sealed_vials(product).all(vial => now < vial.thawed_at) { return 0 }
+  delay = @plan.products[product].vial.prepare_minutes
+  @shortage(product, now, delay, @plan.rules[0].open_ahead_minutes)
+}
+
 // The product that a preparer has to take now, or none if they're all busy or have nothing to do.
 fn Auditor.next_to_open(self, now: Int) -> Int? {
   being_prepared = @vials.count(vial => {
@@ -277,11 +293,10 @@ fn Auditor.next_to_open(self, now: Int) -> Int? {
   if being_prepared >= @plan.staff.preparers { return none }
 
   var neediest: Int? = none, most = 0
-  for index, product in @plan.products {
-    if @sealed_vials(index).all(vial => now < vial.thawed_at) { continue }
-    short = @shortage(index, now, product.vial.prepare_minutes, @plan.rules[0].open_ahead_minutes)
+  for product in 0..@plan.products.size {
+    short = @due_to_open(product, now)
     if short > most {
-      neediest = index
+      neediest = product
       most = short
     }
   }
@@ -386,9 +401,12 @@ fn Auditor.finish(edit self, stage: Stage, now: Int) {
     :discards => expect @vials.all(vial => @due_discard(vial, now) is none)
     :arrivals => @check_in(now)
     :shots => expect @next_to_serve(now) is none
-    :refusals => expect @present.all(waiting => @due_refusal(waiting, now) is none)
+    :refusals => expect @present.all(waiting => {
+      waiting.visitor.origin is :standby or @due_refusal(waiting, now) is none
+    })
     :thawing => for product in 0..@plan.products.size { expect not @is_thaw_due(product, now) }
     :opening => expect @next_to_open(now) is none
+    :standby_refusals => expect @present.all(waiting => @due_refusal(waiting, now) is none)
     :calls => for product in 0..@plan.products.size { expect @next_to_call(product, now) is none }
   }
 }
@@ -410,7 +428,7 @@ fn Auditor.replay(edit self, day: Day) {
 
   for event in events {
     expect event.at == @plan.hours.closes.minute
-    expect stage_of(event.action) is :refusals | :discards
+    expect stage_of(event.action) is :refusals | :standby_refusals | :discards
     @check(event)
   }
 }
@@ -527,17 +545,37 @@ test "any day in any hall keeps the rules" (seed: Int) {
 }
 
 // Staff expect none of the bookings to be kept, and so call people in for doses that are needed.
+fn competing_day(seed: Int, day: Int) -> (Plan, Crowd) {
+  var rng = random.stream(seed, -day), plan = any_plan(edit rng)
+  plan.rules[0].call_standby_from = plan.hours.opens
+  for edit product in plan.products {
+    product.standby = StandbyList { people: 30, accept_percent: 90, travel_minutes: 4 }
+  }
+
+  crowd = visitors.invent(plan, seed, day)
+  plan.no_show_percent = 100
+  (plan, crowd)
+}
+
 test "a day keeps the rules when the standby list competes with the line" (seed: Int) {
   for day in 1..=3 {
-    var rng = random.stream(seed, -day), plan = any_plan(edit rng)
-    plan.rules[0].call_standby_from = plan.hours.opens
-    for edit product in plan.products {
-      product.standby = StandbyList { people: 30, accept_percent: 90, travel_minutes: 4 }
-    }
-
-    crowd = visitors.invent(plan, seed, day)
-    plan.no_show_percent = 100
+    (plan, crowd) = competing_day(seed, day)
     audit(plan, crowd, hall.play(plan, plan.rules[0], crowd))
+  }
+}
+
+test "nobody hears that no dose is left in a minute when one is opened or offered" (seed: Int) {
+  for day in 1..=5 {
+    (plan, crowd) = competing_day(seed, day)
+    events = hall.play(plan, plan.rules[0], crowd).events
+    for refusal in events {
+      :turned_away(visitor, :no_dose) = refusal.action else continue
+      for event in events.filter(event => event.at == refusal.at) {
+        if event.action is :opened(product, _) | :called(product, _, _) {
+          expect product != visitor.product
+        }
+      }
+    }
   }
 }
 
