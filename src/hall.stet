@@ -123,6 +123,7 @@ pub fn play(plan: Plan, rule: Rule, crowd: Crowd) -> Day {
     hall.send_home()
     hall.thaw()
     hall.open_vials()
+    hall.send_standby_home()
     hall.call_standby()
     hall.check_in()  // Someone who was sent home may have left a desk.
     hall.now += 1
@@ -239,23 +240,40 @@ fn Hall.serve(edit self, from_standby: Bool, take doses: List<Int>) {
 }
 
 fn Hall.send_home(edit self) {
+  @turn_away(from_standby: false, has_run_out: @stocks.map(stock => stock.is_empty()))
+}
+
+// No vial is opened for the standby list, but they wait for one that's due to be opened for others.
+fn Hall.send_standby_home(edit self) {
+  var has_run_out = List<Bool>()
+  for product, vials in @shortages() {
+    has_run_out.push(@stocks[product].opened.is_empty() and vials == 0)
+  }
+
+  @turn_away(from_standby: true, has_run_out)
+}
+
+// Turns away the people whose product has run out, or whose patience has.
+fn Hall.turn_away(edit self, from_standby: Bool, has_run_out: [Bool]) {
   for done, guest in replace(edit @line, []) {
     invariant every number: Int {
       @heads(number) + (old @line)[done..].count(each => each.visitor.number == number)
         == old @heads(number)
     }
 
-    if reason_to_leave(guest, @stocks[guest.visitor.product], @now) is some(refusal) {
-      record(edit @events, @now, :turned_away(guest.visitor, refusal))
+    visitor = guest.visitor
+    if visitor.is_standby() == from_standby
+        and reason_to_leave(guest, has_run_out[visitor.product], @now) is some(refusal) {
+      record(edit @events, @now, :turned_away(visitor, refusal))
     } else {
       @line.push(guest)
     }
   }
 }
 
-fn reason_to_leave(guest: Guest, stock: Stock, now: Int) -> Refusal? {
+fn reason_to_leave(guest: Guest, has_run_out: Bool, now: Int) -> Refusal? {
   visitor = guest.visitor
-  if stock.is_empty() or (visitor.is_standby() and stock.opened.is_empty()) { return :no_dose }
+  if has_run_out { return :no_dose }
   if now - visitor.arrives_at >= visitor.pace.patience and not guest.is_at_desk(now) {
     return :gave_up
   }
@@ -287,14 +305,20 @@ fn Hall.thaw(edit self) {
   }
 }
 
-// Each free preparer takes the product that is the most vials short.
-fn Hall.open_vials(edit self) {
+// How many more vials of each product the rule wants open, or 0 if none has thawed.
+fn Hall.shortages(self) -> List<Int> {
   var shortages = List<Int>()
   for product, outlook in outlooks(@plan, @line, @now) {
     stock = @stocks[product]
     shortages.push(if stock.can_open(@now) { outlook.vials_to_open(@rule, stock) } else { 0 })
   }
 
+  shortages
+}
+
+// Each free preparer takes the product that is the most vials short.
+fn Hall.open_vials(edit self) {
+  var shortages = @shortages()
   while @preparers.first_free(@now) is some(preparer) {
     product = neediest_product(shortages) else return
     edit stock = @stocks[product]
