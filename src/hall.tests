@@ -190,6 +190,20 @@ test "nobody is called for a dose that would expire first" {
   expect play_rule(plan, early).calls() == 0
 }
 
+test "doses that will expire before the next bookings are offered, though a later vial is open" {
+  var plan = standby_plan("10:00")
+  plan.hours.last_entry = clock_time("10:45")
+  plan.rules[early].open_ahead_minutes = 60
+  plan.products[0].vial.thaw_minutes = 0
+  plan.products[0].vial.keeps_open_minutes = 150
+  plan.products[0].bookings.push(wave("10:30", "10:44", 7))
+
+  // The first vial is opened at 08:00, and has two doses left. The second is opened at 09:34.
+  day = play_rule(plan, early)
+  expect day.shot_times()[3..6] == ["10:02", "10:03", "10:31"]
+  expect day.stocks[0].waste.expired == 0 and day.refusals() == []
+}
+
 test "walk-ins come before the standby list, for whom no vial is opened" {
   plan = standby_plan("09:40")
   var crowd = visitors.invent(plan, 1, 1)
