@@ -326,19 +326,21 @@ fn Auditor.next_to_call(self, product: Int, now: Int) -> Volunteer? {
   if now < max(from.minute, @plan.hours.opens.minute) { return none }
   if at_table >= @plan.hours.closes.minute { return none }
 
-  var doses = 0, last_call = now
-  for vial in @open_vials(product) {
+  waiting = @present.count(each => each.visitor.product == product)
+    + @on_the_way.count(visitor => visitor.product == product)
+
+  // Hands out the doses one by one, each to someone who would come in time for it.
+  var taken = 0, has_spare = false
+  for vial in @open_vials(product).sorted_by(vial => @expiry(vial)) {
     latest = @expiry(vial) - @plan.minutes.vaccination * 3 / 2
-    if at_table <= latest {
-      doses += vial.doses
-      last_call = max(last_call, latest)
+    if latest < at_table { continue }
+    takers = waiting + @forecast(product, now, latest)
+    for _ in 0..vial.doses {
+      if taken < takers { taken += 1 } else { has_spare = true }
     }
   }
 
-  needed = @present.count(waiting => waiting.visitor.product == product)
-    + @on_the_way.count(visitor => visitor.product == product)
-    + @forecast(product, now, last_call)
-  if doses <= needed { return none }
+  if not has_spare { return none }
   @crowd.standby[product].first_where(volunteer => not @called.has(volunteer.number))
 }
 
@@ -560,6 +562,22 @@ fn competing_day(seed: Int, day: Int) -> (Plan, Crowd) {
 test "a day keeps the rules when the standby list competes with the line" (seed: Int) {
   for day in 1..=3 {
     (plan, crowd) = competing_day(seed, day)
+    audit(plan, crowd, hall.play(plan, plan.rules[0], crowd))
+  }
+}
+
+// Vials are opened so far ahead that some expire before the people they were opened for arrive.
+test "a day keeps the rules when calls are made for vials of different ages" (seed: Int) {
+  for day in 1..=3 {
+    var rng = random.stream(seed, -day), plan = any_plan(edit rng)
+    ahead = rng.between(20, 90)
+    plan.rules[0] = Rule { ..plan.rules[0], thaw_ahead_minutes: ahead, open_ahead_minutes: ahead }
+    plan.rules[0].call_standby_from = plan.hours.opens
+    for edit product in plan.products {
+      product.standby = StandbyList { people: 60, accept_percent: 70, travel_minutes: 3 }
+    }
+
+    crowd = visitors.invent(plan, seed, day)
     audit(plan, crowd, hall.play(plan, plan.rules[0], crowd))
   }
 }
