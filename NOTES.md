@@ -28,7 +28,7 @@
 - A free preparer takes the product that is the most vials short, of those with a vial that has thawed. An unshared vial goes to the table with the fewest doses of that product. Ties go to the first product in the plan, and to the first table.
 - A vial is discarded as soon as it's too near its use-by time for a dose to be prepared and given. A plan whose vials could never be used in time is refused.
 - At closing, open vials are discarded. A thawed, sealed vial stays in stock only if it keeps until the next day's opening time.
-- Standby calls are made only while the hall is open, and only for doses that an average journey would reach in time. A call takes no time, and nobody is called twice in a day.
+- Standby calls are made only while the hall is open, and only for doses that an average journey would reach in time. A dose isn't held for people who are expected only after it expires. A call takes no time, and nobody is called twice in a day.
 - People from the standby list may enter after last entry. They're served last, and only from open doses that the rest of the line can spare. No vial is opened for them. They leave once none is open, unless a thawed one is due to be opened for others. They don't wait for one to thaw. They count as turned away if they accept and get no dose.
 - Rules are ranked by their exact totals, so one can come first where the rounded figures look the same.
 - No number in a plan may be above 1,000,000, and nor may `--days`. That keeps the arithmetic from overflowing.

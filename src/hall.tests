@@ -199,9 +199,10 @@ test "doses that will expire before the next bookings are offered, though a late
   plan.products[0].bookings.push(wave("10:30", "10:44", 7))
 
   // The first vial is opened at 08:00, and has two doses left. The second is opened at 09:34.
+  // The seven bookings need a third, at 10:02, whose spare doses go to the rest of the list.
   day = play_rule(plan, early)
-  expect day.shot_times()[3..6] == ["10:02", "10:03", "10:31"]
-  expect day.stocks[0].waste.expired == 0 and day.refusals() == []
+  expect day.shot_times()[3..8] == ["10:02", "10:03", "10:04", "10:05", "10:31"]
+  expect day.stocks[0].waste == Waste { left_open: 1 } and day.refusals() == []
 }
 
 test "walk-ins come before the standby list, for whom no vial is opened" {

@@ -142,7 +142,16 @@ pub fn Outlook.spare_doses(self, stock: Stock, promised: Int) -> Int {
 
   in_reach =
     stock.opened.filter(vial => at_table + @plan.longest_visit() <= vial.use_by(stock.kind))
-  last_use = in_reach.map(vial => vial.use_by(stock.kind)).max() else return 0
-  needed = @in_line + promised + @expected_within(last_use - @plan.longest_visit() - @now)
-  max(in_reach.sum(vial => vial.doses) - needed, 0)
+
+  // Of the doses that expire by some time, those beyond the people who come by then are spare,
+  // however many come later.
+  var doses = 0, spare = 0
+  for vial in in_reach.sorted_by(vial => vial.use_by(stock.kind)) {
+    doses += vial.doses
+    last_visit = vial.use_by(stock.kind) - @plan.longest_visit()
+    needed = @in_line + promised + @expected_within(last_visit - @now)
+    spare = max(spare, doses - needed)
+  }
+
+  spare
 }
