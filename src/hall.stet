@@ -245,6 +245,8 @@ fn Hall.send_home(edit self) {
 
 // No vial is opened for the standby list, but they wait for one that's due to be opened for others.
 fn Hall.send_standby_home(edit self) {
+  if not @line.any(guest => guest.visitor.is_standby()) { return }
+
   var has_run_out = List<Bool>()
   for product, vials in @shortages() {
     has_run_out.push(@stocks[product].opened.is_empty() and vials == 0)
