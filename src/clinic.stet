@@ -58,6 +58,14 @@ pub type Clinic {
     }
   }
 
+  // A chair or a table is only ever taken for as long as a vaccination needs it.
+  claim every chair, minute in @chairs.free_at {
+    minute == 0 or any shot in @shots { shot.chair == chair and shot.chair_free_at == minute }
+  }
+  claim every table, minute in @tables.free_at {
+    minute == 0 or any shot in @shots { shot.table == table and shot.done_at == minute }
+  }
+
   // Room isn't made by adding a chair or a table, by cutting a time short or by forgetting a shot.
   claim every method {
     @chairs.free_at.size == old @chairs.free_at.size
