@@ -100,6 +100,13 @@ pub spec fn doses_given(events: [Event], product: Int) -> Int {
   events.count(event => event.action is :vaccinated(visitor, _) and visitor.product == product)
 }
 
+// The doses of a product that the record shows being thrown away.
+pub spec fn doses_discarded(events: [Event], product: Int) -> Int {
+  events.sum(event => {
+    if event.action is :discarded(which, discard) and which == product { discard.doses } else { 0 }
+  })
+}
+
 // How many times the record shows this person being vaccinated or turned away.
 pub spec fn outcomes(events: [Event], number: Int) -> Int {
   events.count(event => {

@@ -2,8 +2,8 @@
 import ./clinic { Clinic }
 import ./clock { minutes_per_day }
 import ./events {
-  Action, Day, Event, Refusal, calls_accepted, doses_given, is_one_at_a_time, keeps_to_plan,
-  outcomes, shots_in, shows_thawing, shows_times, shows_times_of_shots,
+  Action, Day, Event, Refusal, calls_accepted, doses_discarded, doses_given, is_one_at_a_time,
+  keeps_to_plan, outcomes, shots_in, shows_thawing, shows_times, shows_times_of_shots,
 }
 import ./places { Places }
 import ./plan { Plan, Rule }
@@ -39,6 +39,7 @@ type Hall {
   claim shots_in(@events) == @clinic.shots
   claim shows_times_of_shots(@events)
   claim every product, stock in @stocks { stock.given == doses_given(@events, product) }
+  claim every product, stock in @stocks { stock.waste.total() == doses_discarded(@events, product) }
   claim every product, stock in @stocks {
     every vial in stock.sealed { shows_thawing(@events, product, stock.kind, vial) }
   }
@@ -70,9 +71,15 @@ spec fn is_delivery(stocks: [Stock], plan: Plan) -> Bool {
 }
 
 pub fn play(plan: Plan, rule: Rule, crowd: Crowd) -> Day {
-  // The stock's books are of the plan's delivery, and of the vaccinations that took place.
+  // The stock's books are of the plan's delivery, and of what the record shows.
   claim is_delivery(result.stocks, plan)
   claim every product, stock in result.stocks { stock.given == doses_given(result.events, product) }
+  claim every product, stock in result.stocks {
+    stock.waste.total() == doses_discarded(result.events, product)
+  }
+
+  // No open vial is counted as stock after closing.
+  claim every stock in result.stocks { stock.opened.is_empty() }
 
   // No dose is given after its time runs out, or without a chair that's the visitor's alone.
   claim every event in result.events { keeps_to_plan(event, plan) }
@@ -140,14 +147,29 @@ fn record(edit events: List<Event>, at: Int, action: Action) {
   events.push(Event { at, action })
 }
 
-fn Hall.record_discards(edit self, product: Size, discards: [Discard]) {
-  for discard in discards { record(edit @events, @now, :discarded(product, discard)) }
+fn record_discards(edit events: List<Event>, at: Int, product: Size, discards: [Discard]) {
+  claim events
+    == old events + discards.map(discard => Event { at, action: :discarded(product, discard) })
+  claim every which: Int {
+    doses_discarded(events, which) - doses_discarded(old events, which)
+      == if which == product { discards.sum(discard => discard.doses) } else { 0 }
+  }
+
+  // The other counts are as they were.
+  claim shots_in(events) == shots_in(old events)
+  claim every which: Int { doses_given(events, which) == doses_given(old events, which) }
+  claim every number: Int {
+    outcomes(events, number) == outcomes(old events, number)
+      and calls_accepted(events, number) == calls_accepted(old events, number)
+  }
+
+  for discard in discards { record(edit events, at, :discarded(product, discard)) }
 }
 
 fn Hall.discard_expired(edit self) {
   for product in 0..@stocks.size {
     discards = @stocks[product].discard_expired(@clinic.needed_until(@now))
-    @record_discards(product, discards)
+    record_discards(edit @events, @now, product, discards)
   }
 }
 
@@ -371,6 +393,7 @@ fn Hall.call_standby(edit self) {
 
 fn Hall.close(edit self) {
   claim @line.is_empty() and @on_the_way.is_empty()
+  claim every stock in @stocks { stock.opened.is_empty() }
 
   for done, visitor in replace(edit @on_the_way, []) {
     // This and the next invariant keep the proof quick.
@@ -393,6 +416,6 @@ fn Hall.close(edit self) {
 
   for product in 0..@stocks.size {
     discards = @stocks[product].close(reopening: @plan.hours.opens.minute + minutes_per_day)
-    @record_discards(product, discards)
+    record_discards(edit @events, @now, product, discards)
   }
 }

@@ -268,6 +268,9 @@ pub fn Stock.discard_expired(edit self, until: Int) -> List<Discard> {
   claim @waste.unopened - old @waste.unopened == (old @sealed.size - @sealed.size) * @kind.doses
   claim @waste.left_open == old @waste.left_open
 
+  // The list accounts for every dose that was thrown away.
+  claim result.sum(discard => discard.doses) == @waste.total() - old @waste.total()
+
   kind = @kind
   expired = @opened.filter(vial => vial.use_by(kind) < until)
   @opened.retain(vial => vial.use_by(kind) >= until)
@@ -286,6 +289,9 @@ pub fn Stock.close(edit self, reopening: Int) -> List<Discard> {
   claim @waste.left_open - old @waste.left_open == old @open_doses()
   claim @waste.unopened - old @waste.unopened == (old @sealed.size - @sealed.size) * @kind.doses
   claim @waste.expired == old @waste.expired
+
+  // The list accounts for every dose that was thrown away.
+  claim result.sum(discard => discard.doses) == @waste.total() - old @waste.total()
 
   left = @opened.map(vial => Discard { vial: vial.number, doses: vial.doses, reason: :left_open })
   @waste.left_open += @open_doses()
