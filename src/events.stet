@@ -26,14 +26,15 @@ pub data Event { at: Int, action: Action }
 // The events are in order, and `stocks` has each product's stock after closing.
 pub data Day { events: List<Event>, stocks: List<Stock> }
 
-// Whether a vaccination is of the visitor's own product, and is in date and has a chair and a table
-// by the plan's own numbers.
+// Whether a vaccination is of the visitor's own product, begins before closing, and is in date and
+// has a chair and a table by the plan's own numbers.
 pub spec fn keeps_to_plan(event: Event, plan: Plan) -> Bool {
   :vaccinated(visitor, shot) = event.action else return true
   product = plan.products.get(visitor.product) else return false
   done_at = event.at + visitor.pace.vaccination
   latest = event.at + plan.minutes.vaccination * 3 / 2  // when the longest visit would end
   shot.at == event.at
+    and event.at < plan.hours.closes.minute
     and shot.kind == product.vial
     and shot.done_at == done_at
     and shot.vial.thawed_at <= shot.vial.opened_at

@@ -224,6 +224,8 @@ fn Guest.is_checked_in(self, now: Int) -> Bool { @checked_in_at is some(minute) 
 
 // People from the standby list go last, and only get doses that the rest of the line can spare.
 fn Hall.vaccinate(edit self) {
+  proved require @now < @plan.hours.closes.minute
+
   @serve(from_standby: false, doses: @stocks.map(stock => stock.open_doses()))
 
   var spare = List<Int>()
@@ -237,6 +239,8 @@ fn Hall.vaccinate(edit self) {
 // Serves people in order of arrival, with at most so many doses of each product. Someone whose
 // product isn't ready doesn't hold up those who came for another.
 fn Hall.serve(edit self, from_standby: Bool, take doses: List<Int>) {
+  proved require @now < @plan.hours.closes.minute
+
   for done, guest in replace(edit @line, []) {
     invariant every number: Int {
       @heads(number) + (old @line)[done..].count(each => each.visitor.number == number)
