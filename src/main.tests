@@ -107,6 +107,8 @@ test "a wrong option is refused" with scenarios {
     expect run_command(
       each("", "plan.json --days 0", "plan.json --seed x", "plan.json --day 2")
     ).exit_code == 2
+
+    expect run_command("plan.json --day 2") == refusal("--day needs --diary (see --help)")
   })
 }
 

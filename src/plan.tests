@@ -18,7 +18,8 @@ test "a mistake is reported with its place" {
   expect complaint(`"bookings"`, `"boookings"`).starts_with("products[0].boookings: ")
   expect complaint("11:00", "11am")
     == "hours.closes: must be a time from 00:00 to 24:00, such as 09:30"
-  expect complaint("11:00", "09:59").starts_with("hours: must be in the order")
+  expect complaint("11:00", "09:59")
+    == "hours: must be in the order setup, opens, last_entry, closes, with some time to enter"
   expect complaint("09:30", "09:00") == "products[0].bookings[0]: must end after it begins"
   expect complaint("09:30", "10:01")
     == "products[0].bookings[0]: must be between opening at 09:00 and last entry at 10:00"
@@ -45,13 +46,13 @@ test "a plan may reach each limit, and not pass it" {
 test "a vial has to keep for long enough to be used" {
   expect complaint(each("180", "240"), "5") == "accepted"
   expect complaint(each("180", "240"), "4")
-    .starts_with("products[0].vial: must keep for at least 5")
+    == "products[0].vial: must keep for at least 5 minutes, thawed and open, to be prepared and given"
 }
 
 test "a plan needs a rule" {
   expect parse(json.encode(Plan { ..small_plan(), rules: [] })) fails InvalidPlan {
     place: "rules",
-    ..,
+    reason: "needs at least one entry",
   }
 }
 

@@ -32,6 +32,12 @@ PLAN
 cmp first again
 [ "$(tail -n 1 first)" != "$(tail -n 1 other)" ]
 
+# A report that can't be written isn't taken for a success.
+code=0
+"$PROGRAM" plan.json --days 1 > /dev/full 2> err || code=$?
+[ "$code" = 3 ]
+grep -q '^rehearse: the output is incomplete: ' err
+
 # The diary's last line accounts for all 60,000 doses, and its lines show each one that was given.
 "$PROGRAM" plan.json --diary mixed > diary
 set -- $(tail -n 1 diary)
