@@ -3,7 +3,10 @@
 ## Open questions
 - **What is a "usable" dose when tables don't share?** It's taken to be one that is drawn up, in date, and at a table that is free. A dose at a busy table can be passed over, even if it expires sooner.
 - **When in a visit is the dose given?** The spec doesn't say, so a dose has to stay in date until the longest possible visit to the table would end.
-- **Are doses held back for bookings?** No. Booked visitors and walk-ins stand in one line, so if stock is short, a walk-in can take the dose that a later booking needed.
+- **Are doses held back for bookings?** No. Booked visitors and walk-ins stand in one line, so if stock is short, a walk-in can take the dose that a later booking needed. With 20 Adult vials, the example turns away 31 booked people a day. Staff also stop expecting a booking once its time has passed, so the standby list can take the dose of someone who is late.
+- **Should staff replace a vial before it expires?** Now a vial counts as cover until it is discarded, so even a punctual booking can wait for a whole thaw under a rule that thaws well ahead. Replacing it early would trade waste for waits. In a trial on the example, "an hour ahead" discarded 19.2 doses a day instead of 18.3, and tied for the fewest turned away. So the answer can change which rule wins.
+- **How closely should staff judge the room that's left?** Now their estimate is generous: four chairs count as eight people over four minutes, busy chairs count as free, and each product counts the whole hall. That keeps the line moving, but opens vials for people who never get a chair. In the example with four chairs, rounding down alone cut the discards of "thaw on arrival" from 28.9 to 22.1, and changed no winner. With 20 chairs it made no difference.
+- **Should staff call the standby list into a hall that's backed up?** Now they look only at spare doses and the journey. In the example with four chairs, 9 people a day come in and are turned away, for 0.2 who are vaccinated. They could instead call only when a chair would be free in time.
 
 ## Rules that must always hold
 1. Every dose is exactly one of given, discarded or still in stock.
@@ -22,13 +25,14 @@
 - A chair is held from the moment that its visitor is called to a table. Observation may go on after closing.
 - People leave when their patience ends (but not in the middle of check-in), when their product has run out, or at closing. If the product has run out and their patience ends too, it counts as no dose.
 - If someone leaves a check-in desk because there's no dose for them, the next person takes it at once.
-- Staff forecast from the plan, and round up to a whole person. They don't prepare for more people than the tables and chairs could take in that time, or begin a vial that wouldn't be ready before closing.
-- For that limit, a table or a chair takes one person at once, and one more for each average turn that fits in the time, rounded up.
-- A vial counts as cover until it is discarded, so staff replace one that expires only once it has.
+- Staff forecast from the plan, to a thousandth of a person, and round up to a whole one. They don't prepare a product for more people than they estimate room for in that time, or begin a vial that wouldn't be ready before closing.
+- For that estimate, a table or a chair takes one person at once, and one more for each average turn that fits in the time, rounded up.
 - A free preparer takes the product that is the most vials short, of those with a vial that has thawed. An unshared vial goes to the table with the fewest doses of that product. Ties go to the first product in the plan, and to the first table.
 - A vial is discarded as soon as it's too near its use-by time for a dose to be prepared and given. A plan whose vials could never be used in time is refused.
 - At closing, open vials are discarded. A thawed, sealed vial stays in stock only if it keeps until the next day's opening time.
 - Standby calls are made only while the hall is open, and only for doses that an average journey would reach in time. A dose isn't held for people who are expected only after it expires. A call takes no time, and nobody is called twice in a day.
 - People from the standby list may enter after last entry. They're served last, and only from open doses that the rest of the line can spare. No vial is opened for them. They leave once none is open, unless a thawed one is due to be opened for others. They don't wait for one to thaw. They count as turned away if they accept and get no dose.
+- A rule's times may be outside the hall's hours. So `"4:20"` means all day, and not the afternoon.
+- A diary ignores `--days`. Only `--day` chooses its day.
 - Rules are ranked by their exact totals, so one can come first where the rounded figures look the same.
 - No number in a plan may be above 1,000,000, and nor may `--days`. That keeps the arithmetic from overflowing.

@@ -37,7 +37,8 @@ spec fn people_taken(places: Int, turn: Int, span: Int) -> Int {
   places * (1 + span.ceil_div(max(turn, 1)))
 }
 
-// The people that both the tables and the chairs could take within so many minutes.
+// A generous estimate of the people that both the tables and the chairs could take within so many
+// minutes, if they were all free and kept for one product.
 spec fn room_within(plan: Plan, now: Int, minutes: Int) -> Int {
   span = min(minutes, plan.hours.closes.minute - now)
   min(
@@ -82,7 +83,7 @@ pub fn Outlook.vials_to_thaw(self, rule: Rule, stock: Stock) -> Int {
 
   claim 0 <= result <= stock.frozen
 
-  // No vial is spoiled for people who couldn't be vaccinated.
+  // No vial is begun too late, or beyond the estimate of room.
   claim if not is_in_time or @plan.chairs == 0 { result == 0 }
   claim if rule.shares_at(@now) and result > 0 { covered - stock.kind.doses < room }
 
@@ -102,7 +103,7 @@ pub fn Outlook.vials_to_open(self, rule: Rule, stock: Stock) -> Int {
 
   claim result >= 0
 
-  // No vial is spoiled for people who couldn't be vaccinated.
+  // No vial is begun too late, or beyond the estimate of room.
   claim if not is_in_time or @plan.chairs == 0 { result == 0 }
   claim if rule.shares_at(@now) and result > 0 { covered - stock.kind.doses < room }
 

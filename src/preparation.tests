@@ -42,7 +42,7 @@ test "a vial that is thawing counts as cover" {
 test "vials aren't opened for the back of a long line" {
   plan = small_plan()
 
-  // Four chairs seat eight people by the time that a vial is ready.
+  // Four chairs count as eight people by the time that a vial is ready, since turns round up.
   expect outlook_at(plan, "09:00", 500).vials_to_open(plan.rules[1], full_stock(plan)) == 2
 }
 
@@ -67,7 +67,7 @@ test "the tables or the chairs limit what is prepared, whichever take fewer peop
   expect outlook.vials_to_thaw(plan.rules[1], full_stock(plan)) == to_thaw
 }
 
-test "nothing is prepared for people who could only be seated after closing" {
+test "the estimate of room counts only the time until closing" {
   var plan = small_plan()
   plan.rules[0].open_ahead_minutes = 60
   plan.products[0].vial.doses = 1
