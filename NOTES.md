@@ -1,12 +1,7 @@
 # Notes
 
 ## Open questions
-- **What is a "usable" dose when tables don't share?** It's taken to be one that is drawn up, in date, and at a table that is free. A dose at a busy table can be passed over, even if it expires sooner.
-- **When in a visit is the dose given?** The spec doesn't say, so a dose has to stay in date until the longest possible visit to the table would end.
-- **Are doses held back for bookings?** No. Booked visitors and walk-ins stand in one line, so if stock is short, a walk-in can take the dose that a later booking needed. With 20 Adult vials, the example turns away 31 booked people a day. Staff also stop expecting a booking once its time has passed, so the standby list can take the dose of someone who is late.
-- **Should staff replace a vial before it expires?** Now a vial counts as cover until it is discarded, so even a punctual booking can wait for a whole thaw under a rule that thaws well ahead. Replacing it early would trade waste for waits. In a trial on the example, "an hour ahead" discarded 19.2 doses a day instead of 18.3, and tied for the fewest turned away. So the answer can change which rule wins.
-- **How closely should staff judge the room that's left?** Now their estimate is generous: four chairs count as eight people over four minutes, busy chairs count as free, and each product counts the whole hall. That keeps the line moving, but opens vials for people who never get a chair. In the example with four chairs, rounding down alone cut the discards of "thaw on arrival" from 28.9 to 22.1, and changed no winner. With 20 chairs it made no difference.
-- **Should staff call the standby list into a hall that's backed up?** Now they look only at spare doses and the journey. In the example with four chairs, 9 people a day come in and are turned away, for 0.2 who are vaccinated. They could instead call only when a chair would be free in time.
+None.
 
 ## Rules that must always hold
 1. Every dose is exactly one of given, discarded or still in stock.
@@ -15,6 +10,7 @@
 4. Nobody is vaccinated unless an observation chair is available, and no chair holds two people.
 5. Everyone who comes is either vaccinated once or counted as turned away.
 6. The comparison is fair: every rule meets the same visitors, and a seed always gives the same report.
+7. Nobody is called from a standby list while those in line and on their way would fill the chairs.
 
 ## Other rules
 - Each day starts afresh with the plan's whole stock in the freezer. A day can't run past midnight.
@@ -22,17 +18,22 @@
 - A time that's called an average varies evenly from half to one and a half times that, in whole minutes.
 - Booked visitors who are early or late still come between opening and last entry.
 - People are served in order of arrival, but someone whose product isn't ready doesn't hold up the others.
+- Doses aren't held for bookings. Booked visitors and walk-ins stand in one line, so if stock is short, a walk-in can take the dose that a later booking needed. Staff stop expecting a booking once its time has passed, so the standby list can take the dose of someone who is late.
+- A dose is usable if it's drawn up, in date, and shared or at a free table. So a dose at a busy table may be passed over, even if it expires sooner.
+- A dose must stay in date until the longest possible visit to the table would end.
 - A chair is held from the moment that its visitor is called to a table. Observation may go on after closing.
 - People leave when their patience ends (but not in the middle of check-in), when their product has run out, or at closing. If the product has run out and their patience ends too, it counts as no dose.
 - If someone leaves a check-in desk because there's no dose for them, the next person takes it at once.
 - Staff forecast from the plan, to a thousandth of a person, and round up to a whole one. They don't prepare a product for more people than they estimate room for in that time, or begin a vial that wouldn't be ready before closing.
-- For that estimate, a table or a chair takes one person at once, and one more for each average turn that fits in the time, rounded up.
+- For that estimate, a table or a chair takes one person at once, and one more for each average turn that fits in the time, rounded up. It's meant to be generous: busy chairs count as free, and each product counts the whole hall.
 - A free preparer takes the product that is the most vials short, of those with a vial that has thawed. An unshared vial goes to the table with the fewest doses of that product. Ties go to the first product in the plan, and to the first table.
 - A vial is discarded as soon as it's too near its use-by time for a dose to be prepared and given. A plan whose vials could never be used in time is refused.
 - At closing, open vials are discarded. A thawed, sealed vial stays in stock only if it keeps until the next day's opening time.
 - Standby calls are made only while the hall is open, and only for doses that an average journey would reach in time. A dose isn't held for people who are expected only after it expires. A call takes no time, and nobody is called twice in a day.
+- Each call is made only while the people in line, plus those on their way from a list, are fewer than the plan's chairs, busy or not. Every product counts. The line is everyone who has arrived and has neither reached a table nor left, standby included.
+- Lists are called in the plan's order of products. Someone who declines takes no room. Someone who can't be called yet keeps their place, and calls resume in the first minute with room.
 - People from the standby list may enter after last entry. They're served last, and only from open doses that the rest of the line can spare. No vial is opened for them. They leave once none is open, unless a thawed one is due to be opened for others. They don't wait for one to thaw. They count as turned away if they accept and get no dose.
-- A rule's times may be outside the hall's hours. So `"4:20"` means all day, and not the afternoon.
+- A plan is refused if a rule's `call_standby_from`, or its time for `share_vials`, is before `setup` or after `closes`. Those two times themselves are allowed.
 - A diary ignores `--days`. Only `--day` chooses its day.
 - Rules are ranked by their exact totals, so one can come first where the rounded figures look the same.
 - No number in a plan may be above 1,000,000, and nor may `--days`. That keeps the arithmetic from overflowing.
