@@ -1,6 +1,8 @@
 // These tests run the real main on a simulated machine.
+import json
 import server/scenarios { CommandResult, run_command, write_file }
-import ./fixtures { small_json }
+import ./clock { ClockTime }
+import ./fixtures { small_json, small_plan, clock_time, wave }
 
 fn with_tool(scene: fn()) {
   scenarios.run(main, autostart: false, files: [("plan.json", small_json)], scene)
@@ -100,6 +102,45 @@ test "a diary tells of tables' own vials, calls and refusals" with scenarios {
     expect run_command("empty.json --diary early").stdout
       .contains("09:00  booked #1 is turned away: no dose is left\n")
   })
+}
+
+// One table, and a vial that's good for an hour once it's open. One person is booked at each time.
+fn booked_at(times: [Str]) -> Plan {
+  var hall_plan = small_plan()
+  hall_plan.hours.last_entry = clock_time("10:30")
+  hall_plan.staff.vaccinators = 1
+  hall_plan.products[0].vial.keeps_thawed_minutes = 600
+  hall_plan.products[0].vial.keeps_open_minutes = 60
+  hall_plan.products[0].bookings = times.map(time => {
+    wave(time, "{ClockTime { minute: clock_time(time).minute + 1 }}", 1)
+  })
+
+  hall_plan
+}
+
+fn expect_diary(hall_plan: Plan, lines: Str) {
+  with_tool(() => {
+    write_file("plan.json", json.encode(hall_plan))
+    expect run_command("plan.json --diary early") == CommandResult { stdout: "{lines}\n" }
+  })
+}
+
+test "a punctual booking doesn't wait for a thaw when the open vial expires" with scenarios {
+  var hall_plan = booked_at(["09:00", "10:00"])
+  hall_plan.minutes.patience = 10
+  expect_diary(hall_plan, """
+    08:00  Flu vial 1 is taken out to thaw
+    08:50  Flu vial 1 is opened for all tables
+    09:00  booked #1 arrives for Flu
+    09:01  booked #1 is vaccinated from Flu vial 1 after 1 min: table 1, chair 1
+    09:16  Flu vial 2 is taken out to thaw
+    09:50  Flu vial 1 is discarded with 4 doses: expired
+    09:50  Flu vial 2 is opened for all tables
+    10:00  booked #2 arrives for Flu
+    10:01  booked #2 is vaccinated from Flu vial 2 after 1 min: table 1, chair 1
+    10:50  Flu vial 2 is discarded with 4 doses: expired
+    Flu: 2 given, 8 discarded, 10 in stock
+    """)
 }
 
 test "a wrong option is refused" with scenarios {
