@@ -4,6 +4,7 @@ import random { Rng }
 import ./clinic { Shot }
 import ./clock { ClockTime }
 import ./events { Action, Day, Event, Refusal }
+import ./fixtures { clock_time }
 import ./hall
 import ./plan { Durations, Hours, Plan, Product, Rule, Sharing, Staff, StandbyList, VialType, Wave }
 import ./stock { Discard, OpenVial, Reason, Waste }
@@ -248,14 +249,19 @@ fn Auditor.doses_by_table(self, product: Int) -> List<Int> {
   })
 }
 
-// How many more vials the rule wants open, for a step that takes `delay` and looks so far `ahead`.
-fn Auditor.shortage(self, product: Int, now: Int, delay: Int, ahead: Int) -> Int {
-  if now + delay >= @plan.hours.closes.minute { return 0 }
-  span = min(delay + ahead, @plan.hours.closes.minute - now)
+// The staff's estimate of how many people the hall could take within so many minutes.
+fn Auditor.room(self, now: Int, minutes: Int) -> Int {
+  span = min(minutes, @plan.hours.closes.minute - now)
   visit = @plan.minutes.vaccination
   by_tables = @plan.staff.vaccinators * (span.ceil_div(visit) + 1)
   by_chairs = @plan.chairs * (span.ceil_div(visit + @plan.minutes.observation) + 1)
-  people = min(@in_line(product) + @forecast(product, now, now + ahead), min(by_tables, by_chairs))
+  min(by_tables, by_chairs)
+}
+
+// How many more vials the rule wants open, for a step that takes `delay` and looks so far `ahead`.
+fn Auditor.shortage(self, product: Int, now: Int, delay: Int, ahead: Int) -> Int {
+  if now + delay >= @plan.hours.closes.minute { return 0 }
+  people = min(@in_line(product) + @forecast(product, now, now + ahead), @room(now, delay + ahead))
 
   var vials = 0
   while @open_doses(product) + vials * @plan.products[product].vial.doses < people { vials += 1 }
@@ -269,19 +275,43 @@ fn Auditor.sealed_vials(self, product: Int) -> List<Vial> {
   @vials.filter(vial => vial.product == product and vial.opened_at is none and vial.doses > 0)
 }
 
+fn Auditor.last_minute(self, vial: Vial) -> Int {
+  @expiry(vial) - @plan.minutes.vaccination * 3 / 2
+}
+
+// The most new vials that any one of these calls for, because it's ending.
+fn Auditor.replacements(self, vials: [Vial], now: Int, delay: Int, ahead: Int) -> Int {
+  if now + delay >= @plan.hours.closes.minute { return 0 }
+
+  var wanted = 0
+  for vial in vials {
+    last = @last_minute(vial)
+    if now + delay <= last { continue }
+    too_late = @forecast(vial.product, max(now, last - @plan.minutes.check_in), now + ahead)
+    people = min(too_late, @room(now, delay + ahead))
+    doses = vials.filter(other => @last_minute(other) > last).sum(other => other.doses)
+    while doses + wanted * @plan.products[vial.product].vial.doses < people { wanted += 1 }
+  }
+
+  wanted
+}
+
 fn Auditor.is_thaw_due(self, product: Int, now: Int) -> Bool {
   Product { vials, vial, .. } = @plan.products[product]
   delay = vial.thaw_minutes + vial.prepare_minutes
+  ahead = @plan.rules[0].thaw_ahead_minutes
+  sealed = @sealed_vials(product)
   @vials.count(each => each.product == product) < vials
-    and @sealed_vials(product).size
-      < @shortage(product, now, delay, @plan.rules[0].thaw_ahead_minutes)
+    and (sealed.size < @shortage(product, now, delay, ahead)
+      or @replacements(@open_vials(product) + sealed, now, delay, ahead) > 0)
 }
 
 // How many more vials the rule wants open, or 0 if none has thawed.
 fn Auditor.due_to_open(self, product: Int, now: Int) -> Int {
   if @sealed_vials(product).all(vial => now < vial.thawed_at) { return 0 }
   delay = @plan.products[product].vial.prepare_minutes
-  @shortage(product, now, delay, @plan.rules[0].open_ahead_minutes)
+  ahead = @plan.rules[0].open_ahead_minutes
+  max(@shortage(product, now, delay, ahead), @replacements(@open_vials(product), now, delay, ahead))
 }
 
 // The product that a preparer has to take now, or none if they're all busy or have nothing to do.
@@ -579,6 +609,48 @@ test "a day keeps the rules when calls are made for vials of different ages" (se
 
     crowd = visitors.invent(plan, seed, day)
     audit(plan, crowd, hall.play(plan, plan.rules[0], crowd))
+  }
+}
+
+// Everyone keeps their booking to the minute, nothing is scarce, and the rule looks far enough
+// ahead. Staff can see each expiry coming, since an open vial outlasts the making of another, and
+// preparing takes longer than check-in.
+fn unhurried_plan(edit rng: Rng) -> Plan {
+  var plan = any_plan(edit rng)
+  plan.hours = Hours {
+    setup: clock_time("08:30"),
+    opens: clock_time("09:00"),
+    last_entry: clock_time("12:20"),
+    closes: clock_time("12:30"),
+  }
+
+  plan.staff = Staff { check_in: 40, preparers: 40, vaccinators: 40 }
+  plan.chairs = 40
+  plan.minutes = Durations { ..plan.minutes, check_in: 1, early_or_late: 0 }
+  plan.no_show_percent = 0
+
+  var vial = plan.products[0].vial
+  vial.prepare_minutes = rng.between(2, 6)
+  delay = vial.thaw_minutes + vial.prepare_minutes
+  vial.keeps_open_minutes = delay + plan.minutes.vaccination * 3 / 2 + rng.between(1, 60)
+  plan.products = [
+    Product { name: "p", vials: 10_000, vial, bookings: any_waves(edit rng, plan.hours) },
+  ]
+
+  open_ahead_minutes = vial.prepare_minutes + rng.below(30)
+  thaw_ahead_minutes = max(delay, open_ahead_minutes) + rng.below(60)
+  plan.rules = [Rule { name: "r", thaw_ahead_minutes, open_ahead_minutes }]
+  plan
+}
+
+test "in an unhurried hall, a punctual booking waits only for check-in" (seed: Int) {
+  for day in 1..=5 {
+    var rng = random.stream(seed, -day)
+    plan = unhurried_plan(edit rng)
+    for event in hall.play(plan, plan.rules[0], visitors.invent(plan, seed, day)).events {
+      expect event.action is not :turned_away(_, _)
+      if event.action is :vaccinated(visitor, _) { expect event.at == visitor.arrives_at + 1 }
+    }
   }
 }
 
