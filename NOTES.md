@@ -11,6 +11,7 @@ None.
 5. Everyone who comes is either vaccinated once or counted as turned away.
 6. The comparison is fair: every rule meets the same visitors, and a seed always gives the same report.
 7. Nobody is called from a standby list while those in line and on their way would fill the chairs.
+8. Replacing a vial never cuts its life short. It stays in use until its time runs out.
 
 ## Other rules
 - Each day starts afresh with the plan's whole stock in the freezer. A day can't run past midnight.
@@ -26,6 +27,11 @@ None.
 - If someone leaves a check-in desk because there's no dose for them, the next person takes it at once.
 - Staff forecast from the plan, to a thousandth of a person, and round up to a whole one. They don't prepare a product for more people than they estimate room for in that time, or begin a vial that wouldn't be ready before closing.
 - For that estimate, a table or a chair takes one person at once, and one more for each average turn that fits in the time, rounded up. It's meant to be generous: busy chairs count as free, and each product counts the whole hall.
+- A vial's last minute is the last at which one of its doses could begin. A sealed vial, even one that's still thawing, goes by its thawed use-by time alone.
+- A vial is ending once a replacement begun now would be ready only after its last minute. A replacement takes the thawing and preparing times when staff decide on thawing, and the preparing time when they decide on opening.
+- For each ending vial, staff count the people still expected, within the rule's time ahead for that step, who'd finish an average check-in after its last minute. That's rounded up and limited by the estimate of room. People who are already in line aren't counted here.
+- Staff want doses for those people in that product's vials with a later last minute: open ones when opening, and open or sealed ones when thawing. Older vials don't count against the estimate of room here. Replacing goes by doses alone, whether or not tables share.
+- A product is short by the most vials that any one ending vial calls for, or that the line and the forecast do with every vial counted. These aren't added together.
 - A free preparer takes the product that is the most vials short, of those with a vial that has thawed. An unshared vial goes to the table with the fewest doses of that product. Ties go to the first product in the plan, and to the first table.
 - A vial is discarded as soon as it's too near its use-by time for a dose to be prepared and given. A plan whose vials could never be used in time is refused.
 - At closing, open vials are discarded. A thawed, sealed vial stays in stock only if it keeps until the next day's opening time.

@@ -67,7 +67,9 @@ test "a vial that expires is replaced" {
   var plan = small_plan()
   plan.products[0].vial.keeps_open_minutes = 22  // It's opened at 08:50.
   day = play_rule(plan, early)
-  expect day.shot_times() == ["09:01", "09:11", "09:46"]
+
+  // The next is taken out at 08:51, as soon as staff see that the last booking will need it.
+  expect day.shot_times() == ["09:01", "09:11", "09:25"]
   expect day.stocks[0].waste == Waste { expired: 7 }
 }
 

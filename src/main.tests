@@ -143,6 +143,57 @@ test "a punctual booking doesn't wait for a thaw when the open vial expires" wit
     """)
 }
 
+test "a vial stays in use to its last minute, beside its replacement" with scenarios {
+  hall_plan = booked_at(["09:00", "09:48", "09:49"])
+  expect_diary(hall_plan, """
+    08:00  Flu vial 1 is taken out to thaw
+    08:50  Flu vial 1 is opened for all tables
+    09:00  booked #1 arrives for Flu
+    09:01  booked #1 is vaccinated from Flu vial 1 after 1 min: table 1, chair 1
+    09:16  Flu vial 2 is taken out to thaw
+    09:46  Flu vial 2 is opened for all tables
+    09:48  booked #2 arrives for Flu
+    09:49  booked #3 arrives for Flu
+    09:49  booked #2 is vaccinated from Flu vial 1 after 1 min: table 1, chair 1
+    09:50  Flu vial 1 is discarded with 3 doses: expired
+    09:50  booked #3 is vaccinated from Flu vial 2 after 1 min: table 1, chair 2
+    10:46  Flu vial 2 is discarded with 4 doses: expired
+    Flu: 3 given, 7 discarded, 10 in stock
+    """)
+}
+
+test "a vial isn't replaced for someone who will be just in time for it" with scenarios {
+  var hall_plan = booked_at(["09:00", "09:48"])
+  hall_plan.rules[0].share_vials = :from(hall_plan.hours.setup)
+  hall_plan.rules[0].call_standby_from = hall_plan.hours.closes
+  expect_diary(hall_plan, """
+    08:00  Flu vial 1 is taken out to thaw
+    08:50  Flu vial 1 is opened for all tables
+    09:00  booked #1 arrives for Flu
+    09:01  booked #1 is vaccinated from Flu vial 1 after 1 min: table 1, chair 1
+    09:48  booked #2 arrives for Flu
+    09:49  booked #2 is vaccinated from Flu vial 1 after 1 min: table 1, chair 1
+    09:50  Flu vial 1 is discarded with 3 doses: expired
+    Flu: 2 given, 3 discarded, 15 in stock
+    """)
+}
+
+test "a sealed vial is replaced too" with scenarios {
+  var hall_plan = booked_at(["09:45"])
+  hall_plan.products[0].vial.keeps_thawed_minutes = 60
+  hall_plan.rules[0].thaw_ahead_minutes = 120
+  expect_diary(hall_plan, """
+    08:00  Flu vial 1 is taken out to thaw
+    08:56  Flu vial 2 is taken out to thaw
+    09:26  Flu vial 1 is discarded with 5 doses: thawed but unopened
+    09:35  Flu vial 2 is opened for all tables
+    09:45  booked #1 arrives for Flu
+    09:46  booked #1 is vaccinated from Flu vial 2 after 1 min: table 1, chair 1
+    10:26  Flu vial 2 is discarded with 4 doses: expired
+    Flu: 1 given, 9 discarded, 10 in stock
+    """)
+}
+
 test "a wrong option is refused" with scenarios {
   with_tool(() => {
     expect run_command(

@@ -1,4 +1,5 @@
 import ./fixtures { clock_time, small_plan, wave }
+import ./plan { Count }
 
 fn outlook_at(plan: Plan, time: Str, in_line: Int = 0) -> Outlook {
   Outlook { plan, product: plan.products[0], now: clock_time(time).minute, in_line }
@@ -81,4 +82,57 @@ test "nothing is begun that would be ready only at closing" {
   expect outlook_at(plan, "10:26", 1).vials_to_thaw(plan.rules[1], stock) == 0
   expect outlook_at(plan, "10:55", 1).vials_to_open(plan.rules[1], stock) == 1
   expect outlook_at(plan, "10:56", 1).vials_to_open(plan.rules[1], stock) == 0
+}
+
+// The small plan, with so many people booked at 10:00, and vials that keep an hour once open.
+fn rush_plan(people: Count) -> Plan {
+  var plan = small_plan()
+  plan.hours.last_entry = clock_time("10:01")
+  plan.products[0].vials = 20
+  plan.products[0].vial.keeps_open_minutes = 60
+  plan.products[0].bookings = [wave("10:00", "10:01", people)]
+  plan
+}
+
+fn opened_at(plan: Plan, times: [Str]) -> Stock {
+  var stock = full_stock(plan)
+  for time in times {
+    _ = stock.thaw(480)
+    _ = stock.open(clock_time(time).minute)
+  }
+
+  stock
+}
+
+test "what ending vials and the line call for isn't added together" {
+  plan = rush_plan(6)
+  stock = opened_at(plan, ["08:50", "08:55"])
+
+  // Each vial calls for two. With 10 in line, the usual reckoning does too, and with 15, for three.
+  (in_line, vials) = each((0, 2), (10, 2), (15, 3))
+  expect outlook_at(plan, "09:40", in_line).vials_to_thaw(plan.rules[0], stock) == vials
+}
+
+test "a vial that lasts longer is cover for an ending one, until it's ending too" {
+  plan = rush_plan(5)
+  stock = opened_at(plan, ["08:50", "09:00"])
+  expect outlook_at(plan, "09:25").vials_to_thaw(plan.rules[0], stock) == 0
+  expect outlook_at(plan, "09:26").vials_to_thaw(plan.rules[0], stock) == 1
+}
+
+test "replacements keep to the estimate of room, in which ending vials don't count" {
+  plan = rush_plan(100)
+
+  // Four chairs count as eight people, and the ending vials hold ten doses.
+  stock = opened_at(plan, ["08:58", "08:58"])
+  expect outlook_at(plan, "09:53").vials_to_open(plan.rules[0], stock) == 0
+  expect outlook_at(plan, "09:54").vials_to_open(plan.rules[0], stock) == 2
+}
+
+test "no replacement is begun that would be ready only at closing" {
+  var plan = rush_plan(1)
+  stock = opened_at(plan, ["08:50"])
+  (closes, vials) = each(("10:15", 1), ("10:14", 0))
+  plan.hours.closes = clock_time(closes)
+  expect outlook_at(plan, "09:40").vials_to_thaw(plan.rules[0], stock) == vials
 }
