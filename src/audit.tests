@@ -348,13 +348,14 @@ fn Auditor.check_opening(edit self, now: Int, product: Int, opened: OpenVial) {
   vial.table = opened.table
 }
 
-// Who has to be called now for this product, or none if there's no dose to spare for them.
+// Who has to be called now for this product, or none if there's no room or no dose for them.
 fn Auditor.next_to_call(self, product: Int, now: Int) -> Volunteer? {
   from = try @plan.rules[0].call_standby_from
   list = try @plan.products[product].standby
   at_table = now + list.travel_minutes + @plan.minutes.check_in
   if now < max(from.minute, @plan.hours.opens.minute) { return none }
   if at_table >= @plan.hours.closes.minute { return none }
+  if @present.size + @on_the_way.size >= @plan.chairs { return none }
 
   waiting = @present.count(each => each.visitor.product == product)
     + @on_the_way.count(visitor => visitor.product == product)
@@ -377,6 +378,7 @@ fn Auditor.next_to_call(self, product: Int, now: Int) -> Volunteer? {
 fn Auditor.check_call(edit self, now: Int, product: Size, number: Int, accepts: Bool) {
   expect @plan.rules[0].call_standby_from is some(time) and time.minute <= now
   expect not @called.has(number)
+  expect every earlier in 0..product { @next_to_call(earlier, now) is none }
 
   volunteer = @next_to_call(product, now) else panic("no call is due")
   expect volunteer.number == number and volunteer.accepts == accepts

@@ -365,7 +365,10 @@ fn Hall.open_vials(edit self) {
   }
 }
 
-// Calls down each list until someone is coming for every spare dose.
+// Whether the people in line and on their way, for any product, would leave a chair over.
+fn Hall.has_room(self) -> Bool { @line.size + @on_the_way.size < @plan.chairs }
+
+// Calls down each list until someone is coming for every spare dose, or there's no more room.
 fn Hall.call_standby(edit self) {
   if not @rule.calls_at(@now) or @now < @plan.hours.opens.minute { return }
 
@@ -375,7 +378,7 @@ fn Hall.call_standby(edit self) {
     promised = @on_the_way.count(visitor => visitor.product == product)
       + @line.count(guest => guest.visitor.product == product and guest.visitor.is_standby())
     var spare = outlook.spare_doses(@stocks[product], promised)
-    while spare > 0 {
+    while spare > 0 and @has_room() {
       invariant every each: Int { @heads(each) == old @heads(each) }
 
       Volunteer { number, accepts, travel, pace } = @to_call[product].pop_front() else break

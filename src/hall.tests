@@ -179,6 +179,17 @@ test "everyone on the list is called once, if they all decline" {
   expect day.calls() == 4 and day.stocks[0].waste == Waste { left_open: 2 }
 }
 
+test "someone who declines takes no room" {
+  plan = Plan { ..standby_plan("10:30"), chairs: 1 }
+  var crowd = visitors.invent(plan, 1, 1)
+  crowd.standby[0][0].accepts = false
+  calls =
+    play(plan, plan.rules[early], crowd).events.filter(event => event.action is :called(_, _, _))
+
+  // The third is called as the second reaches a table.
+  expect calls.map(event => event.time()) == ["10:30", "10:30", "10:32"]
+}
+
 test "nobody is called who couldn't be at a table before closing" {
   expect play_rule(standby_plan("10:57"), early).calls() == 2
   expect play_rule(standby_plan("10:58"), early).calls() == 0

@@ -3,6 +3,7 @@ import json
 import server/scenarios { CommandResult, run_command, write_file }
 import ./clock { ClockTime }
 import ./fixtures { small_json, small_plan, clock_time, wave }
+import ./plan { Count, Product, StandbyList }
 
 fn with_tool(scene: fn()) {
   scenarios.run(main, autostart: false, files: [("plan.json", small_json)], scene)
@@ -191,6 +192,67 @@ test "a sealed vial is replaced too" with scenarios {
     09:46  booked #1 is vaccinated from Flu vial 2 after 1 min: table 1, chair 1
     10:26  Flu vial 2 is discarded with 4 doses: expired
     Flu: 1 given, 9 discarded, 10 in stock
+    """)
+}
+
+// One booking leaves four doses over, for a list of people who live a minute away.
+fn calling_into(chairs: Count, people: Count) -> Plan {
+  var hall_plan = Plan { ..booked_at(["09:00"]), chairs }
+  hall_plan.products[0].vial.keeps_open_minutes = 180
+  hall_plan.products[0].standby = StandbyList { people, accept_percent: 100, travel_minutes: 1 }
+  hall_plan.rules[0].call_standby_from = clock_time("09:10")
+  hall_plan
+}
+
+test "calls stop when the chairs would be full, and resume as soon as there's room" with scenarios {
+  hall_plan = calling_into(chairs: 2, people: 4)
+  expect_diary(hall_plan, """
+    08:00  Flu vial 1 is taken out to thaw
+    08:50  Flu vial 1 is opened for all tables
+    09:00  booked #1 arrives for Flu
+    09:01  booked #1 is vaccinated from Flu vial 1 after 1 min: table 1, chair 1
+    09:10  standby #2 is called for Flu, and accepts
+    09:10  standby #3 is called for Flu, and accepts
+    09:11  standby #2 arrives for Flu
+    09:11  standby #3 arrives for Flu
+    09:12  standby #2 is vaccinated from Flu vial 1 after 1 min: table 1, chair 2
+    09:12  standby #4 is called for Flu, and accepts
+    09:13  standby #4 arrives for Flu
+    09:17  standby #3 is vaccinated from Flu vial 1 after 6 min: table 1, chair 1
+    09:17  standby #5 is called for Flu, and accepts
+    09:18  standby #5 arrives for Flu
+    09:28  standby #4 is vaccinated from Flu vial 1 after 15 min: table 1, chair 2
+    09:33  standby #5 is vaccinated from Flu vial 1 after 15 min: table 1, chair 1
+    Flu: 5 given, 0 discarded, 15 in stock
+    """)
+}
+
+test "every product's people take room, and the first product's list is called first"
+    with scenarios {
+  var hall_plan = calling_into(chairs: 1, people: 1)
+  bookings = [wave("09:05", "09:06", 1), wave("09:06", "09:07", 1)]
+  hall_plan.products.push(Product { ..hall_plan.products[0], name: "Child", bookings })
+  expect_diary(hall_plan, """
+    08:00  Flu vial 1 is taken out to thaw
+    08:05  Child vial 1 is taken out to thaw
+    08:50  Flu vial 1 is opened for all tables
+    08:55  Child vial 1 is opened for all tables
+    09:00  booked #1 arrives for Flu
+    09:01  booked #1 is vaccinated from Flu vial 1 after 1 min: table 1, chair 1
+    09:05  booked #2 arrives for Child
+    09:06  booked #3 arrives for Child
+    09:17  booked #2 is vaccinated from Child vial 1 after 12 min: table 1, chair 1
+    09:33  booked #3 is vaccinated from Child vial 1 after 27 min: table 1, chair 1
+    09:33  standby #4 is called for Flu, and accepts
+    09:34  standby #4 arrives for Flu
+    09:49  standby #4 is vaccinated from Flu vial 1 after 15 min: table 1, chair 1
+    09:49  standby #5 is called for Child, and accepts
+    09:50  standby #5 arrives for Child
+    10:05  standby #5 is vaccinated from Child vial 1 after 15 min: table 1, chair 1
+    11:00  Flu vial 1 is discarded with 3 doses: left open at closing
+    11:00  Child vial 1 is discarded with 2 doses: left open at closing
+    Flu: 2 given, 3 discarded, 15 in stock
+    Child: 3 given, 2 discarded, 15 in stock
     """)
 }
 
