@@ -121,3 +121,20 @@ pub spec fn calls_accepted(events: [Event], number: Int) -> Int {
     event => event.action is :called(_, called, accepts) and accepts and called == number
   )
 }
+
+// The people whom the record shows to be in line, or on their way from a standby list.
+pub spec fn people_waiting(events: [Event]) -> Int {
+  events.sum(event => match event.action {
+    :arrived(visitor) => if visitor.origin is :standby { 0 } else { 1 }
+    :called(_, _, accepts) => if accepts { 1 } else { 0 }
+    :vaccinated(_, _) | :turned_away(_, _) => -1
+    else => 0
+  })
+}
+
+// Whether each call was made while those people were fewer than the chairs.
+pub spec fn calls_only_into_room(events: [Event], chairs: Int) -> Bool {
+  every index, event in events {
+    if event.action is :called(_, _, _) { people_waiting(events[..index]) < chairs }
+  }
+}

@@ -2,8 +2,9 @@
 import ./clinic { Clinic }
 import ./clock { minutes_per_day }
 import ./events {
-  Action, Day, Event, Refusal, calls_accepted, doses_discarded, doses_given, is_one_at_a_time,
-  keeps_to_plan, outcomes, shots_in, shows_thawing, shows_times, shows_times_of_shots,
+  Action, Day, Event, Refusal, calls_accepted, calls_only_into_room, doses_discarded, doses_given,
+  is_one_at_a_time, keeps_to_plan, outcomes, people_waiting, shots_in, shows_thawing, shows_times,
+  shows_times_of_shots,
 }
 import ./places { Places }
 import ./plan { Plan, Rule }
@@ -34,6 +35,8 @@ type Hall {
   claim @clinic.longest_visit == @plan.minutes.vaccination * 3 / 2
   claim @clinic.observation == @plan.minutes.observation
   claim every event in @events { keeps_to_plan(event, @plan) }
+  claim calls_only_into_room(@events, @plan.chairs)
+  claim every visitor in @on_the_way { visitor.origin is :standby }
 
   // The record agrees with the clinic and the stock, and bears out the times of every vial.
   claim shots_in(@events) == @clinic.shots
@@ -51,6 +54,7 @@ type Hall {
   claim every method except [join_line] {
     every number: Int { @heads(number) == old @heads(number) }
   }
+  claim every method except [join_line] { @overlooked() <= old @overlooked() }
   claim every method { @now == old @now }
   claim every method except [admit] { @to_come == old @to_come }
 
@@ -62,6 +66,9 @@ spec fn Hall.heads(self, number: Int) -> Int {
     + outcomes(@events, number)
     - calls_accepted(@events, number)
 }
+
+// How many more people the record shows to be waiting than are in line or on their way.
+spec fn Hall.overlooked(self) -> Int { people_waiting(@events) - @line.size - @on_the_way.size }
 
 // Whether these are the stocks that the plan delivers.
 spec fn is_delivery(stocks: [Stock], plan: Plan) -> Bool {
@@ -85,6 +92,9 @@ pub fn play(plan: Plan, rule: Rule, crowd: Crowd) -> Day {
   claim every event in result.events { keeps_to_plan(event, plan) }
   claim shows_times_of_shots(result.events)
   claim is_one_at_a_time(shots_in(result.events))
+
+  // Nobody is called while those in line and on their way would fill the chairs.
+  claim calls_only_into_room(result.events, plan.chairs)
 
   // Everyone who comes is vaccinated once or turned away once, and nobody else is.
   claim if crowd.visitors.all(visitor => visitor.arrives_at < plan.hours.closes.minute) {
@@ -116,6 +126,7 @@ pub fn play(plan: Plan, rule: Rule, crowd: Crowd) -> Day {
       hall.heads(number) == crowd.visitors.count(visitor => visitor.number == number)
     }
 
+    invariant hall.overlooked() <= 0
     invariant every visitor in hall.to_come { crowd.visitors.has(visitor) }
     invariant if hall.now == plan.hours.closes.minute
         and crowd.visitors.all(visitor => visitor.arrives_at < hall.now) {
@@ -157,6 +168,7 @@ fn record_discards(edit events: List<Event>, at: Int, product: Size, discards: [
 
   // The other counts are as they were.
   claim shots_in(events) == shots_in(old events)
+  claim people_waiting(events) == people_waiting(old events)
   claim every which: Int { doses_given(events, which) == doses_given(old events, which) }
   claim every number: Int {
     outcomes(events, number) == outcomes(old events, number)
@@ -186,6 +198,7 @@ fn Hall.admit(edit self) {
   while @to_come.first() is some(next) and next.arrives_at <= @now {
     invariant every number: Int { @heads(number) == old @heads(number) }
 
+    invariant @overlooked() <= old @overlooked()
     invariant @now == old @now and @on_the_way == old @on_the_way
     invariant every visitor in @to_come { (old @to_come).items().has(visitor) }
 
@@ -197,6 +210,8 @@ fn Hall.admit(edit self) {
       @heads(number) + (old @on_the_way)[done..].count(each => each.number == number)
         == old @heads(number)
     }
+
+    invariant @overlooked() <= old @overlooked() + (old @on_the_way).size - done
 
     if visitor.arrives_at <= @now { @join_line(visitor) } else { @on_the_way.push(visitor) }
   }
@@ -246,6 +261,8 @@ fn Hall.serve(edit self, from_standby: Bool, take doses: List<Int>) {
       @heads(number) + (old @line)[done..].count(each => each.visitor.number == number)
         == old @heads(number)
     }
+
+    invariant @overlooked() <= old @overlooked() + (old @line).size - done
 
     visitor = guest.visitor
     is_next = visitor.is_standby() == from_standby and guest.is_checked_in(@now)
@@ -370,16 +387,20 @@ fn Hall.has_room(self) -> Bool { @line.size + @on_the_way.size < @plan.chairs }
 
 // Calls down each list until someone is coming for every spare dose, or there's no more room.
 fn Hall.call_standby(edit self) {
+  proved require @overlooked() <= 0
+
   if not @rule.calls_at(@now) or @now < @plan.hours.opens.minute { return }
 
   for product, outlook in outlooks(@plan, @line, @now) {
     invariant every number: Int { @heads(number) == old @heads(number) }
+    invariant @overlooked() <= old @overlooked()
 
     promised = @on_the_way.count(visitor => visitor.product == product)
       + @line.count(guest => guest.visitor.product == product and guest.visitor.is_standby())
     var spare = outlook.spare_doses(@stocks[product], promised)
     while spare > 0 and @has_room() {
       invariant every each: Int { @heads(each) == old @heads(each) }
+      invariant @overlooked() <= old @overlooked()
 
       Volunteer { number, accepts, travel, pace } = @to_call[product].pop_front() else break
       record(edit @events, @now, :called(product, number, accepts))
@@ -409,6 +430,8 @@ fn Hall.close(edit self) {
         == old @heads(number)
     }
 
+    invariant @overlooked() <= old @overlooked() + (old @on_the_way).size - done
+
     record(edit @events, @now, :turned_away(visitor, :closed))
   }
 
@@ -417,6 +440,8 @@ fn Hall.close(edit self) {
       @heads(number) + (old @line)[done..].count(each => each.visitor.number == number)
         == old @heads(number)
     }
+
+    invariant @overlooked() <= old @overlooked() + (old @line).size - done
 
     record(edit @events, @now, :turned_away(guest.visitor, :closed))
   }
