@@ -278,3 +278,12 @@ test "a plan that can't be used is refused" with scenarios {
       == refusal("the plan: must be JSON, but has a syntax error at line 5, column 3")
   })
 }
+
+test "a rule's time outside the day is refused, with no report" with scenarios {
+  (setting, value) = each(("call_standby_from", `"4:20"`), ("share_vials", `{"from": "11:01"}`))
+  with_tool(() => {
+    write_file("stray.json", small_json.replace(`"early"`, "\"early\", \"{setting}\": {value}"))
+    expect run_command(each("stray.json", "stray.json --diary late"))
+      == refusal("rules[0].{setting}: must be between setup at 08:00 and closing at 11:00")
+  })
+}

@@ -117,6 +117,16 @@ pub fn parse(source: [u8]) -> Plan {
     check_waves("products[{index}].walk_ins", product.walk_ins, plan.hours)
   }
 
+  for index, rule in plan.rules {
+    if rule.share_vials is :from(time) {
+      check_time("rules[{index}].share_vials", time, plan.hours)
+    }
+
+    if rule.call_standby_from is some(time) {
+      check_time("rules[{index}].call_standby_from", time, plan.hours)
+    }
+  }
+
   plan
 }
 
@@ -150,6 +160,16 @@ fn check_waves(place: Str, waves: [Wave], hours: Hours) {
         place: "{place}[{index}]",
         reason: "must be between opening at {hours.opens} and last entry at {hours.last_entry}",
       }
+    }
+  }
+}
+
+// A time outside the day is probably a slip, such as 4:20 for 16:20.
+fn check_time(place: Str, time: ClockTime, hours: Hours) {
+  if time.minute < hours.setup.minute or time.minute > hours.closes.minute {
+    fail InvalidPlan {
+      place,
+      reason: "must be between setup at {hours.setup} and closing at {hours.closes}",
     }
   }
 }

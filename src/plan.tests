@@ -73,3 +73,13 @@ test "sharing is written as a word, or as the time when it begins" {
   source = small_json.replace(`"name": "early"`, `"name": "early", "share_vials": ` + text)
   expect parse(source).rules[0].share_vials == sharing
 }
+
+test "a rule's times may be at setup or closing, and not beyond them" {
+  (setting, value) = each(("call_standby_from", `"TIME"`), ("share_vials", `{"from": "TIME"}`))
+  (index, name) = each((0, `"early"`), (1, `"late"`))
+  rule = "{name}, \"{setting}\": {value}"
+  expect complaint(name, rule.replace("TIME", each("08:00", "8:30", "10:30", "11:00")))
+    == "accepted"
+  expect complaint(name, rule.replace("TIME", each("00:00", "07:59", "11:01", "24:00")))
+    == "rules[{index}].{setting}: must be between setup at 08:00 and closing at 11:00"
+}
