@@ -12,6 +12,8 @@ None.
 6. The comparison is fair: every rule meets the same visitors, and a seed always gives the same report.
 7. Nobody is called from a standby list while those in line and on their way would fill the chairs.
 8. Replacing a vial never cuts its life short. It stays in use until its time runs out.
+9. From a rule's time for `last_vials`, a vial is opened only when a booked person or a walk-in in line needs it, and for one of the three reasons below.
+10. A booked person is never asked to wait, or turned away as too few for a vial.
 
 ## Other rules
 - Each day starts afresh with the plan's whole stock in the freezer. A day can't run past midnight.
@@ -38,8 +40,20 @@ None.
 - Standby calls are made only while the hall is open, and only for doses that an average journey would reach in time. A dose isn't held for people who are expected only after it expires. A call takes no time, and nobody is called twice in a day.
 - Each call is made only while the people in line, plus those on their way from a list, are fewer than the plan's chairs, busy or not. Every product counts. The line is everyone who has arrived and has neither reached a table nor left, standby included.
 - Lists are called in the plan's order of products. Someone who declines takes no room. Someone who can't be called yet keeps their place, and calls resume in the first minute with room.
-- People from the standby list may enter after last entry. They're served last, and only from open doses that the rest of the line can spare. No vial is opened for them. They leave once none is open, unless a thawed one is due to be opened for others. They don't wait for one to thaw. They count as turned away if they accept and get no dose.
-- A plan is refused if a rule's `call_standby_from`, or its time for `share_vials`, is before `setup` or after `closes`. Those two times themselves are allowed.
+- People from the standby list may enter after last entry. They're served last, and only from open doses that the rest of the line can spare. No vial is opened for them alone. They leave once none is open, unless a thawed one is due to be opened for others or is held back. They don't wait for one to thaw. They count as turned away if they accept and get no dose.
+- A plan is refused if a rule's `call_standby_from`, or its time for `share_vials` or `last_vials`, is before `setup` or after `closes`. Those two times themselves are allowed.
 - A diary ignores `--days`. Only `--day` chooses its day.
 - Rules are ranked by their exact totals, so one can come first where the rounded figures look the same.
 - No number in a plan may be above 1,000,000, and nor may `--days`. That keeps the arithmetic from overflowing.
+
+## Rules from the time for `last_vials`
+These go by product, and replace the reckonings above for opening. No vial is opened for the forecast, as a replacement, or to give a table its own.
+- The *uncovered* are the booked people and walk-ins in line who are left over when the open doses are counted off in order of arrival. Every open dose counts, even one that isn't drawn up yet or is about to expire.
+- The *takers* are everyone in line, standby included, plus those on their way, less the open doses. The *minimum* is `min_people`, or a full vial's doses if that's fewer.
+- The next thawed vial is due if someone is uncovered, it would be ready before closing, the open doses are fewer than the estimate of room for opening, and there's one of three reasons: the takers reach the minimum, an uncovered person is booked, or the vial wouldn't keep sealed until the next day's opening.
+- A product is short by as many thawed vials as would be due in turn, counting each one's doses as open for the next.
+- The next thawed vial is *held back* if all that it lacks is a reason, whether or not a preparer is free. That's settled once a minute, just after the openings, and before anyone from the standby list leaves or is called.
+- While it's held back, the uncovered are asked to wait, each once a day, in order of arrival across products. They keep their place and their patience.
+- Someone who was asked to wait, and then gives up or is still there at closing, is turned away as too few for a vial, even if one has been opened since. If their product runs out, it counts as no dose. People from the standby list are never asked.
+- While a vial is held back and the time for calls has come, its list is called until the takers reach the minimum. Each call needs enough people still uncalled, should they all accept. The vial, if opened next minute, must be ready before closing, and its last minute as an open vial mustn't come before an average journey and check-in would end. The other rules for calls apply too.
+- Someone who accepts counts towards an opening from the next minute.
