@@ -287,3 +287,12 @@ test "a rule's time outside the day is refused, with no report" with scenarios {
       == refusal("rules[0].{setting}: must be between setup at 08:00 and closing at 11:00")
   })
 }
+
+test "a time for the last vials that's before setup is refused" with scenarios {
+  rule = `"early", "last_vials": {"from": "3:00", "min_people": 3}`
+  with_tool(() => {
+    write_file("stray.json", small_json.replace(`"early"`, rule))
+    expect run_command("stray.json")
+      == refusal("rules[0].last_vials.from: must be between setup at 08:00 and closing at 11:00")
+  })
+}

@@ -76,10 +76,14 @@ pub data Rule {
   open_ahead_minutes: Count,
   share_vials: Sharing = :always,
   call_standby_from: ClockTime? = none,
+  last_vials: LastVials? = none,
 } where open_ahead_minutes <= thaw_ahead_minutes, "can't open further ahead than it thaws"
 
 // When every table draws on the same open vials. At other times, each vial belongs to one table.
 pub type Sharing = always | never | from(ClockTime)
+
+// From this time, a vial may be kept sealed until so many people want it.
+pub data LastVials { from: ClockTime, min_people: Positive }
 
 pub fn Rule.shares_at(self, minute: Int) -> Bool {
   match @share_vials {
@@ -124,6 +128,10 @@ pub fn parse(source: [u8]) -> Plan {
 
     if rule.call_standby_from is some(time) {
       check_time("rules[{index}].call_standby_from", time, plan.hours)
+    }
+
+    if rule.last_vials is some(setting) {
+      check_time("rules[{index}].last_vials.from", setting.from, plan.hours)
     }
   }
 

@@ -75,11 +75,27 @@ test "sharing is written as a word, or as the time when it begins" {
 }
 
 test "a rule's times may be at setup or closing, and not beyond them" {
-  (setting, value) = each(("call_standby_from", `"TIME"`), ("share_vials", `{"from": "TIME"}`))
+  (setting, value, place) = each(
+    ("call_standby_from", `"TIME"`, "call_standby_from"),
+    ("share_vials", `{"from": "TIME"}`, "share_vials"),
+    ("last_vials", `{"from": "TIME", "min_people": 3}`, "last_vials.from"),
+  )
+
   (index, name) = each((0, `"early"`), (1, `"late"`))
   rule = "{name}, \"{setting}\": {value}"
   expect complaint(name, rule.replace("TIME", each("08:00", "8:30", "10:30", "11:00")))
     == "accepted"
   expect complaint(name, rule.replace("TIME", each("00:00", "07:59", "11:01", "24:00")))
-    == "rules[{index}].{setting}: must be between setup at 08:00 and closing at 11:00"
+    == "rules[{index}].{place}: must be between setup at 08:00 and closing at 11:00"
+}
+
+test "the setting for the last vials needs a time, and a minimum of at least one" {
+  (setting, verdict) = each(
+    (`{"from": "10:00", "min_people": 1}`, "accepted"),
+    (`{"from": "10:00", "min_people": 0}`, "rules[0].last_vials.min_people: must be 1 to 1000000"),
+    (`{"from": "10:00"}`, "rules[0].last_vials.min_people: is needed"),
+    (`{"min_people": 3}`, "rules[0].last_vials.from: is needed"),
+  )
+
+  expect complaint(`"early"`, `"early", "last_vials": ` + setting) == verdict
 }
