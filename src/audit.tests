@@ -6,7 +6,9 @@ import ./clock { ClockTime }
 import ./events { Action, Day, Event, Refusal }
 import ./fixtures { clock_time }
 import ./hall
-import ./plan { Durations, Hours, Plan, Product, Rule, Sharing, Staff, StandbyList, VialType, Wave }
+import ./plan {
+  Durations, Hours, LastVials, Plan, Product, Rule, Sharing, Staff, StandbyList, VialType, Wave,
+}
 import ./stock { Discard, OpenVial, Reason, Waste }
 import ./summary { Doses, Standby, Summary, TurnedAway, Waits }
 import ./visitors { Crowd, Visitor, Volunteer }
@@ -52,6 +54,7 @@ type Auditor {
   on_the_way: List<Visitor> = [],
   treated: List<(Visitor, Int, Int)> = [],  // with the minute and the table
   discarded: List<(Int, Discard)> = [],     // with the product
+  due: List<Int> = [],                      // vials of each product, just after the last openings
 }
 
 fn Auditor.vial(self, product: Int, number: Int) -> edit Vial {
@@ -138,7 +141,7 @@ fn Auditor.due_refusal(self, waiting: Waiting, now: Int) -> Refusal? {
   if now == @plan.hours.closes.minute { return :closed }
   if @has_run_out(visitor.product) { return :no_dose }
   if visitor.origin is :standby and @open_doses(visitor.product) == 0 {
-    if @due_to_open(visitor.product, now) == 0 { return :no_dose }
+    if @due[visitor.product] == 0 { return :no_dose }
   }
 
   if waiting.checked_in_at is some(minute) and minute > now { return none }
@@ -306,9 +309,66 @@ fn Auditor.is_thaw_due(self, product: Int, now: Int) -> Bool {
       or @replacements(@open_vials(product) + sealed, now, delay, ahead) > 0)
 }
 
+fn Auditor.keeps_last_vials(self, now: Int) -> Bool {
+  @plan.rules[0].last_vials is some(setting) and setting.from.minute <= now
+}
+
+fn Auditor.thawed_vials(self, product: Int, now: Int) -> List<Vial> {
+  @sealed_vials(product).filter(vial => vial.thawed_at <= now)
+}
+
+// The booked people and walk-ins who are left over when so many doses are counted off.
+fn Auditor.uncovered(self, product: Int, doses: Int) -> List<Visitor> {
+  var left_over = List<Visitor>(), to_count = doses
+  for Waiting { visitor, .. } in @present {
+    if visitor.product != product or visitor.origin is :standby { continue }
+    if to_count > 0 { to_count -= 1 } else { left_over.push(visitor) }
+  }
+
+  left_over
+}
+
+fn Auditor.takers(self, product: Int, doses: Int) -> Int {
+  @present.count(each => each.visitor.product == product)
+    + @on_the_way.count(visitor => visitor.product == product)
+    - doses
+}
+
+fn Auditor.minimum(self, product: Int) -> Int {
+  setting = @plan.rules[0].last_vials else panic("the rule has no minimum")
+  min(setting.min_people, @plan.products[product].vial.doses)
+}
+
+// Whether a thawed vial lacks nothing but perhaps a reason, with so many doses open.
+fn Auditor.is_wanted(self, product: Int, now: Int, doses: Int) -> Bool {
+  delay = @plan.products[product].vial.prepare_minutes
+  not @uncovered(product, doses).is_empty()
+    and now + delay < @plan.hours.closes.minute
+    and doses < @room(now, delay + @plan.rules[0].open_ahead_minutes)
+}
+
+fn Auditor.has_reason(self, vial: Vial, doses: Int) -> Bool {
+  @takers(vial.product, doses) >= @minimum(vial.product)
+    or @uncovered(vial.product, doses).any(visitor => visitor.origin is :booked)
+    or @expiry(vial) < @plan.hours.opens.minute + 24 * 60
+}
+
+// Tries each thawed vial in turn, as if those before it were open.
+fn Auditor.last_vials_due(self, product: Int, now: Int) -> Int {
+  var due = 0, doses = @open_doses(product)
+  for vial in @thawed_vials(product, now) {
+    if not @is_wanted(product, now, doses) or not @has_reason(vial, doses) { break }
+    due += 1
+    doses += vial.doses
+  }
+
+  due
+}
+
 // How many more vials the rule wants open, or 0 if none has thawed.
 fn Auditor.due_to_open(self, product: Int, now: Int) -> Int {
   if @sealed_vials(product).all(vial => now < vial.thawed_at) { return 0 }
+  if @keeps_last_vials(now) { return @last_vials_due(product, now) }
   delay = @plan.products[product].vial.prepare_minutes
   ahead = @plan.rules[0].open_ahead_minutes
   max(@shortage(product, now, delay, ahead), @replacements(@open_vials(product), now, delay, ahead))
@@ -439,7 +499,10 @@ fn Auditor.finish(edit self, stage: Stage, now: Int) {
       waiting.visitor.origin is :standby or @due_refusal(waiting, now) is none
     })
     :thawing => for product in 0..@plan.products.size { expect not @is_thaw_due(product, now) }
-    :opening => expect @next_to_open(now) is none
+    :opening => {
+      expect @next_to_open(now) is none
+      @due = List.filled_by(@plan.products.size, product => @due_to_open(product, now))
+    }
     :standby_refusals => expect @present.all(waiting => @due_refusal(waiting, now) is none)
     :calls => for product in 0..@plan.products.size { expect @next_to_call(product, now) is none }
   }
@@ -609,6 +672,29 @@ test "a day keeps the rules when calls are made for vials of different ages" (se
       product.standby = StandbyList { people: 60, accept_percent: 70, travel_minutes: 3 }
     }
 
+    crowd = visitors.invent(plan, seed, day)
+    audit(plan, crowd, hall.play(plan, plan.rules[0], crowd))
+  }
+}
+
+// People are often too few for a vial. Most vials keep overnight, and some only if they thaw late.
+fn sparing_plan(edit rng: Rng) -> Plan {
+  var plan = any_plan(edit rng)
+  from = any_time(edit rng, plan.hours.setup.minute, plan.hours.last_entry.minute)
+  plan.rules[0].last_vials = LastVials { from, min_people: rng.between(1, 8) }
+  for edit product in plan.products {
+    if rng.below(2) == 0 { product.vial.doses += 4 }
+    if rng.below(2) == 0 { product.bookings.clear() }
+    if rng.below(8) > 0 { product.vial.keeps_thawed_minutes = rng.between(1350, 1550) }
+  }
+
+  plan
+}
+
+test "a day keeps the rules when the last vials are kept sealed" (seed: Int) {
+  for day in 1..=5 {
+    var rng = random.stream(seed, -day)
+    plan = sparing_plan(edit rng)
     crowd = visitors.invent(plan, seed, day)
     audit(plan, crowd, hall.play(plan, plan.rules[0], crowd))
   }

@@ -1,6 +1,5 @@
 // Plays one day under one rule, a minute at a time.
 import ./clinic { Clinic }
-import ./clock { minutes_per_day }
 import ./events {
   Action, Day, Event, Refusal, calls_accepted, calls_only_into_room, doses_discarded, doses_given,
   is_one_at_a_time, keeps_to_plan, outcomes, people_waiting, shots_in, shows_thawing, shows_times,
@@ -8,7 +7,7 @@ import ./events {
 }
 import ./places { Places }
 import ./plan { Plan, Rule }
-import ./preparation { Outlook, neediest_product, neediest_table }
+import ./preparation { Demand, Outlook, neediest_product, neediest_table }
 import ./stock { Discard, Stock }
 import ./visitors { Crowd, Visitor, Volunteer }
 
@@ -330,11 +329,38 @@ fn reason_to_leave(guest: Guest, has_run_out: Bool, now: Int) -> Refusal? {
 fn outlooks(plan: Plan, line: [Guest], now: Int) -> List<Outlook> {
   var outlooks = List<Outlook>()
   for index, product in plan.products {
-    in_line = line.count(guest => guest.visitor.product == index and not guest.visitor.is_standby())
+    in_line = line.count(guest => guest.needs(index))
     outlooks.push(Outlook { plan, product, now, in_line })
   }
 
   outlooks
+}
+
+// Whether they're booked for this product, or have walked in for it.
+fn Guest.needs(self, product: Int) -> Bool {
+  @visitor.product == product and not @visitor.is_standby()
+}
+
+// The people from a product's standby list who are in line or on their way.
+fn Hall.promised(self, product: Int) -> Int {
+  @on_the_way.count(visitor => visitor.product == product)
+    + @line.count(guest => guest.visitor.product == product and guest.visitor.is_standby())
+}
+
+// The people who need a product, as far back in the line as the last who is booked for it.
+fn to_last_booking(line: [Guest], product: Int) -> Int {
+  last = line.find_last_where(guest => guest.needs(product) and guest.visitor.origin is :booked)
+    else return 0
+  line[..last].count(guest => guest.needs(product)) + 1
+}
+
+// This is none before the rule's time for the last vials.
+fn Hall.demand(self, product: Int) -> Demand? {
+  Demand {
+    min_people: try @rule.min_people_at(@now),
+    promised: @promised(product),
+    to_last_booking: to_last_booking(@line, product),
+  }
 }
 
 fn Hall.thaw(edit self) {
@@ -355,7 +381,15 @@ fn Hall.shortages(self) -> List<Int> {
   var shortages = List<Int>()
   for product, outlook in outlooks(@plan, @line, @now) {
     stock = @stocks[product]
-    shortages.push(if stock.can_open(@now) { outlook.vials_to_open(@rule, stock) } else { 0 })
+    shortages.push(
+      if not stock.can_open(@now) {
+        0
+      } else if @demand(product) is some(demand) {
+        outlook.last_vials_to_open(@rule, stock, demand)
+      } else {
+        outlook.vials_to_open(@rule, stock)
+      }
+    )
   }
 
   shortages
@@ -395,9 +429,7 @@ fn Hall.call_standby(edit self) {
     invariant every number: Int { @heads(number) == old @heads(number) }
     invariant @overlooked() <= old @overlooked()
 
-    promised = @on_the_way.count(visitor => visitor.product == product)
-      + @line.count(guest => guest.visitor.product == product and guest.visitor.is_standby())
-    var spare = outlook.spare_doses(@stocks[product], promised)
+    var spare = outlook.spare_doses(@stocks[product], @promised(product))
     while spare > 0 and @has_room() {
       invariant every each: Int { @heads(each) == old @heads(each) }
       invariant @overlooked() <= old @overlooked()
@@ -447,7 +479,7 @@ fn Hall.close(edit self) {
   }
 
   for product in 0..@stocks.size {
-    discards = @stocks[product].close(reopening: @plan.hours.opens.minute + minutes_per_day)
+    discards = @stocks[product].close(reopening: @plan.hours.reopening())
     record_discards(edit @events, @now, product, discards)
   }
 }

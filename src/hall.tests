@@ -1,7 +1,7 @@
 // Days that were worked out by hand.
 import ./clock { ClockTime }
 import ./fixtures { clock_time, small_plan, wave }
-import ./plan { Percent, Product, StandbyList }
+import ./plan { LastVials, Percent, Product, StandbyList }
 import ./stock { Waste }
 
 const early = 0
@@ -255,4 +255,36 @@ test "the standby list isn't sent home just as a vial is opened for someone else
   day = play(plan, plan.rules[early], crowd)
   expect day.refusals() == []
   expect day.stocks[0].given == 10 and day.stocks[0].waste.total() == 0
+}
+
+fn Day.openings(self) -> List<Text> {
+  @events.filter(event => event.action is :opened(_, _)).map(event => event.time())
+}
+
+// The early rule, with vials that keep overnight and are held for three people.
+fn sparing_plan(from: Str) -> Plan {
+  var plan = small_plan()
+  plan.products[0].vial.keeps_thawed_minutes = 43_200
+  plan.rules[early].last_vials = LastVials { from: clock_time(from), min_people: 3 }
+  plan
+}
+
+test "from the time for the last vials, none is opened for the forecast" {
+  expect play_rule(sparing_plan("08:51"), early).openings() == ["08:50"]
+  expect play_rule(sparing_plan("08:50"), early).openings() == ["09:00"]
+}
+
+test "from the time for the last vials, none is opened as a replacement" {
+  var plan = sparing_plan("08:51")
+  plan.products[0].vial.keeps_open_minutes = 30
+  plan.products[0].vial.thaw_minutes = 0
+  expect play_rule(plan, early).openings() == ["08:50", "09:20"]
+}
+
+test "from the time for the last vials, none is opened to give a table its own" {
+  var plan = sparing_plan("08:00")
+  plan.products[0].bookings = [wave("09:00", "09:01", 2)]
+  plan.rules[early].share_vials = :never
+  day = play_rule(plan, early)
+  expect day.openings() == ["09:00"] and day.shot_times() == ["09:04", "09:05"]
 }

@@ -1,6 +1,6 @@
 // What a health department enters: the hall, its products and visitors, and the rules to compare.
 import json { Json }
-import ./clock { ClockTime }
+import ./clock { ClockTime, minutes_per_day }
 
 // Far more than any hall needs. It's here so that products of a plan's numbers can't overflow.
 const largest_number = 1_000_000
@@ -30,6 +30,9 @@ pub Plan is Json
 pub data Hours { setup: ClockTime, opens: ClockTime, last_entry: ClockTime, closes: ClockTime }
   where setup.minute <= opens.minute < last_entry.minute <= closes.minute,
     "must be in the order setup, opens, last_entry, closes, with some time to enter"
+
+// The next day's opening, in minutes since this day began.
+pub fn Hours.reopening(self) -> Int { @opens.minute + minutes_per_day }
 
 // Each vaccinator has a table.
 pub data Staff { check_in: Positive, preparers: Positive, vaccinators: Positive }
@@ -95,6 +98,12 @@ pub fn Rule.shares_at(self, minute: Int) -> Bool {
 
 pub fn Rule.calls_at(self, minute: Int) -> Bool {
   @call_standby_from is some(time) and time.minute <= minute
+}
+
+// How many people have to want a vial at this minute, or none if the rule doesn't ask that yet.
+pub fn Rule.min_people_at(self, minute: Int) -> Positive? {
+  setting = try @last_vials
+  if setting.from.minute <= minute { setting.min_people } else { none }
 }
 
 // How far a visitor's own time can be from the plan's average, either way.

@@ -198,6 +198,37 @@ pub fn Outlook.vials_to_open(self, rule: Rule, stock: Stock) -> Int {
   max(short, @replacements(stock, [], rule.open_ahead_minutes, delay))
 }
 
+// What else staff go by, once a rule keeps a product's last vials sealed.
+pub data Demand {
+  min_people: Positive,
+  promised: Int,         // people from the standby list, in line or on their way
+  to_last_booking: Int,  // the others in line, as far back as the last who is booked
+}
+
+// How many more takers would reach the minimum. It's 0 or less once they do.
+fn Outlook.takers_short(self, stock: Stock, demand: Demand) -> Int {
+  min(demand.min_people, stock.kind.doses) - (@in_line + demand.promised - stock.open_doses())
+}
+
+// How many thawed vials would be due in turn, if none needed a reason.
+fn Outlook.vials_for_line(self, rule: Rule, stock: Stock) -> Int {
+  delay = stock.kind.prepare_minutes
+  if @now + delay >= @plan.hours.closes.minute { return 0 }
+
+  people = min(@in_line, @capacity_within(delay + rule.open_ahead_minutes))
+  thawed = stock.sealed.count(vial => vial.thawed_at <= @now)
+  min(max(people - stock.open_doses(), 0).ceil_div(stock.kind.doses), thawed)
+}
+
+// This takes the place of `vials_to_open`, from the rule's time for the last vials.
+pub fn Outlook.last_vials_to_open(self, rule: Rule, stock: Stock, demand: Demand) -> Int {
+  // Each reason holds for so many vials and then no more, since the oldest are opened first.
+  for_takers = max(1 - @takers_short(stock, demand), 0).ceil_div(stock.kind.doses)
+  for_bookings = max(demand.to_last_booking - stock.open_doses(), 0).ceil_div(stock.kind.doses)
+  lost_anyway = stock.sealed.count(vial => vial.use_by(stock.kind) < @plan.hours.reopening())
+  min(@vials_for_line(rule, stock), max(max(for_takers, for_bookings), lost_anyway))
+}
+
 // The product that a free preparer takes, given how many vials each is short.
 pub fn neediest_product(shortages: [Int]) -> Size? {
   claim (result is none) == every vials in shortages { vials <= 0 }
