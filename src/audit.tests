@@ -26,7 +26,16 @@ data Vial {
 data Waiting { visitor: Visitor, checked_in_at: Int? = none }
 
 // The parts of a minute, in order.
-type Stage = discards | arrivals | shots | refusals | thawing | opening | standby_refusals | calls
+type Stage =
+  | discards
+  | arrivals
+  | shots
+  | refusals
+  | thawing
+  | opening
+  | asking
+  | standby_refusals
+  | calls
 
 fn stage_of(action: Action) -> Stage {
   match action {
@@ -40,6 +49,7 @@ fn stage_of(action: Action) -> Stage {
     }
     :thawed(_, _) => :thawing
     :opened(_, _) => :opening
+    :asked_to_wait(_) => :asking
     :called(_, _, _) => :calls
   }
 }
@@ -51,10 +61,12 @@ type Auditor {
   present: List<Waiting> = [],
   arrivals: List<Visitor> = [],
   called: Set<Int> = Set(),
+  asked: Set<Int> = Set(),
   on_the_way: List<Visitor> = [],
   treated: List<(Visitor, Int, Int)> = [],  // with the minute and the table
   discarded: List<(Int, Discard)> = [],     // with the product
   due: List<Int> = [],                      // vials of each product, just after the last openings
+  held_back: List<Bool> = [],               // at that time too
 }
 
 fn Auditor.vial(self, product: Int, number: Int) -> edit Vial {
@@ -141,7 +153,7 @@ fn Auditor.due_refusal(self, waiting: Waiting, now: Int) -> Refusal? {
   if now == @plan.hours.closes.minute { return :closed }
   if @has_run_out(visitor.product) { return :no_dose }
   if visitor.origin is :standby and @open_doses(visitor.product) == 0 {
-    if @due[visitor.product] == 0 { return :no_dose }
+    if @due[visitor.product] == 0 and not @held_back[visitor.product] { return :no_dose }
   }
 
   if waiting.checked_in_at is some(minute) and minute > now { return none }
@@ -365,6 +377,20 @@ fn Auditor.last_vials_due(self, product: Int, now: Int) -> Int {
   due
 }
 
+fn Auditor.is_held_back(self, product: Int, now: Int) -> Bool {
+  if not @keeps_last_vials(now) { return false }
+  vial = @thawed_vials(product, now).first() else return false
+  @is_wanted(product, now, @open_doses(product)) and not @has_reason(vial, @open_doses(product))
+}
+
+fn Auditor.next_to_ask(self) -> Visitor? {
+  @present.map(each => each.visitor).first_where(visitor => {
+    @held_back[visitor.product]
+      and not @asked.has(visitor.number)
+      and @uncovered(visitor.product, @open_doses(visitor.product)).has(visitor)
+  })
+}
+
 // How many more vials the rule wants open, or 0 if none has thawed.
 fn Auditor.due_to_open(self, product: Int, now: Int) -> Int {
   if @sealed_vials(product).all(vial => now < vial.thawed_at) { return 0 }
@@ -476,6 +502,10 @@ fn Auditor.check(edit self, event: Event) {
       if visitor.origin is :standby { @end_journey(visitor) } else { @arrivals.push(visitor) }
       @present.push(Waiting { visitor })
     }
+    :asked_to_wait(visitor) => {
+      expect @next_to_ask() == visitor and visitor.origin is :walk_in
+      @asked.add(visitor.number)
+    }
     :vaccinated(visitor, shot) => @check_shot(event.at, visitor, shot)
     :turned_away(visitor, refusal) => {
       if visitor.arrives_at >= @plan.hours.closes.minute {
@@ -502,7 +532,9 @@ fn Auditor.finish(edit self, stage: Stage, now: Int) {
     :opening => {
       expect @next_to_open(now) is none
       @due = List.filled_by(@plan.products.size, product => @due_to_open(product, now))
+      @held_back = List.filled_by(@plan.products.size, product => @is_held_back(product, now))
     }
+    :asking => expect @next_to_ask() is none
     :standby_refusals => expect @present.all(waiting => @due_refusal(waiting, now) is none)
     :calls => for product in 0..@plan.products.size { expect @next_to_call(product, now) is none }
   }

@@ -35,6 +35,7 @@ fn describe(plan: Plan, event: Event) -> Text {
       "standby #{number} is called for {plan.products[product].name}, and {answer}"
     }
     :arrived(visitor) => "{visitor_name(visitor)} arrives for {plan.products[visitor.product].name}"
+    :asked_to_wait(visitor) => "{visitor_name(visitor)} is asked to wait"
     :vaccinated(visitor, shot) => {
       vial = vial_name(plan, visitor.product, shot.vial.number)
       places = "table {shot.table + 1}, chair {shot.chair + 1}"

@@ -18,6 +18,7 @@ pub type Action =
   | discarded(product: Size, discard: Discard)
   | called(product: Size, number: Int, accepts: Bool)
   | arrived(visitor: Visitor)
+  | asked_to_wait(visitor: Visitor)
   | vaccinated(visitor: Visitor, shot: Shot)
   | turned_away(visitor: Visitor, refusal: Refusal)
 

@@ -13,7 +13,7 @@ import ./visitors { Crowd, Visitor, Volunteer }
 
 // Someone who is in the hall, and hasn't reached a table. `checked_in_at` is set when they reach a
 // desk, to the minute when they'll be done there.
-data Guest { visitor: Visitor, checked_in_at: Int? = none }
+data Guest { visitor: Visitor, checked_in_at: Int? = none, was_asked_to_wait: Bool = false }
 
 type Hall {
   plan: read Plan,
@@ -140,7 +140,9 @@ pub fn play(plan: Plan, rule: Rule, crowd: Crowd) -> Day {
     hall.send_home()
     hall.thaw()
     hall.open_vials()
-    hall.send_standby_home()
+    held_back = hall.held_back()
+    hall.ask_to_wait(held_back)
+    hall.send_standby_home(held_back)
     hall.call_standby()
     hall.check_in()  // Someone who was sent home may have left a desk.
     hall.now += 1
@@ -285,13 +287,14 @@ fn Hall.send_home(edit self) {
   @turn_away(from_standby: false, has_run_out: @stocks.map(stock => stock.is_empty()))
 }
 
-// No vial is opened for the standby list, but they wait for one that's due to be opened for others.
-fn Hall.send_standby_home(edit self) {
+// No vial is opened for the standby list alone, but they wait for one that's due to be opened for
+// others, or is held back.
+fn Hall.send_standby_home(edit self, held_back: [Bool]) {
   if not @line.any(guest => guest.visitor.is_standby()) { return }
 
   var has_run_out = List<Bool>()
   for product, vials in @shortages() {
-    has_run_out.push(@stocks[product].opened.is_empty() and vials == 0)
+    has_run_out.push(@stocks[product].opened.is_empty() and vials == 0 and not held_back[product])
   }
 
   @turn_away(from_standby: true, has_run_out)
@@ -413,6 +416,36 @@ fn Hall.open_vials(edit self) {
     shortages[product] = if stock.can_open(@now) { shortages[product] - 1 } else { 0 }
     record(edit @events, @now, :opened(product, vial))
     prove shows_times(@events, product, @stocks[product].kind, vial)
+  }
+}
+
+// Whether each product's next thawed vial is kept sealed because too few people want it.
+fn Hall.held_back(self) -> List<Bool> {
+  if @rule.min_people_at(@now) is none { return List.filled(@stocks.size, false) }
+
+  var held_back = List<Bool>()
+  for product, outlook in outlooks(@plan, @line, @now) {
+    held_back.push(
+      @demand(product) is some(demand) and outlook.holds_back(@rule, @stocks[product], demand)
+    )
+  }
+
+  held_back
+}
+
+// Counts off the open doses of each product that's held back, and asks those who are left over.
+fn Hall.ask_to_wait(edit self, held_back: [Bool]) {
+  if not held_back.has(true) { return }
+
+  var doses = @stocks.map(stock => stock.open_doses())
+  for edit guest in @line {
+    product = guest.visitor.product
+    if guest.visitor.is_standby() or not held_back[product] { continue }
+    doses[product] -= 1
+    if doses[product] < 0 and not guest.was_asked_to_wait {
+      guest.was_asked_to_wait = true
+      record(edit @events, @now, :asked_to_wait(guest.visitor))
+    }
   }
 }
 

@@ -288,3 +288,48 @@ test "from the time for the last vials, none is opened to give a table its own" 
   day = play_rule(plan, early)
   expect day.openings() == ["09:00"] and day.shot_times() == ["09:04", "09:05"]
 }
+
+// Only walk-ins come, each at a time and for a product.
+fn walk_ins(plan: Plan, arrivals: [(Str, Size)]) -> Crowd {
+  crowd = visitors.invent(plan, 1, 1)
+  visitors = List.filled_by(arrivals.size, index => {
+    (time, product) = arrivals[index]
+    arrives_at = clock_time(time).minute
+    Visitor { ..crowd.visitors[0], number: 101 + index, product, origin: :walk_in, arrives_at }
+  })
+
+  Crowd { ..crowd, visitors }
+}
+
+fn Day.requests(self) -> List<Text> {
+  @events.filter_map(event => {
+    :asked_to_wait(visitor) = event.action else return none
+    some("{event.time()} #{visitor.number}")
+  })
+}
+
+test "people are asked to wait once a vial has thawed, in order of arrival across products" {
+  var plan = sparing_plan("08:00")
+  plan.products.push(plan.products[0])
+  plan.rules[early] = Rule { ..plan.rules[early], thaw_ahead_minutes: 0, open_ahead_minutes: 0 }
+  crowd = walk_ins(plan, [("09:00", 1), ("09:00", 0), ("09:10", 1), ("09:40", 0)])
+  expect play(plan, plan.rules[early], crowd).requests()
+    == ["09:30 #101", "09:30 #102", "09:30 #103", "09:40 #104"]
+}
+
+test "nobody is asked to wait for a vial that only lacks a preparer" {
+  var plan = sparing_plan("08:00")
+  plan.products += [plan.products[0], plan.products[0]]
+  plan.rules[early].last_vials = LastVials { from: plan.hours.setup, min_people: 2 }
+  crowd = walk_ins(plan, [("09:00", 0), ("09:00", 0), ("09:00", 1), ("09:00", 1), ("09:01", 2)])
+  day = play(plan, plan.rules[early], crowd)
+
+  // The third product's vial is held back, though the preparer is busy then.
+  expect day.openings() == ["09:00", "09:04"] and day.requests() == ["09:01 #105"]
+}
+
+test "nobody is asked to wait for a vial that couldn't be ready before closing" {
+  plan = sparing_plan("08:00")
+  crowd = walk_ins(plan, [("10:55", 0), ("10:56", 0)])
+  expect play(plan, plan.rules[early], crowd).requests() == ["10:55 #101"]
+}

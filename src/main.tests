@@ -3,7 +3,7 @@ import json
 import server/scenarios { CommandResult, run_command, write_file }
 import ./clock { ClockTime }
 import ./fixtures { small_json, small_plan, clock_time, wave }
-import ./plan { Count, Product, StandbyList }
+import ./plan { Count, LastVials, Product, StandbyList, Wave }
 
 fn with_tool(scene: fn()) {
   scenarios.run(main, autostart: false, files: [("plan.json", small_json)], scene)
@@ -105,6 +105,10 @@ test "a diary tells of tables' own vials, calls and refusals" with scenarios {
   })
 }
 
+fn one_at_each(times: [Str]) -> List<Wave> {
+  times.map(time => wave(time, "{ClockTime { minute: clock_time(time).minute + 1 }}", 1))
+}
+
 // One table, and a vial that's good for an hour once it's open. One person is booked at each time.
 fn booked_at(times: [Str]) -> Plan {
   var hall_plan = small_plan()
@@ -112,17 +116,17 @@ fn booked_at(times: [Str]) -> Plan {
   hall_plan.staff.vaccinators = 1
   hall_plan.products[0].vial.keeps_thawed_minutes = 600
   hall_plan.products[0].vial.keeps_open_minutes = 60
-  hall_plan.products[0].bookings = times.map(time => {
-    wave(time, "{ClockTime { minute: clock_time(time).minute + 1 }}", 1)
-  })
-
+  hall_plan.products[0].bookings = one_at_each(times)
   hall_plan
 }
 
-fn expect_diary(hall_plan: Plan, lines: Str) {
+fn expect_diary(hall_plan: Plan, lines: Str) { expect_seeded_diary(hall_plan, 1, lines) }
+
+fn expect_seeded_diary(hall_plan: Plan, seed: Int, lines: Str) {
   with_tool(() => {
     write_file("plan.json", json.encode(hall_plan))
-    expect run_command("plan.json --diary early") == CommandResult { stdout: "{lines}\n" }
+    expect run_command("plan.json --diary early --seed {seed}")
+      == CommandResult { stdout: "{lines}\n" }
   })
 }
 
@@ -253,6 +257,51 @@ test "every product's people take room, and the first product's list is called f
     11:00  Child vial 1 is discarded with 2 doses: left open at closing
     Flu: 2 given, 3 discarded, 15 in stock
     Child: 3 given, 2 discarded, 15 in stock
+    """)
+}
+
+// From 10:00, vials that keep overnight are held for three people. A walk-in is expected at each
+// time, and the tests choose seeds with which just those come.
+fn walking_in_at(times: [Str]) -> Plan {
+  var hall_plan = booked_at([])
+  hall_plan.products[0].vial.keeps_thawed_minutes = 43_200
+  hall_plan.products[0].walk_ins = one_at_each(times)
+  hall_plan.rules[0].last_vials = LastVials { from: clock_time("10:00"), min_people: 3 }
+  hall_plan
+}
+
+test "walk-ins wait until there are enough for a full vial, if that's the minimum" with scenarios {
+  var hall_plan = walking_in_at(["10:15", "10:20", "10:25"])
+  hall_plan.products[0].vial.doses = 3
+  hall_plan.rules[0].last_vials = LastVials { from: clock_time("10:00"), min_people: 8 }
+  expect_seeded_diary(hall_plan, 49, """
+    09:15  Flu vial 1 is taken out to thaw
+    10:15  walk-in #1 arrives for Flu
+    10:15  walk-in #1 is asked to wait
+    10:20  walk-in #2 arrives for Flu
+    10:20  walk-in #2 is asked to wait
+    10:25  walk-in #3 arrives for Flu
+    10:25  Flu vial 1 is opened for all tables
+    10:29  walk-in #1 is vaccinated from Flu vial 1 after 14 min: table 1, chair 1
+    10:30  walk-in #2 is vaccinated from Flu vial 1 after 10 min: table 1, chair 2
+    10:31  walk-in #3 is vaccinated from Flu vial 1 after 6 min: table 1, chair 3
+    Flu: 3 given, 0 discarded, 9 in stock
+    """)
+}
+
+test "a vial that's held back is opened as soon as someone who is booked needs it" with scenarios {
+  var hall_plan = walking_in_at(["10:15"])
+  hall_plan.products[0].bookings = one_at_each(["10:25"])
+  expect_seeded_diary(hall_plan, 4, """
+    09:15  Flu vial 1 is taken out to thaw
+    10:15  walk-in #1 arrives for Flu
+    10:15  walk-in #1 is asked to wait
+    10:25  booked #2 arrives for Flu
+    10:25  Flu vial 1 is opened for all tables
+    10:29  walk-in #1 is vaccinated from Flu vial 1 after 14 min: table 1, chair 1
+    10:30  booked #2 is vaccinated from Flu vial 1 after 5 min: table 1, chair 2
+    11:00  Flu vial 1 is discarded with 3 doses: left open at closing
+    Flu: 2 given, 3 discarded, 15 in stock
     """)
 }
 

@@ -229,6 +229,11 @@ pub fn Outlook.last_vials_to_open(self, rule: Rule, stock: Stock, demand: Demand
   min(@vials_for_line(rule, stock), max(max(for_takers, for_bookings), lost_anyway))
 }
 
+// Whether all that the next thawed vial lacks is a reason to open it.
+pub fn Outlook.holds_back(self, rule: Rule, stock: Stock, demand: Demand) -> Bool {
+  @vials_for_line(rule, stock) > 0 and @last_vials_to_open(rule, stock, demand) == 0
+}
+
 // The product that a free preparer takes, given how many vials each is short.
 pub fn neediest_product(shortages: [Int]) -> Size? {
   claim (result is none) == every vials in shortages { vials <= 0 }

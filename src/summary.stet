@@ -81,7 +81,7 @@ fn Summary.count(edit self, event: Event) {
       @turned_away.add(visitor, refusal)
       if visitor.is_standby() { @standby.turned_away += 1 }
     }
-    :thawed(_, _) | :opened(_, _) | :discarded(_, _) | :arrived(_) => {}
+    :thawed(_, _) | :opened(_, _) | :discarded(_, _) | :arrived(_) | :asked_to_wait(_) => {}
   }
 }
 
