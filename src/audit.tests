@@ -150,14 +150,19 @@ fn Auditor.has_run_out(self, product: Int) -> Bool {
 // Why this person has to leave now, or none if they stay.
 fn Auditor.due_refusal(self, waiting: Waiting, now: Int) -> Refusal? {
   visitor = waiting.visitor
-  if now == @plan.hours.closes.minute { return :closed }
+  was_asked = @asked.has(visitor.number)
+  if now == @plan.hours.closes.minute {
+    return if was_asked { :too_few } else { :closed }
+  }
+
   if @has_run_out(visitor.product) { return :no_dose }
   if visitor.origin is :standby and @open_doses(visitor.product) == 0 {
     if @due[visitor.product] == 0 and not @held_back[visitor.product] { return :no_dose }
   }
 
   if waiting.checked_in_at is some(minute) and minute > now { return none }
-  if visitor.arrives_at + visitor.pace.patience <= now { :gave_up } else { none }
+  if now < visitor.arrives_at + visitor.pace.patience { return none }
+  if was_asked { :too_few } else { :gave_up }
 }
 
 // Why this vial has to be thrown away now, or none if it's kept.
@@ -874,6 +879,7 @@ fn expected_summary(plan: Plan, crowds: [Crowd]) -> Summary {
     turned_away: TurnedAway {
       gave_up: refusals.count(((_, why)) => why is :gave_up),
       no_dose: refusals.count(((_, why)) => why is :no_dose),
+      too_few: refusals.count(((_, why)) => why is :too_few),
       closed: refusals.count(((_, why)) => why is :closed),
       booked: refusals.count(((visitor, _)) => visitor.origin is :booked),
     },
@@ -884,9 +890,12 @@ fn expected_summary(plan: Plan, crowds: [Crowd]) -> Summary {
 }
 
 test "each rule's totals are those of the same audited days" (seed: Int) {
-  var rng = random.stream(seed, 0), plan = any_plan(edit rng)
-  plan.rules.push(Rule { ..any_rule(edit rng, plan.hours), name: "other" })
-  crowds = [1, 2].map(day => visitors.invent(plan, seed, day))
-  expect summary.rehearse(plan, seed, 2)
-    == plan.rules.map(rule => expected_summary(Plan { ..plan, rules: [rule] }, crowds))
+  var rng = random.stream(seed, 0)
+  for hall_plan in [any_plan(edit rng), sparing_plan(edit rng)] {
+    var plan = copy hall_plan
+    plan.rules.push(Rule { ..any_rule(edit rng, plan.hours), name: "other" })
+    crowds = [1, 2].map(day => visitors.invent(plan, seed, day))
+    expect summary.rehearse(plan, seed, 2)
+      == plan.rules.map(rule => expected_summary(Plan { ..plan, rules: [rule] }, crowds))
+  }
 }

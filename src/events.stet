@@ -8,6 +8,7 @@ import ./visitors { Visitor }
 pub table Refusal | label: Str {
   gave_up         | "gave up waiting"
   no_dose         | "no dose is left"
+  too_few         | "too few for a vial"
   closed          | "the hall has closed"
 }
 

@@ -322,10 +322,15 @@ fn reason_to_leave(guest: Guest, has_run_out: Bool, now: Int) -> Refusal? {
   visitor = guest.visitor
   if has_run_out { return :no_dose }
   if now - visitor.arrives_at >= visitor.pace.patience and not guest.is_at_desk(now) {
-    return :gave_up
+    return guest.too_few_or(:gave_up)
   }
 
   none
+}
+
+// Once someone has been asked to wait, that's why they go without if their time runs out.
+fn Guest.too_few_or(self, otherwise: Refusal) -> Refusal {
+  if @was_asked_to_wait { :too_few } else { otherwise }
 }
 
 // One for each product.
@@ -508,7 +513,7 @@ fn Hall.close(edit self) {
 
     invariant @overlooked() <= old @overlooked() + (old @line).size - done
 
-    record(edit @events, @now, :turned_away(guest.visitor, :closed))
+    record(edit @events, @now, :turned_away(guest.visitor, guest.too_few_or(:closed)))
   }
 
   for product in 0..@stocks.size {

@@ -333,3 +333,22 @@ test "nobody is asked to wait for a vial that couldn't be ready before closing" 
   crowd = walk_ins(plan, [("10:55", 0), ("10:56", 0)])
   expect play(plan, plan.rules[early], crowd).requests() == ["10:55 #101"]
 }
+
+test "someone who was asked to wait is among the too few, even if a vial has been opened since" {
+  plan = sparing_plan("08:00")
+  var crowd = walk_ins(plan, [("09:00", 0), ("09:05", 0), ("09:10", 0)])
+  crowd.visitors[0].pace.patience = 12
+  crowd.visitors[2].pace.patience = 2
+  day = play(plan, plan.rules[early], crowd)
+  expect day.openings() == ["09:10"] and day.refusals() == [:too_few, :gave_up]
+}
+
+test "someone who was asked to wait hears that no dose is left, if the stock runs out" {
+  var plan = sparing_plan("08:00")
+  plan.products[0].vials = 1
+  plan.products[0].vial.keeps_open_minutes = 5
+  plan.staff.vaccinators = 1
+  day = play(plan, plan.rules[early], walk_ins(plan, [("09:00", 0), ("09:05", 0), ("09:10", 0)]))
+  expect day.requests() == ["09:00 #101", "09:05 #102"]
+  expect day.shot_times() == ["09:14"] and day.refusals() == [:no_dose, :no_dose]
+}

@@ -10,7 +10,7 @@ pub fn render(plan: Plan, summaries: [Summary], seed: Int, days: Positive) -> Te
     overview(summaries, days),
     winners(summaries),
     extremes(summaries),
-    people(summaries, days),
+    people(plan, summaries, days),
     standby(summaries, days),
     doses(plan, summaries, days),
   ]
@@ -60,13 +60,22 @@ fn extremes(summaries: [Summary]) -> Text {
   columns(["Extremes", "90% within", "Longest wait", "Most discarded", "Most turned away"], rows)
 }
 
-fn people(summaries: [Summary], days: Positive) -> Text {
-  rows = summaries.map(summary => {
+fn people(plan: Plan, summaries: [Summary], days: Positive) -> Text {
+  var header: List<Text> = [
+    "Turned away", "Gave up", "No dose", "Too few", "At closing", "Of whom booked",
+  ]
+  var rows = summaries.map(summary => {
     away = summary.turned_away
-    averages(summary, [away.gave_up, away.no_dose, away.closed, away.booked], days)
+    averages(summary, [away.gave_up, away.no_dose, away.too_few, away.closed, away.booked], days)
   })
 
-  columns(["Turned away", "Gave up", "No dose", "At closing", "Of whom booked"], rows)
+  if plan.rules.all(rule => rule.last_vials is none) {
+    too_few_column = 3
+    _ = header.remove(too_few_column)
+    for edit cells in rows { _ = cells.remove(too_few_column) }
+  }
+
+  columns(header, rows)
 }
 
 // This is empty if no rule called anyone.

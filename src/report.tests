@@ -1,4 +1,5 @@
 import ./fixtures { small_plan }
+import ./plan { LastVials }
 import ./stock { Waste }
 import ./summary { TurnedAway, Waits }
 
@@ -25,6 +26,16 @@ test "each figure is in its own column" {
     "r 1.2 0.5 0.3",
     "r 10.0 0.4 0.6 1.5 7.5",
   ]
+}
+
+test "too few has a column if any rule has the setting, and counts in the total" {
+  var plan = small_plan()
+  plan.rules[each(0, 1)].last_vials = LastVials { from: plan.hours.closes, min_people: 1 }
+  turned_away = TurnedAway { gave_up: 1, no_dose: 2, too_few: 4, closed: 8, booked: 7 }
+  report = render(plan, [Summary { rule: "r", doses: [Doses {}], turned_away }], 1, 10)
+  lines = report.lines().map(line => line.words().list().join(" "))
+  expect lines.has("Turned away Gave up No dose Too few At closing Of whom booked")
+  expect lines.has("r 0.1 0.2 0.4 0.8 0.7") and lines.has("r 0.0 - 0.0 - 1.5")
 }
 
 // The rules that are named for discarding the fewest, given what each of them discarded.

@@ -31,15 +31,22 @@ pub fn Waits.percentile(self, percent: Int) -> Int? {
 }
 
 // `booked` counts those among the others who had an appointment.
-pub data TurnedAway { gave_up: Int = 0, no_dose: Int = 0, closed: Int = 0, booked: Int = 0 }
+pub data TurnedAway {
+  gave_up: Int = 0,
+  no_dose: Int = 0,
+  too_few: Int = 0,
+  closed: Int = 0,
+  booked: Int = 0,
+}
 
-pub fn TurnedAway.total(self) -> Int { @gave_up + @no_dose + @closed }
+pub fn TurnedAway.total(self) -> Int { @gave_up + @no_dose + @too_few + @closed }
 
 fn TurnedAway.add(edit self, visitor: Visitor, refusal: Refusal) {
   if visitor.origin is :booked { @booked += 1 }
   match refusal {
     :gave_up => @gave_up += 1
     :no_dose => @no_dose += 1
+    :too_few => @too_few += 1
     :closed => @closed += 1
   }
 }
