@@ -439,6 +439,17 @@ fn Auditor.check_opening(edit self, now: Int, product: Int, opened: OpenVial) {
   vial.table = opened.table
 }
 
+// Whether a vial is held back for more takers, whom the list could still bring in time.
+fn Auditor.can_make_up_number(self, product: Int, now: Int, at_table: Int) -> Bool {
+  if not @held_back[product] { return false }
+  takers = @takers(product, @open_doses(product))
+  uncalled = @crowd.standby[product].count(volunteer => not @called.has(volunteer.number))
+  vial = Vial { ..@thawed_vials(product, now)[0], opened_at: now + 1 }
+  takers < @minimum(product) <= takers + uncalled
+    and now + 1 + @plan.products[product].vial.prepare_minutes < @plan.hours.closes.minute
+    and at_table <= @last_minute(vial)
+}
+
 // Who has to be called now for this product, or none if there's no room or no dose for them.
 fn Auditor.next_to_call(self, product: Int, now: Int) -> Volunteer? {
   from = try @plan.rules[0].call_standby_from
@@ -462,7 +473,7 @@ fn Auditor.next_to_call(self, product: Int, now: Int) -> Volunteer? {
     }
   }
 
-  if not has_spare { return none }
+  if not has_spare and not @can_make_up_number(product, now, at_table) { return none }
   @crowd.standby[product].first_where(volunteer => not @called.has(volunteer.number))
 }
 
@@ -737,6 +748,23 @@ test "a day keeps the rules when the last vials are kept sealed" (seed: Int) {
   }
 }
 
+// The list is called from the start, and there are chairs enough for it to make up the number.
+fn calling_plan(edit rng: Rng) -> Plan {
+  var plan = sparing_plan(edit rng)
+  plan.chairs += 4
+  plan.rules[0].call_standby_from = plan.hours.opens
+  plan
+}
+
+test "a day keeps the rules when the list is called for the last vials" (seed: Int) {
+  for day in 1..=5 {
+    var rng = random.stream(seed, -day)
+    plan = calling_plan(edit rng)
+    crowd = visitors.invent(plan, seed, day)
+    audit(plan, crowd, hall.play(plan, plan.rules[0], crowd))
+  }
+}
+
 // Everyone keeps their booking to the minute, nothing is scarce, and the rule looks far enough
 // ahead. Staff can see each expiry coming, since an open vial outlasts the making of another, and
 // preparing takes longer than check-in.
@@ -831,6 +859,27 @@ test "the invented halls meet every kind of trouble" {
   for origin in ["booked", "walk_in", "standby"] {
     for end in ["vaccinated", "gave_up", "no_dose", "closed"] { expect seen.has("{origin} {end}") }
   }
+}
+
+test "the invented halls meet every end to a wait for the last vials" {
+  var seen = Set<Text>()
+  for day in 1..=100 {
+    var rng = random.stream(1, -day), asked_at = Map<Int, Int>()
+    plan = calling_plan(edit rng)
+    for event in hall.play(plan, plan.rules[0], visitors.invent(plan, 1, day)).events {
+      when = if event.at == plan.hours.closes.minute { "at closing" } else { "in the day" }
+      match event.action {
+        :asked_to_wait(visitor) => asked_at[visitor.number] = event.at
+        :called(_, _, accepts) if asked_at.values().has(event.at) => seen.add("accepts: {accepts}")
+        :vaccinated(visitor, _) if asked_at.has(visitor.number) => seen.add("vaccinated")
+        :turned_away(_, :too_few) => seen.add("too few {when}")
+        else => {}
+      }
+    }
+  }
+
+  expect seen.has("vaccinated") and seen.has("accepts: true") and seen.has("accepts: false")
+  expect seen.has("too few in the day") and seen.has("too few at closing")
 }
 
 fn Day.refusals(self) -> List<(Visitor, Refusal)> {

@@ -143,7 +143,7 @@ pub fn play(plan: Plan, rule: Rule, crowd: Crowd) -> Day {
     held_back = hall.held_back()
     hall.ask_to_wait(held_back)
     hall.send_standby_home(held_back)
-    hall.call_standby()
+    hall.call_standby(held_back)
     hall.check_in()  // Someone who was sent home may have left a desk.
     hall.now += 1
   }
@@ -457,8 +457,9 @@ fn Hall.ask_to_wait(edit self, held_back: [Bool]) {
 // Whether the people in line and on their way, for any product, would leave a chair over.
 fn Hall.has_room(self) -> Bool { @line.size + @on_the_way.size < @plan.chairs }
 
-// Calls down each list until someone is coming for every spare dose, or there's no more room.
-fn Hall.call_standby(edit self) {
+// Calls down each list until someone is coming for every spare dose, or enough are for a vial
+// that's held back, or there's no more room. A product that's held back has no spare dose.
+fn Hall.call_standby(edit self, held_back: [Bool]) {
   proved require @overlooked() <= 0
 
   if not @rule.calls_at(@now) or @now < @plan.hours.opens.minute { return }
@@ -467,11 +468,17 @@ fn Hall.call_standby(edit self) {
     invariant every number: Int { @heads(number) == old @heads(number) }
     invariant @overlooked() <= old @overlooked()
 
-    var spare = outlook.spare_doses(@stocks[product], @promised(product))
-    while spare > 0 and @has_room() {
+    var wanted = if held_back[product] and @demand(product) is some(demand) {
+      outlook.takers_to_call(@stocks[product], demand)
+    } else {
+      outlook.spare_doses(@stocks[product], @promised(product))
+    }
+
+    while wanted > 0 and @has_room() {
       invariant every each: Int { @heads(each) == old @heads(each) }
       invariant @overlooked() <= old @overlooked()
 
+      if held_back[product] and @to_call[product].size < wanted { break }
       Volunteer { number, accepts, travel, pace } = @to_call[product].pop_front() else break
       record(edit @events, @now, :called(product, number, accepts))
       if accepts {
@@ -483,7 +490,7 @@ fn Hall.call_standby(edit self) {
           pace,
         })
 
-        spare -= 1
+        wanted -= 1
       }
     }
   }

@@ -352,3 +352,52 @@ test "someone who was asked to wait hears that no dose is left, if the stock run
   expect day.requests() == ["09:00 #101", "09:05 #102"]
   expect day.shot_times() == ["09:14"] and day.refusals() == [:no_dose, :no_dose]
 }
+
+// Vials are held for three people, and there's a list of four who live a minute away.
+fn making_up_plan() -> Plan {
+  var plan = sparing_plan("08:00")
+  plan.products[0].standby = StandbyList { people: 4, accept_percent: 100, travel_minutes: 1 }
+  plan.rules[early].call_standby_from = plan.hours.opens
+  plan
+}
+
+fn one_walk_in(plan: Plan, time: Str) -> Day {
+  play(plan, plan.rules[early], walk_ins(plan, [(time, 0)]))
+}
+
+test "calls for a vial stop once the rest of the list would be too few" {
+  plan = making_up_plan()
+  var crowd = walk_ins(plan, [("10:00", 0)])
+  for index in 0..3 { crowd.standby[0][index].accepts = false }
+  day = play(plan, plan.rules[early], crowd)
+  expect day.calls() == 3 and day.refusals() == [:too_few]
+}
+
+test "calls for a vial keep to the room, and those who came wait while it's held back" {
+  day = one_walk_in(Plan { ..making_up_plan(), chairs: 2 }, "10:00")
+  expect day.calls() == 1 and day.refusals() == [:no_dose, :too_few]
+
+  // From then on, the vial also lacks the time to be prepared.
+  expect day.events.first_where(event => event.action is :turned_away(_, _))?.time() == "10:56"
+}
+
+test "someone from the list leaves once nobody else waits for the vial" {
+  plan = Plan { ..making_up_plan(), chairs: 2 }
+  var crowd = walk_ins(plan, [("10:00", 0)])
+  crowd.visitors[0].pace.patience = 10
+  day = play(plan, plan.rules[early], crowd)
+  expect day.refusals() == [:too_few, :no_dose] and day.events.last()?.time() == "10:10"
+}
+
+test "nobody is called for a vial that, opened next minute, would be ready only at closing" {
+  expect one_walk_in(making_up_plan(), "10:54").openings() == ["10:55"]
+  expect one_walk_in(making_up_plan(), "10:55").calls() == 0
+}
+
+test "nobody is called for a vial that, opened next minute, would expire before they came" {
+  var plan = making_up_plan()
+  plan.products[0].standby = StandbyList { people: 4, accept_percent: 100, travel_minutes: 20 }
+  (keeps_open_minutes, calls) = each((21, 2), (20, 0))
+  plan.products[0].vial.keeps_open_minutes = keeps_open_minutes
+  expect one_walk_in(plan, "10:00").calls() == calls
+}

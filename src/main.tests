@@ -351,6 +351,44 @@ test "a vial that wouldn't keep until the next day is opened for one walk-in" wi
     """)
 }
 
+test "the list makes up the number, and is then offered the spare doses" with scenarios {
+  var hall_plan = walking_in_at(["10:15"])
+  hall_plan.products[0].standby = StandbyList { people: 3, accept_percent: 100, travel_minutes: 1 }
+  hall_plan.rules[0].call_standby_from = clock_time("10:20")
+  expect_seeded_diary(hall_plan, 1, """
+    09:15  Flu vial 1 is taken out to thaw
+    10:15  walk-in #1 arrives for Flu
+    10:15  walk-in #1 is asked to wait
+    10:20  standby #2 is called for Flu, and accepts
+    10:20  standby #3 is called for Flu, and accepts
+    10:21  standby #2 arrives for Flu
+    10:21  standby #3 arrives for Flu
+    10:21  Flu vial 1 is opened for all tables
+    10:21  standby #4 is called for Flu, and accepts
+    10:22  standby #4 arrives for Flu
+    10:25  walk-in #1 is vaccinated from Flu vial 1 after 10 min: table 1, chair 1
+    10:26  standby #2 is vaccinated from Flu vial 1 after 5 min: table 1, chair 2
+    10:27  standby #3 is vaccinated from Flu vial 1 after 6 min: table 1, chair 3
+    10:28  standby #4 is vaccinated from Flu vial 1 after 6 min: table 1, chair 4
+    11:00  Flu vial 1 is discarded with 1 dose: left open at closing
+    Flu: 4 given, 1 discarded, 15 in stock
+    """)
+}
+
+test "a list that's too short to make up the number isn't called" with scenarios {
+  var hall_plan = walking_in_at(["10:15"])
+  hall_plan.minutes.patience = 10
+  hall_plan.products[0].standby = StandbyList { people: 1, accept_percent: 100, travel_minutes: 1 }
+  hall_plan.rules[0].call_standby_from = clock_time("10:00")
+  expect_seeded_diary(hall_plan, 1, """
+    09:15  Flu vial 1 is taken out to thaw
+    10:15  walk-in #1 arrives for Flu
+    10:15  walk-in #1 is asked to wait
+    10:25  walk-in #1 is turned away: too few for a vial
+    Flu: 0 given, 0 discarded, 20 in stock
+    """)
+}
+
 test "the report counts those who were too few, for every rule" with scenarios {
   var hall_plan = walking_in_at(["10:15", "10:20"])
   hall_plan.rules[0].name = "ahead"

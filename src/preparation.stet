@@ -255,13 +255,28 @@ pub fn neediest_table(stock: Stock, tables: Positive) -> Size {
   doses.find_min_by(count => count) else panic("there is a table")
 }
 
+// When someone who is called now would have checked in, on average. It's none if that's too late.
+fn Outlook.standby_at_table(self) -> Int? {
+  list = try @product.standby
+  at_table = @now + list.travel_minutes + @plan.minutes.check_in
+  if at_table < @plan.hours.closes.minute { at_table } else { none }
+}
+
+// How many people have to accept a call for a vial that's held back, or 0 if they'd be too late
+// for it. The soonest that it could be opened is next minute.
+pub fn Outlook.takers_to_call(self, stock: Stock, demand: Demand) -> Int {
+  at_table = @standby_at_table() else return 0
+  next = stock.sealed.min_by(vial => vial.thawed_at) else panic("a vial is held back")
+  ready_at = @now + 1 + stock.kind.prepare_minutes
+  use_by = min(next.use_by(stock.kind), @now + 1 + stock.kind.keeps_open_minutes)
+  if ready_at >= @plan.hours.closes.minute or use_by - @plan.longest_visit() < at_table { return 0 }
+  @takers_short(stock, demand)
+}
+
 // The open doses that someone who is called now could reach in time, and that nobody else is
 // expected to need. `promised` counts those who have accepted a call and are still to be served.
 pub fn Outlook.spare_doses(self, stock: Stock, promised: Int) -> Int {
-  list = @product.standby else return 0
-  at_table = @now + list.travel_minutes + @plan.minutes.check_in
-  if at_table >= @plan.hours.closes.minute { return 0 }
-
+  at_table = @standby_at_table() else return 0
   in_reach =
     stock.opened.filter(vial => at_table + @plan.longest_visit() <= vial.use_by(stock.kind))
 
