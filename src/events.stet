@@ -140,3 +140,12 @@ pub spec fn calls_only_into_room(events: [Event], chairs: Int) -> Bool {
     if event.action is :called(_, _, _) { people_waiting(events[..index]) < chairs }
   }
 }
+
+// Whether it's a walk-in, if this event asks someone to wait or turns them away as too few.
+pub spec fn holds_only_walk_ins(event: Event) -> Bool {
+  if event.action is :asked_to_wait(visitor) | :turned_away(visitor, :too_few) {
+    visitor.origin is :walk_in
+  } else {
+    true
+  }
+}

@@ -2,8 +2,8 @@
 import ./clinic { Clinic }
 import ./events {
   Action, Day, Event, Refusal, calls_accepted, calls_only_into_room, doses_discarded, doses_given,
-  is_one_at_a_time, keeps_to_plan, outcomes, people_waiting, shots_in, shows_thawing, shows_times,
-  shows_times_of_shots,
+  holds_only_walk_ins, is_one_at_a_time, keeps_to_plan, outcomes, people_waiting, shots_in,
+  shows_thawing, shows_times, shows_times_of_shots,
 }
 import ./places { Places }
 import ./plan { Plan, Rule }
@@ -36,6 +36,10 @@ type Hall {
   claim every event in @events { keeps_to_plan(event, @plan) }
   claim calls_only_into_room(@events, @plan.chairs)
   claim every visitor in @on_the_way { visitor.origin is :standby }
+  claim every guest in @line {
+    if guest.was_asked_to_wait { guest.visitor.origin is :walk_in }
+  }
+  claim every event in @events { holds_only_walk_ins(event) }
 
   // The record agrees with the clinic and the stock, and bears out the times of every vial.
   claim shots_in(@events) == @clinic.shots
@@ -69,6 +73,29 @@ spec fn Hall.heads(self, number: Int) -> Int {
 // How many more people the record shows to be waiting than are in line or on their way.
 spec fn Hall.overlooked(self) -> Int { people_waiting(@events) - @line.size - @on_the_way.size }
 
+// The booked people and walk-ins who are in this line for a product.
+spec fn people_needing(line: [Guest], product: Int) -> Int {
+  line.count(guest => guest.visitor.product == product and guest.visitor.origin is not :standby)
+}
+
+// Whether someone who is booked is left over when so many doses are counted off along the line.
+spec fn has_uncovered_booking(line: [Guest], product: Int, doses: Int) -> Bool {
+  any place, guest in line {
+    guest.visitor.product == product
+      and guest.visitor.origin is :booked
+      and people_needing(line[..place], product) >= doses
+  }
+}
+
+// Whether the open doses cover everyone who is booked for a product that's held back.
+spec fn covers_bookings(line: [Guest], stocks: [Stock], held_back: [Bool]) -> Bool {
+  held_back.size == stocks.size and every product, stock in stocks {
+    if held_back[product] {
+      not has_uncovered_booking(line, product, stock.opened.sum(vial => vial.doses))
+    }
+  }
+}
+
 // Whether these are the stocks that the plan delivers.
 spec fn is_delivery(stocks: [Stock], plan: Plan) -> Bool {
   stocks.size == plan.products.size and every index, stock in stocks {
@@ -94,6 +121,9 @@ pub fn play(plan: Plan, rule: Rule, crowd: Crowd) -> Day {
 
   // Nobody is called while those in line and on their way would fill the chairs.
   claim calls_only_into_room(result.events, plan.chairs)
+
+  // A booked person is never asked to wait, or turned away as too few for a vial.
+  claim every event in result.events { holds_only_walk_ins(event) }
 
   // Everyone who comes is vaccinated once or turned away once, and nobody else is.
   claim if crowd.visitors.all(visitor => visitor.arrives_at < plan.hours.closes.minute) {
@@ -357,6 +387,12 @@ fn Hall.promised(self, product: Int) -> Int {
 
 // The people who need a product, as far back in the line as the last who is booked for it.
 fn to_last_booking(line: [Guest], product: Int) -> Int {
+  claim every doses: Int {
+    if doses >= 0 {
+      (doses < result) == has_uncovered_booking(line, product, doses)
+    }
+  }
+
   last = line.find_last_where(guest => guest.needs(product) and guest.visitor.origin is :booked)
     else return 0
   line[..last].count(guest => guest.needs(product)) + 1
@@ -426,10 +462,14 @@ fn Hall.open_vials(edit self) {
 
 // Whether each product's next thawed vial is kept sealed because too few people want it.
 fn Hall.held_back(self) -> List<Bool> {
+  claim covers_bookings(@line, @stocks, result)
+
   if @rule.min_people_at(@now) is none { return List.filled(@stocks.size, false) }
 
   var held_back = List<Bool>()
   for product, outlook in outlooks(@plan, @line, @now) {
+    invariant held_back.size == product and covers_bookings(@line, @stocks[..product], held_back)
+
     held_back.push(
       @demand(product) is some(demand) and outlook.holds_back(@rule, @stocks[product], demand)
     )
@@ -440,10 +480,19 @@ fn Hall.held_back(self) -> List<Bool> {
 
 // Counts off the open doses of each product that's held back, and asks those who are left over.
 fn Hall.ask_to_wait(edit self, held_back: [Bool]) {
+  proved require covers_bookings(@line, @stocks, held_back)
+
   if not held_back.has(true) { return }
 
   var doses = @stocks.map(stock => stock.open_doses())
-  for edit guest in @line {
+  for done, edit guest in @line {
+    invariant doses.size == @stocks.size and every which, stock in @stocks {
+      if held_back[which] {
+        doses[which] + people_needing((old @line)[..done], which)
+          == stock.opened.sum(vial => vial.doses)
+      }
+    }
+
     product = guest.visitor.product
     if guest.visitor.is_standby() or not held_back[product] { continue }
     doses[product] -= 1

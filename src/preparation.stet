@@ -231,6 +231,8 @@ pub fn Outlook.last_vials_to_open(self, rule: Rule, stock: Stock, demand: Demand
 
 // Whether all that the next thawed vial lacks is a reason to open it.
 pub fn Outlook.holds_back(self, rule: Rule, stock: Stock, demand: Demand) -> Bool {
+  claim if result { demand.to_last_booking <= stock.open_doses() }
+
   @vials_for_line(rule, stock) > 0 and @last_vials_to_open(rule, stock, demand) == 0
 }
 
