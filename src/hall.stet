@@ -7,7 +7,7 @@ import ./events {
 }
 import ./places { Places }
 import ./plan { Plan, Rule }
-import ./preparation { Demand, Outlook, neediest_product, neediest_table }
+import ./preparation { Demand, Outlook, neediest_product, neediest_table, vials_lost_overnight }
 import ./stock { Discard, Stock }
 import ./visitors { Crowd, Visitor, Volunteer }
 
@@ -85,6 +85,24 @@ spec fn has_uncovered_booking(line: [Guest], product: Int, doses: Int) -> Bool {
       and guest.visitor.origin is :booked
       and people_needing(line[..place], product) >= doses
   }
+}
+
+// Whether the rule lets this many more vials of a product be opened. From its time for the last
+// vials, the last of them has to be needed by someone in line, and to have one of the three
+// reasons.
+spec fn Hall.may_open(self, product: Int, vials: Int) -> Bool {
+  setting = @rule.last_vials else return true
+  stock = @stocks.get(product) else return false
+  doses = stock.opened.sum(vial => vial.doses) + (vials - 1) * stock.kind.doses
+  takers = @line.count(guest => guest.visitor.product == product)
+    + @on_the_way.count(visitor => visitor.product == product)
+    - doses
+
+  @now < setting.from.minute
+    or (people_needing(@line, product) > doses
+      and (takers >= min(setting.min_people, stock.kind.doses)
+        or has_uncovered_booking(@line, product, doses)
+        or vials <= vials_lost_overnight(@plan, stock)))
 }
 
 // Whether the open doses cover everyone who is booked for a product that's held back.
@@ -365,6 +383,11 @@ fn Guest.too_few_or(self, otherwise: Refusal) -> Refusal {
 
 // One for each product.
 fn outlooks(plan: Plan, line: [Guest], now: Int) -> List<Outlook> {
+  claim result.size == plan.products.size
+  claim every product, outlook in result {
+    outlook.plan == plan and outlook.now == now and outlook.in_line == people_needing(line, product)
+  }
+
   var outlooks = List<Outlook>()
   for index, product in plan.products {
     in_line = line.count(guest => guest.needs(index))
@@ -381,6 +404,10 @@ fn Guest.needs(self, product: Int) -> Bool {
 
 // The people from a product's standby list who are in line or on their way.
 fn Hall.promised(self, product: Int) -> Int {
+  claim result + people_needing(@line, product)
+    == @line.count(guest => guest.visitor.product == product)
+      + @on_the_way.count(visitor => visitor.product == product)
+
   @on_the_way.count(visitor => visitor.product == product)
     + @line.count(guest => guest.visitor.product == product and guest.visitor.is_standby())
 }
@@ -422,18 +449,28 @@ fn Hall.thaw(edit self) {
 
 // How many more vials of each product the rule wants open, or 0 if none has thawed.
 fn Hall.shortages(self) -> List<Int> {
+  claim every product, vials in result {
+    if vials > 0 { @may_open(product, vials) }
+  }
+
   var shortages = List<Int>()
   for product, outlook in outlooks(@plan, @line, @now) {
+    invariant shortages.size == product
+    invariant every which, vials in shortages {
+      if vials > 0 { @may_open(which, vials) }
+    }
+
     stock = @stocks[product]
-    shortages.push(
-      if not stock.can_open(@now) {
-        0
-      } else if @demand(product) is some(demand) {
-        outlook.last_vials_to_open(@rule, stock, demand)
-      } else {
-        outlook.vials_to_open(@rule, stock)
-      }
-    )
+    vials = if not stock.can_open(@now) {
+      0
+    } else if @demand(product) is some(demand) {
+      outlook.last_vials_to_open(@rule, stock, demand)
+    } else {
+      outlook.vials_to_open(@rule, stock)
+    }
+
+    prove if vials > 0 { @may_open(product, vials) }
+    shortages.push(vials)
   }
 
   shortages
@@ -443,21 +480,31 @@ fn Hall.shortages(self) -> List<Int> {
 fn Hall.open_vials(edit self) {
   var shortages = @shortages()
   while @preparers.first_free(@now) is some(preparer) {
-    product = neediest_product(shortages) else return
-    edit stock = @stocks[product]
-    table: Size? = if @rule.shares_at(@now) {
-      none
-    } else {
-      neediest_table(stock, @plan.staff.vaccinators)
+    invariant every which, vials in shortages {
+      if vials > 0 { @may_open(which, vials) }
     }
 
-    // allow(slow-guard): the check stops at the first thawed vial, which is at the list's front.
-    vial = stock.open(@now, table)
-    @preparers.occupy(preparer, @now, vial.ready_at(stock.kind))
-    shortages[product] = if stock.can_open(@now) { shortages[product] - 1 } else { 0 }
-    record(edit @events, @now, :opened(product, vial))
-    prove shows_times(@events, product, @stocks[product].kind, vial)
+    product = neediest_product(shortages) else return
+    @open_vial(product, preparer)
+    shortages[product] = if @stocks[product].can_open(@now) { shortages[product] - 1 } else { 0 }
   }
+}
+
+// Every vial is opened here.
+fn Hall.open_vial(edit self, product: Size, preparer: Size) {
+  proved require @may_open(product, 1)
+
+  edit stock = @stocks[product]
+  table: Size? = if @rule.shares_at(@now) {
+    none
+  } else {
+    neediest_table(stock, @plan.staff.vaccinators)
+  }
+
+  vial = stock.open(@now, table)
+  @preparers.occupy(preparer, @now, vial.ready_at(stock.kind))
+  record(edit @events, @now, :opened(product, vial))
+  prove shows_times(@events, product, @stocks[product].kind, vial)
 }
 
 // Whether each product's next thawed vial is kept sealed because too few people want it.
