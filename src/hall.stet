@@ -106,11 +106,10 @@ spec fn Hall.may_open(self, product: Int, vials: Int) -> Bool {
 }
 
 // Whether the open doses cover everyone who is booked for a product that's held back.
-spec fn covers_bookings(line: [Guest], stocks: [Stock], held_back: [Bool]) -> Bool {
-  held_back.size == stocks.size and every product, stock in stocks {
-    if held_back[product] {
-      not has_uncovered_booking(line, product, stock.opened.sum(vial => vial.doses))
-    }
+spec fn covers_bookings(line: [Guest], stocks: [Stock], held_back: [Size]) -> Bool {
+  every product in held_back {
+    product < stocks.size
+      and not has_uncovered_booking(line, product, stocks[product].opened.sum(vial => vial.doses))
   }
 }
 
@@ -337,12 +336,14 @@ fn Hall.send_home(edit self) {
 
 // No vial is opened for the standby list alone, but they wait for one that's due to be opened for
 // others, or is held back.
-fn Hall.send_standby_home(edit self, held_back: [Bool]) {
+fn Hall.send_standby_home(edit self, held_back: [Size]) {
   if not @line.any(guest => guest.visitor.is_standby()) { return }
 
   var has_run_out = List<Bool>()
   for product, vials in @shortages() {
-    has_run_out.push(@stocks[product].opened.is_empty() and vials == 0 and not held_back[product])
+    has_run_out.push(
+      @stocks[product].opened.is_empty() and vials == 0 and not held_back.has(product)
+    )
   }
 
   @turn_away(from_standby: true, has_run_out)
@@ -501,47 +502,48 @@ fn Hall.open_vial(edit self, product: Size, preparer: Size) {
     neediest_table(stock, @plan.staff.vaccinators)
   }
 
+  // allow(slow-guard): the check stops at the first thawed vial, which is at the list's front.
   vial = stock.open(@now, table)
   @preparers.occupy(preparer, @now, vial.ready_at(stock.kind))
   record(edit @events, @now, :opened(product, vial))
   prove shows_times(@events, product, @stocks[product].kind, vial)
 }
 
-// Whether each product's next thawed vial is kept sealed because too few people want it.
-fn Hall.held_back(self) -> List<Bool> {
+// The products whose next thawed vial is kept sealed because too few people want it.
+fn Hall.held_back(self) -> List<Size> {
   claim covers_bookings(@line, @stocks, result)
 
-  if @rule.min_people_at(@now) is none { return List.filled(@stocks.size, false) }
+  if @rule.min_people_at(@now) is none { return [] }
 
-  var held_back = List<Bool>()
+  var held_back = List<Size>()
   for product, outlook in outlooks(@plan, @line, @now) {
-    invariant held_back.size == product and covers_bookings(@line, @stocks[..product], held_back)
+    invariant covers_bookings(@line, @stocks, held_back)
 
-    held_back.push(
-      @demand(product) is some(demand) and outlook.holds_back(@rule, @stocks[product], demand)
-    )
+    if @demand(product) is some(demand) and outlook.holds_back(@rule, @stocks[product], demand) {
+      held_back.push(product)
+    }
   }
 
   held_back
 }
 
 // Counts off the open doses of each product that's held back, and asks those who are left over.
-fn Hall.ask_to_wait(edit self, held_back: [Bool]) {
+fn Hall.ask_to_wait(edit self, held_back: [Size]) {
   proved require covers_bookings(@line, @stocks, held_back)
 
-  if not held_back.has(true) { return }
+  if held_back.is_empty() { return }
 
   var doses = @stocks.map(stock => stock.open_doses())
   for done, edit guest in @line {
     invariant doses.size == @stocks.size and every which, stock in @stocks {
-      if held_back[which] {
+      if held_back.has(which) {
         doses[which] + people_needing((old @line)[..done], which)
           == stock.opened.sum(vial => vial.doses)
       }
     }
 
     product = guest.visitor.product
-    if guest.visitor.is_standby() or not held_back[product] { continue }
+    if guest.visitor.is_standby() or not held_back.has(product) { continue }
     doses[product] -= 1
     if doses[product] < 0 and not guest.was_asked_to_wait {
       guest.was_asked_to_wait = true
@@ -555,7 +557,7 @@ fn Hall.has_room(self) -> Bool { @line.size + @on_the_way.size < @plan.chairs }
 
 // Calls down each list until someone is coming for every spare dose, or enough are for a vial
 // that's held back, or there's no more room. A product that's held back has no spare dose.
-fn Hall.call_standby(edit self, held_back: [Bool]) {
+fn Hall.call_standby(edit self, held_back: [Size]) {
   proved require @overlooked() <= 0
 
   if not @rule.calls_at(@now) or @now < @plan.hours.opens.minute { return }
@@ -564,7 +566,7 @@ fn Hall.call_standby(edit self, held_back: [Bool]) {
     invariant every number: Int { @heads(number) == old @heads(number) }
     invariant @overlooked() <= old @overlooked()
 
-    var wanted = if held_back[product] and @demand(product) is some(demand) {
+    var wanted = if held_back.has(product) and @demand(product) is some(demand) {
       outlook.takers_to_call(@stocks[product], demand)
     } else {
       outlook.spare_doses(@stocks[product], @promised(product))
@@ -574,7 +576,7 @@ fn Hall.call_standby(edit self, held_back: [Bool]) {
       invariant every each: Int { @heads(each) == old @heads(each) }
       invariant @overlooked() <= old @overlooked()
 
-      if held_back[product] and @to_call[product].size < wanted { break }
+      if held_back.has(product) and @to_call[product].size < wanted { break }
       Volunteer { number, accepts, travel, pace } = @to_call[product].pop_front() else break
       record(edit @events, @now, :called(product, number, accepts))
       if accepts {
