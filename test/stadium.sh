@@ -45,3 +45,23 @@ given=$2 discarded=$4 in_stock=$6
 [ $((given + discarded + in_stock)) = 60000 ]
 [ "$given" -gt 49000 ]
 [ "$(grep -c 'is vaccinated' diary)" = "$given" ]
+
+# Nearly everyone walks in, and large vials are held back all day until there are enough to use one.
+for sharing in 22:00 00:00; do
+  sed -e 's/"keeps_thawed_minutes": 720/"keeps_thawed_minutes": 43200/' \
+    -e 's/"name": "mixed",/& "last_vials": {"from": "00:00", "min_people": 1000000},/' \
+    -e 's/"doses": 6/"doses": 60/' -e 's/"people": 40000/"people": 400/' \
+    -e 's/"people": 10000/"people": 49600/' -e "s/22:00/$sharing/" plan.json > sparing.json
+  "$PROGRAM" sparing.json --diary mixed > diary
+  set -- $(tail -n 1 diary)
+  given=$2 discarded=$4 in_stock=$6
+  [ $((given + discarded + in_stock)) = 600000 ]
+  grep 'is asked to wait' diary | cut -d ' ' -f 3,4 | sort > asked
+  [ -s asked ]
+  [ "$(grep -cv '^walk-in' asked)" = 0 ]
+  [ -z "$(uniq -d asked)" ]
+done
+
+# No vial is opened to give a table its own, so the hall keeps up only when its tables share.
+[ "$given" -gt 49000 ]
+[ "$(wc -l < asked)" -gt 1000 ]
