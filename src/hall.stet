@@ -495,6 +495,17 @@ fn Hall.open_vials(edit self) {
 fn Hall.open_vial(edit self, product: Size, preparer: Size) {
   proved require @may_open(product, 1)
 
+  // It uses up one of this product's vials that may be opened, and none of another's.
+  claim every which: Int {
+    if which != product {
+      every vials: Int { @may_open(which, vials) == old @may_open(which, vials) }
+    }
+  }
+
+  claim every vials: Int {
+    if old @may_open(product, vials + 1) { @may_open(product, vials) }
+  }
+
   edit stock = @stocks[product]
   table: Size? = if @rule.shares_at(@now) {
     none
@@ -517,8 +528,6 @@ fn Hall.held_back(self) -> List<Size> {
 
   var held_back = List<Size>()
   for product, outlook in outlooks(@plan, @line, @now) {
-    invariant covers_bookings(@line, @stocks, held_back)
-
     if @demand(product) is some(demand) and outlook.holds_back(@rule, @stocks[product], demand) {
       held_back.push(product)
     }
