@@ -1,19 +1,21 @@
 # Notes
 
 ## Open questions
-None.
+- May helpers be observed somewhere other than the plan's chairs? The ticket for `leftovers_to_helpers` gives each a dose while the open vials last, but SPEC.md says that nobody is vaccinated without a chair (rule 4). That rule is kept, so no more helpers are vaccinated than there are chairs free at closing, even if doses are then discarded.
 
 ## Rules that must always hold
 1. Every dose is exactly one of given, discarded or still in stock.
 2. No dose is given after its time runs out, whether that is counted from thawing or from opening.
 3. The usable dose that expires soonest goes first.
 4. Nobody is vaccinated unless an observation chair is available, and no chair holds two people.
-5. Everyone who comes is either vaccinated once or counted as turned away.
+5. Every visitor who comes is either vaccinated once or counted as turned away. Helpers aren't visitors.
 6. The comparison is fair: every rule meets the same visitors, and a seed always gives the same report.
 7. Nobody is called from a standby list while those in line and on their way would fill the chairs.
 8. Replacing a vial never cuts its life short. It stays in use until its time runs out.
 9. From a rule's time for `last_vials`, a vial is opened only when a booked person or a walk-in in line needs it, and for one of the three reasons below.
 10. A booked person is never asked to wait, or turned away as too few for a vial.
+11. Helpers change nothing before closing. No vial is thawed or opened for one, and no visitor loses a dose to one.
+12. A helper gets one dose at most, only under a rule with `leftovers_to_helpers`, and only one that would otherwise have been left open at closing. Nobody else is vaccinated at closing.
 
 ## Other rules
 - Each day starts afresh with the plan's whole stock in the freezer. A day can't run past midnight.
@@ -36,7 +38,7 @@ None.
 - A product is short by the most vials that any one ending vial calls for, or that the line and the forecast do with every vial counted. These aren't added together.
 - A free preparer takes the product that is the most vials short, of those with a vial that has thawed. An unshared vial goes to the table with the fewest doses of that product. Ties go to the first product in the plan, and to the first table.
 - A vial is discarded as soon as it's too near its use-by time for a dose to be prepared and given. A plan whose vials could never be used in time is refused.
-- At closing, open vials are discarded. A thawed, sealed vial stays in stock only if it keeps until the next day's opening time.
+- At closing, open vials are discarded, after any helpers have had their doses. A thawed, sealed vial stays in stock only if it keeps until the next day's opening time.
 - Standby calls are made only while the hall is open, and only for doses that an average journey would reach in time. A dose isn't held for people who are expected only after it expires. A call takes no time, and nobody is called twice in a day.
 - Each call is made only while the people in line, plus those on their way from a list, are fewer than the plan's chairs, busy or not. Every product counts. The line is everyone who has arrived and has neither reached a table nor left, standby included.
 - Lists are called in the plan's order of products. Someone who declines takes no room. Someone who can't be called yet keeps their place, and calls resume in the first minute with room.
@@ -57,3 +59,9 @@ These go by product, and replace the reckonings above for opening. No vial is op
 - Someone who was asked to wait, and then gives up or is still there at closing, is turned away as too few for a vial, even if one has been opened since. If their product runs out, it counts as no dose. People from the standby list are never asked.
 - While a vial is held back and the time for calls has come, its list is called until the takers reach the minimum. Each call needs enough people still uncalled, should they all accept. The vial, if opened next minute, must be ready before closing, and its last minute as an open vial mustn't come before an average journey and check-in would end. The other rules for calls apply too.
 - Someone who accepts counts towards an opening from the next minute.
+
+## Rules for helpers
+Rules 1 to 4 hold for helpers too.
+- Each needs a chair that's free in the minute of closing, and doesn't wait for one. If chairs are short, the products that come first in the plan get them.
+- A helper's dose takes that one minute, so it must stay in date until the minute ends, and not for the longest visit to a table. A vial whose time runs out just at closing gives none, and is discarded as left open.
+- A table's own vial is usable for a helper even while that table is busy.
