@@ -53,6 +53,7 @@ pub data Product {
   bookings: List<Wave> = [],
   walk_ins: List<Wave> = [],
   standby: StandbyList? = none,
+  helpers: Count = 0,  // staff and volunteers who want a dose
 }
 
 // People who can be called in for leftover doses. `travel_minutes` is an average.
@@ -80,6 +81,7 @@ pub data Rule {
   share_vials: Sharing = :always,
   call_standby_from: ClockTime? = none,
   last_vials: LastVials? = none,
+  leftovers_to_helpers: Bool = false,
 } where open_ahead_minutes <= thaw_ahead_minutes, "can't open further ahead than it thaws"
 
 // When every table draws on the same open vials. At other times, each vial belongs to one table.

@@ -99,3 +99,34 @@ test "the setting for the last vials needs a time, and a minimum of at least one
 
   expect complaint(`"early"`, `"early", "last_vials": ` + setting) == verdict
 }
+
+test "a product has no helpers, and a rule offers them nothing, unless the plan says so" {
+  expect small_plan().products[0].helpers == 0 and not small_plan().rules[0].leftovers_to_helpers
+
+  plan = parse(
+    small_json
+      .replace(`"Flu"`, `"Flu", "helpers": 3`)
+      .replace(`"early"`, `"early", "leftovers_to_helpers": true`)
+      .replace(`"late"`, `"late", "leftovers_to_helpers": false`)
+  )
+
+  expect plan.products[0].helpers == 3
+  expect plan.rules.map(rule => rule.leftovers_to_helpers) == [true, false]
+}
+
+test "a wrong number of helpers is refused as other counts are" {
+  expect complaint(`"Flu"`, `"Flu", "helpers": ` + each("0", "1000000")) == "accepted"
+
+  wrong = each("-1", "1000001", "1.5", `"3"`, "true", "null")
+  verdict = complaint(`"Flu"`, `"Flu", "helpers": ` + wrong)
+  expect verdict.starts_with("products[0].helpers: ")
+  expect verdict == complaint(`"vials": 4`, `"vials": ` + wrong).replace("vials", "helpers")
+}
+
+test "the setting for helpers is only true or false" {
+  (value, reason) =
+    each(("1", "must be true or false"), (`"true"`, "must be true or false"), ("null", "is null"))
+
+  expect complaint(`"early"`, `"early", "leftovers_to_helpers": ` + value)
+    == "rules[0].leftovers_to_helpers: {reason}"
+}
