@@ -211,13 +211,14 @@ fn Auditor.end_journey(edit self, visitor: Visitor) {
 fn Auditor.check_shot(edit self, now: Int, visitor: Visitor, shot: Shot) {
   expect visitor.arrives_at + visitor.pace.check_in <= now < @plan.hours.closes.minute
   expect now <= visitor.arrives_at + visitor.pace.patience + visitor.pace.check_in
-  expect shot.table < @plan.staff.vaccinators and @is_table_free(shot.table, now)
+  table = shot.table else panic("a visitor needs a table")
+  expect table < @plan.staff.vaccinators and @is_table_free(table, now)
   expect @has_free_chair(now)
   expect @next_to_serve(now) == visitor
 
   used = @vial(visitor.product, shot.vial.number)
   expect @is_usable(used, now) and now + visitor.pace.vaccination <= @expiry(used)
-  if @owner(used, now) is some(table) { expect shot.table == table }
+  if @owner(used, now) is some(owner) { expect table == owner }
   for other in @vials {
     if other.product == used.product and @is_usable(other, now) {
       expect @expiry(used) <= @expiry(other)
@@ -225,7 +226,7 @@ fn Auditor.check_shot(edit self, now: Int, visitor: Visitor, shot: Shot) {
   }
 
   @vial(visitor.product, shot.vial.number).doses -= 1
-  @treated.push((visitor, now, shot.table))
+  @treated.push((visitor, now, table))
   @leave(visitor)
 
   // Someone from the standby list leaves an open dose for everyone else who is in line.

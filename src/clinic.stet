@@ -4,11 +4,11 @@ import ./plan { Count, Positive, VialType }
 import ./stock { OpenVial, Stock, expiry, has_same_times, is_usable }
 
 // One vaccination. The visitor is at the table from `at` until `done_at`. Their chair is held for
-// them from `at` too, so that nobody else can take it meanwhile.
+// them from `at` too, so that nobody else can take it meanwhile. A helper has a chair but no table.
 pub data Shot {
   at: Int,
   done_at: Int,
-  table: Size,
+  table: Size?,
   chair: Size,
   chair_free_at: Int,
   vial: OpenVial,
@@ -48,11 +48,13 @@ pub type Clinic {
 
   // Nor does any table.
   claim every shot in @shots {
-    shot.table < @tables.free_at.size and shot.done_at <= @tables.free_at[shot.table]
+    if shot.table is some(table) {
+      table < @tables.free_at.size and shot.done_at <= @tables.free_at[table]
+    }
   }
   claim every later in 0..@shots.size {
     every earlier in 0..later {
-      if @shots[earlier].table == @shots[later].table {
+      if @shots[later].table is not none and @shots[earlier].table == @shots[later].table {
         @shots[earlier].done_at <= @shots[later].at
       }
     }
@@ -114,6 +116,7 @@ pub fn Clinic.vaccinate(edit self, edit stock: Stock, now: Int, minutes: Int) ->
       and shot.done_at == now + minutes
       and shot.kind == old stock.kind
       and (old stock.opened).has(shot.vial)
+      and shot.table is not none
       and (shot.vial.table is none or shot.vial.table == shot.table)
   }
 
@@ -141,6 +144,20 @@ pub fn Clinic.vaccinate(edit self, edit stock: Stock, now: Int, minutes: Int) ->
   chair_free_at = done_at + @observation
   shot = Shot { at: now, done_at, table, chair, chair_free_at, vial, kind: stock.kind }
   @tables.occupy(table, now, done_at)
+  @chairs.occupy(chair, now, chair_free_at)
+  @shots.push(shot)
+  shot
+}
+
+// Vaccinates a helper within this minute, if there's a chair and a dose for them.
+pub fn Clinic.vaccinate_helper(edit self, edit stock: Stock, now: Int) -> Shot? {
+  chair = try @chairs.first_free(now)
+  done_at = now + 1
+  stock.share()  // A helper goes to no table, so it doesn't matter whose vial it is.
+  vial = try stock.give(now, done_at, @tables)
+
+  chair_free_at = done_at + @observation
+  shot = Shot { at: now, done_at, table: none, chair, chair_free_at, vial, kind: stock.kind }
   @chairs.occupy(chair, now, chair_free_at)
   @shots.push(shot)
   shot

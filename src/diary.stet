@@ -38,7 +38,8 @@ fn describe(plan: Plan, event: Event) -> Text {
     :asked_to_wait(visitor) => "{visitor_name(visitor)} is asked to wait"
     :vaccinated(visitor, shot) => {
       vial = vial_name(plan, visitor.product, shot.vial.number)
-      places = "table {shot.table + 1}, chair {shot.chair + 1}"
+      table = shot.table else panic("a visitor is vaccinated at a table")
+      places = "table {table + 1}, chair {shot.chair + 1}"
       wait = event.at - visitor.arrives_at
       "{visitor_name(visitor)} is vaccinated from {vial} after {wait} min: {places}"
     }

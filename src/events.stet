@@ -44,7 +44,8 @@ pub spec fn keeps_to_plan(event: Event, plan: Plan) -> Bool {
     and event.at < done_at <= latest
     and latest <= shot.vial.thawed_at + product.vial.keeps_thawed_minutes
     and latest <= shot.vial.opened_at + product.vial.keeps_open_minutes
-    and shot.table < plan.staff.vaccinators
+    and shot.table is some(table)
+    and table < plan.staff.vaccinators
     and shot.chair < plan.chairs
     and shot.chair_free_at == done_at + plan.minutes.observation
 }
@@ -92,7 +93,8 @@ pub spec fn is_one_at_a_time(shots: [Shot]) -> Bool {
     every earlier in 0..later {
       (shots[earlier].chair != shots[later].chair
           or shots[earlier].chair_free_at <= shots[later].at)
-        and (shots[earlier].table != shots[later].table
+        and (shots[later].table is none
+          or shots[earlier].table != shots[later].table
           or shots[earlier].done_at <= shots[later].at)
     }
   }
