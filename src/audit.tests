@@ -41,7 +41,7 @@ fn stage_of(action: Action) -> Stage {
   match action {
     :discarded(_, _) => :discards
     :arrived(_) => :arrivals
-    :vaccinated(_, _) => :shots
+    :vaccinated(_, _) | :helper_vaccinated(_, _) => :shots
     :turned_away(visitor, _) => if visitor.origin is :standby {
       :standby_refusals
     } else {
@@ -524,6 +524,7 @@ fn Auditor.check(edit self, event: Event) {
       @asked.add(visitor.number)
     }
     :vaccinated(visitor, shot) => @check_shot(event.at, visitor, shot)
+    :helper_vaccinated(_, _) => panic("these halls have no helpers")
     :turned_away(visitor, refusal) => {
       if visitor.arrives_at >= @plan.hours.closes.minute {
         expect event.at == @plan.hours.closes.minute and refusal == :closed

@@ -44,6 +44,9 @@ fn describe(plan: Plan, event: Event) -> Text {
       "{visitor_name(visitor)} is vaccinated from {vial} after {wait} min: {places}"
     }
     :turned_away(visitor, refusal) => "{visitor_name(visitor)} is turned away: {refusal.label}"
+    :helper_vaccinated(product, shot) => {
+      "a helper is vaccinated from {vial_name(plan, product, shot.vial.number)}"
+    }
   }
 }
 

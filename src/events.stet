@@ -22,14 +22,15 @@ pub type Action =
   | asked_to_wait(visitor: Visitor)
   | vaccinated(visitor: Visitor, shot: Shot)
   | turned_away(visitor: Visitor, refusal: Refusal)
+  | helper_vaccinated(product: Size, shot: Shot)
 
 pub data Event { at: Int, action: Action }
 
 // The events are in order, and `stocks` has each product's stock after closing.
 pub data Day { events: List<Event>, stocks: List<Stock> }
 
-// Whether a vaccination is of the visitor's own product, begins before closing, and is in date and
-// has a chair and a table by the plan's own numbers.
+// Whether a visitor's vaccination is of their own product, begins before closing, and is in date
+// and has a chair and a table by the plan's own numbers.
 pub spec fn keeps_to_plan(event: Event, plan: Plan) -> Bool {
   :vaccinated(visitor, shot) = event.action else return true
   product = plan.products.get(visitor.product) else return false
@@ -79,12 +80,22 @@ pub spec fn shows_times_of_shots(events: [Event]) -> Bool {
   every event in events {
     if event.action is :vaccinated(visitor, shot) {
       shows_times(events, visitor.product, shot.kind, shot.vial)
+    } else if event.action is :helper_vaccinated(product, shot) {
+      shows_times(events, product, shot.kind, shot.vial)
+    } else {
+      true
     }
   }
 }
 
 pub spec fn shots_in(events: [Event]) -> [Shot] {
-  events.filter_map(event => if event.action is :vaccinated(_, shot) { some(shot) } else { none })
+  events.filter_map(event => {
+    if event.action is :vaccinated(_, shot) | :helper_vaccinated(_, shot) {
+      some(shot)
+    } else {
+      none
+    }
+  })
 }
 
 // Whether no chair or table is given to someone before the last person has left it.
@@ -102,7 +113,11 @@ pub spec fn is_one_at_a_time(shots: [Shot]) -> Bool {
 
 // The doses of a product that the record shows being given.
 pub spec fn doses_given(events: [Event], product: Int) -> Int {
-  events.count(event => event.action is :vaccinated(visitor, _) and visitor.product == product)
+  events.count(event => match event.action {
+    :vaccinated(visitor, _) => visitor.product == product
+    :helper_vaccinated(which, _) => which == product
+    else => false
+  })
 }
 
 // The doses of a product that the record shows being thrown away.

@@ -630,8 +630,21 @@ fn Hall.close(edit self) {
     record(edit @events, @now, :turned_away(guest.visitor, guest.too_few_or(:closed)))
   }
 
+  @vaccinate_helpers()
   for product in 0..@stocks.size {
     discards = @stocks[product].close(reopening: @plan.hours.reopening())
     record_discards(edit @events, @now, product, discards)
+  }
+}
+
+// Gives each helper a leftover dose, while there are doses in date and chairs free.
+fn Hall.vaccinate_helpers(edit self) {
+  if not @rule.leftovers_to_helpers { return }
+
+  for product in 0..@stocks.size {
+    for _ in 0..@plan.products[product].helpers {
+      shot = @clinic.vaccinate_helper(edit @stocks[product], @now) else break
+      record(edit @events, @now, :helper_vaccinated(product, shot))
+    }
   }
 }

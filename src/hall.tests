@@ -401,3 +401,65 @@ test "nobody is called for a vial that, opened next minute, would expire before 
   plan.products[0].vial.keeps_open_minutes = keeps_open_minutes
   expect one_walk_in(plan, "10:00").calls() == calls
 }
+
+// The early rule, whose vial is opened at 08:50, with more helpers than its two leftover doses.
+fn helping_plan() -> Plan {
+  var plan = small_plan()
+  plan.products[0].helpers = 10
+  plan.rules[early].leftovers_to_helpers = true
+  plan
+}
+
+// The product and the vial of each helper's dose.
+fn Day.helpers(self) -> List<(Int, Int)> {
+  @events.filter_map(event => {
+    :helper_vaccinated(product, shot) = event.action else return none
+    some((Int(product), shot.vial.number))
+  })
+}
+
+test "only a rule with the setting offers helpers anything" {
+  expect play_rule(helping_plan(), early).helpers() == [(0, 1), (0, 1)]
+  expect play_rule(helping_plan(), late).events == play_rule(small_plan(), late).events
+}
+
+test "a helper needs a chair that's free at closing" {
+  var plan = Plan { ..helping_plan(), chairs: 3 }
+
+  // The visitors leave their tables at 09:02, 09:12 and 09:22.
+  (observation, helped) = each((119, 0), (118, 1), (109, 1), (108, 2))
+  plan.minutes.observation = observation
+  day = play_rule(plan, early)
+  expect day.helpers().size == helped and day.refusals() == []
+  expect day.stocks[0].waste == Waste { left_open: 2 - helped }
+}
+
+test "if chairs are short, the first product's helpers have them" {
+  var plan = Plan { ..helping_plan(), chairs: 3 }
+  plan.products.push(plan.products[0])
+  expect play_rule(plan, early).helpers() == [(0, 1), (0, 1), (1, 1)]
+}
+
+test "a vial whose time runs out at closing gives no helper a dose" {
+  var plan = helping_plan()
+  (keeps_open_minutes, helped) = each((130, 0), (131, 2))
+  plan.products[0].vial.keeps_open_minutes = keeps_open_minutes
+  day = play_rule(plan, early)
+  expect day.helpers().size == helped and day.stocks[0].waste == Waste { left_open: 2 - helped }
+}
+
+test "a helper's dose needn't outlast a visit to a table" {
+  var plan = helping_plan()
+  plan.minutes.vaccination = 4  // The longest visit that began at closing would end at 11:06.
+  plan.products[0].vial.keeps_open_minutes = 135
+  expect play_rule(plan, early).helpers().size == 2
+}
+
+test "helpers have the tables' own vials, and first the one that expires soonest" {
+  var plan = Plan { ..helping_plan(), chairs: 6 }
+  plan.products[0].bookings = [wave("09:00", "09:01", 2)]
+  plan.rules[early].share_vials = :never
+
+  // Check-in spaces the two visitors out, so both have their dose from the first vial.
+  expect play_rule(plan, early).helpers().map(((_, vial)) => vial) == [1, 1, 1, 2, 2, 2]
+}

@@ -424,6 +424,125 @@ const too_few_report = """
 
   """
 
+// So many helpers want the product, and the early rule offers them what's left.
+fn with_helpers(take hall_plan: Plan, helpers: Count) -> Plan {
+  hall_plan.chairs = 12
+  hall_plan.products[0].helpers = helpers
+  hall_plan.rules[0].leftovers_to_helpers = true
+  hall_plan
+}
+
+// Its vial is opened at 10:10, and has four doses left at closing.
+fn one_late_booking() -> Plan {
+  var hall_plan = booked_at(["10:20"])
+  hall_plan.products[0].vial.keeps_thawed_minutes = 43_200
+  hall_plan
+}
+
+test "each helper has one leftover dose, and the rest are discarded" with scenarios {
+  expect_diary(with_helpers(one_late_booking(), 3), """
+    09:20  Flu vial 1 is taken out to thaw
+    10:10  Flu vial 1 is opened for all tables
+    10:20  booked #1 arrives for Flu
+    10:21  booked #1 is vaccinated from Flu vial 1 after 1 min: table 1, chair 1
+    11:00  a helper is vaccinated from Flu vial 1
+    11:00  a helper is vaccinated from Flu vial 1
+    11:00  a helper is vaccinated from Flu vial 1
+    11:00  Flu vial 1 is discarded with 1 dose: left open at closing
+    Flu: 4 given, 1 discarded, 15 in stock
+    """)
+}
+
+test "helpers have their own product, in the plan's order, before any is discarded" with scenarios {
+  var hall_plan = with_helpers(one_late_booking(), 5)
+  flu = copy hall_plan.products[0]
+  hall_plan.products = [
+    Product { ..flu, bookings: one_at_each(["10:15", "10:20"]) },
+    Product { ..flu, name: "Child", bookings: one_at_each(["10:10"]), helpers: 1 },
+    Product { ..flu, name: "Senior", bookings: one_at_each(["10:25"]), helpers: 0 },
+  ]
+
+  hall_plan.products[1].vial.doses = 3
+  hall_plan.products[1].vial.keeps_open_minutes = 120
+  hall_plan.products[2].vial.doses = 2
+  expect_diary(hall_plan, """
+    09:10  Child vial 1 is taken out to thaw
+    09:15  Flu vial 1 is taken out to thaw
+    09:25  Senior vial 1 is taken out to thaw
+    10:00  Child vial 1 is opened for all tables
+    10:05  Flu vial 1 is opened for all tables
+    10:10  booked #1 arrives for Child
+    10:11  booked #1 is vaccinated from Child vial 1 after 1 min: table 1, chair 1
+    10:15  booked #2 arrives for Flu
+    10:15  Senior vial 1 is opened for all tables
+    10:16  booked #2 is vaccinated from Flu vial 1 after 1 min: table 1, chair 2
+    10:20  booked #3 arrives for Flu
+    10:21  booked #3 is vaccinated from Flu vial 1 after 1 min: table 1, chair 3
+    10:25  booked #4 arrives for Senior
+    10:26  booked #4 is vaccinated from Senior vial 1 after 1 min: table 1, chair 4
+    11:00  a helper is vaccinated from Flu vial 1
+    11:00  a helper is vaccinated from Flu vial 1
+    11:00  a helper is vaccinated from Flu vial 1
+    11:00  a helper is vaccinated from Child vial 1
+    11:00  Child vial 1 is discarded with 1 dose: left open at closing
+    11:00  Senior vial 1 is discarded with 1 dose: left open at closing
+    Flu: 5 given, 0 discarded, 15 in stock
+    Child: 2 given, 1 discarded, 9 in stock
+    Senior: 1 given, 1 discarded, 6 in stock
+    """)
+}
+
+test "helpers aren't offered doses that expire during the day" with scenarios {
+  expect_diary(with_helpers(booked_at(["09:00"]), 2), """
+    08:00  Flu vial 1 is taken out to thaw
+    08:50  Flu vial 1 is opened for all tables
+    09:00  booked #1 arrives for Flu
+    09:01  booked #1 is vaccinated from Flu vial 1 after 1 min: table 1, chair 1
+    09:50  Flu vial 1 is discarded with 4 doses: expired
+    Flu: 1 given, 4 discarded, 15 in stock
+    """)
+}
+
+test "helpers don't make up the number for a vial that's held back" with scenarios {
+  expect_diary(with_helpers(walking_in_at(["10:15"]), 4), """
+    09:15  Flu vial 1 is taken out to thaw
+    10:15  walk-in #1 arrives for Flu
+    10:15  walk-in #1 is asked to wait
+    11:00  walk-in #1 is turned away: too few for a vial
+    Flu: 0 given, 0 discarded, 20 in stock
+    """)
+}
+
+test "helpers have only what the standby list leaves" with scenarios {
+  var hall_plan = with_helpers(one_late_booking(), 2)
+  hall_plan.products[0].standby = StandbyList { people: 3, accept_percent: 100, travel_minutes: 1 }
+  hall_plan.rules[0].call_standby_from = clock_time("10:30")
+  expect_diary(hall_plan, """
+    09:20  Flu vial 1 is taken out to thaw
+    10:10  Flu vial 1 is opened for all tables
+    10:20  booked #1 arrives for Flu
+    10:21  booked #1 is vaccinated from Flu vial 1 after 1 min: table 1, chair 1
+    10:30  standby #2 is called for Flu, and accepts
+    10:30  standby #3 is called for Flu, and accepts
+    10:30  standby #4 is called for Flu, and accepts
+    10:31  standby #2 arrives for Flu
+    10:31  standby #3 arrives for Flu
+    10:31  standby #4 arrives for Flu
+    10:32  standby #2 is vaccinated from Flu vial 1 after 1 min: table 1, chair 2
+    10:33  standby #3 is vaccinated from Flu vial 1 after 2 min: table 1, chair 3
+    10:34  standby #4 is vaccinated from Flu vial 1 after 3 min: table 1, chair 4
+    11:00  a helper is vaccinated from Flu vial 1
+    Flu: 5 given, 0 discarded, 15 in stock
+    """)
+}
+
+test "a wrong number of helpers is refused" with scenarios {
+  with_tool(() => {
+    write_file("plan.json", small_json.replace(`"Flu"`, `"Flu", "helpers": -1`))
+    expect run_command("plan.json") == refusal("products[0].helpers: must be 0 to 1000000")
+  })
+}
+
 test "a wrong option is refused" with scenarios {
   with_tool(() => {
     expect run_command(

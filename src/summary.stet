@@ -88,6 +88,7 @@ fn Summary.count(edit self, event: Event) {
       @turned_away.add(visitor, refusal)
       if visitor.is_standby() { @standby.turned_away += 1 }
     }
+    :helper_vaccinated(_, _) => {}  // They have no wait, and the stock counts their doses.
     :thawed(_, _) | :opened(_, _) | :discarded(_, _) | :arrived(_) | :asked_to_wait(_) => {}
   }
 }
