@@ -536,6 +536,53 @@ test "helpers have only what the standby list leaves" with scenarios {
     """)
 }
 
+test "the report counts helpers as vaccinated, and leaves them out of the waits" with scenarios {
+  var hall_plan = with_helpers(one_late_booking(), 3)
+  hall_plan.rules[0].name = "ahead"
+  hall_plan.rules[1] = Rule { ..hall_plan.rules[0], name: "binned", leftovers_to_helpers: false }
+  with_tool(() => {
+    write_file("plan.json", json.encode(hall_plan))
+    expect run_command("plan.json --seed 1 --days 1") == CommandResult { stdout: helpers_report }
+  })
+}
+
+const helpers_report = """
+  1 day from seed 1. Counts are for an average day.
+
+  Rule    Vaccinated  Mean wait  Discarded  Waste  Turned away
+  ahead          4.0    1.0 min        1.0  20.0%          0.0
+  binned         1.0    1.0 min        4.0  80.0%          0.0
+
+  Shortest wait:       all the same
+  Fewest discarded:    ahead
+  Fewest turned away:  all the same
+
+  Extremes  90% within  Longest wait  Most discarded  Most turned away
+  ahead          1 min         1 min               1                 0
+  binned         1 min         1 min               4                 0
+
+  Turned away  Gave up  No dose  At closing  Of whom booked
+  ahead            0.0      0.0         0.0             0.0
+  binned           0.0      0.0         0.0             0.0
+
+  Doses of Flu  Given  Expired  Left open  Unopened  In stock
+  ahead           4.0      0.0        1.0       0.0      15.0
+  binned          1.0      0.0        4.0       0.0      15.0
+
+  """
+
+test "a hall that vaccinates only helpers has no waits to report" with scenarios {
+  // With this seed, the walk-in who is expected doesn't come.
+  var hall_plan = with_helpers(booked_at([]), 3)
+  hall_plan.products[0].walk_ins = one_at_each(["10:20"])
+  with_tool(() => {
+    write_file("plan.json", json.encode(hall_plan))
+    output = run_command("plan.json --seed 3 --days 1").stdout
+    expect output.contains("early         3.0          -        2.0  40.0%          0.0\n")
+    expect output.contains("Shortest wait:       -\n")
+  })
+}
+
 test "a wrong number of helpers is refused" with scenarios {
   with_tool(() => {
     write_file("plan.json", small_json.replace(`"Flu"`, `"Flu", "helpers": -1`))

@@ -20,7 +20,7 @@ pub fn render(plan: Plan, summaries: [Summary], seed: Int, days: Positive) -> Te
 
 fn overview(summaries: [Summary], days: Positive) -> Text {
   rows = summaries.map(summary => {
-    given = summary.waits.count()
+    given = summary.given()
     discarded = summary.discarded()
     row(summary, [
       per_day(given, days),

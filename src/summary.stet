@@ -6,7 +6,7 @@ import ./plan { Plan, Positive }
 import ./stock { Stock, Waste }
 import ./visitors { Visitor }
 
-// How many vaccinated people waited each number of minutes, from the door to a table.
+// How many vaccinated visitors waited each number of minutes, from the door to a table.
 pub data Waits { people: List<Int> = List.filled(minutes_per_day, 0) }
 
 pub fn Waits.count(self) -> Int { @people.sum() }
@@ -74,6 +74,9 @@ pub data Summary {
   most_turned_away: Int = 0,  // on one day
   most_discarded: Int = 0,    // on one day
 }
+
+// To visitors and helpers alike.
+pub fn Summary.given(self) -> Int { @doses.sum(doses => doses.given) }
 
 pub fn Summary.discarded(self) -> Int { @doses.sum(doses => doses.waste.total()) }
 
