@@ -64,6 +64,7 @@ type Auditor {
   asked: Set<Int> = Set(),
   on_the_way: List<Visitor> = [],
   treated: List<(Visitor, Int, Int)> = [],  // with the minute and the table
+  helped: List<Int> = [],                   // each helper's product
   discarded: List<(Int, Discard)> = [],     // with the product
   due: List<Int> = [],                      // vials of each product, just after the last openings
   held_back: List<Bool> = [],               // at that time too
@@ -117,7 +118,7 @@ fn Auditor.has_free_chair(self, now: Int) -> Bool {
     now < at + visitor.pace.vaccination + @plan.minutes.observation
   })
 
-  seated < @plan.chairs
+  seated + @helped.size < @plan.chairs
 }
 
 // The diary doesn't tell of check-in, so the auditor works the desks itself. Nobody waits for a
@@ -233,6 +234,35 @@ fn Auditor.check_shot(edit self, now: Int, visitor: Visitor, shot: Shot) {
   if visitor.origin is :standby {
     expect @open_doses(visitor.product) >= @in_line(visitor.product)
   }
+}
+
+// The open vials that are drawn up, and in date for the whole minute of closing.
+fn Auditor.leftovers(self, product: Int) -> List<Vial> {
+  closes = @plan.hours.closes.minute
+  delay = @plan.products[product].vial.prepare_minutes
+  @open_vials(product).filter(vial => {
+    vial.opened_at is some(at) and at + delay <= closes and closes < @expiry(vial)
+  })
+}
+
+fn Auditor.helpers_given(self, product: Int) -> Int { @helped.count(each => each == product) }
+
+// The product of the helper whose turn it is at closing, or none if no more can have a dose.
+fn Auditor.next_to_help(self) -> Int? {
+  if not @plan.rules[0].leftovers_to_helpers { return none }
+  if not @has_free_chair(@plan.hours.closes.minute) { return none }
+  for index, product in @plan.products {
+    if @helpers_given(index) < product.helpers and not @leftovers(index).is_empty() { return index }
+  }
+
+  none
+}
+
+fn Auditor.check_helper(edit self, now: Int, product: Int, shot: Shot) {
+  expect now == @plan.hours.closes.minute and @next_to_help() == product and shot.table is none
+  expect @leftovers(product).min_by(vial => @expiry(vial))?.number == shot.vial.number
+  @vial(product, shot.vial.number).doses -= 1
+  @helped.push(product)
 }
 
 // The people who are expected after `now` and by `last`, counted one appointment at a time.
@@ -524,7 +554,7 @@ fn Auditor.check(edit self, event: Event) {
       @asked.add(visitor.number)
     }
     :vaccinated(visitor, shot) => @check_shot(event.at, visitor, shot)
-    :helper_vaccinated(_, _) => panic("these halls have no helpers")
+    :helper_vaccinated(product, shot) => @check_helper(event.at, product, shot)
     :turned_away(visitor, refusal) => {
       if visitor.arrives_at >= @plan.hours.closes.minute {
         expect event.at == @plan.hours.closes.minute and refusal == :closed
@@ -575,7 +605,13 @@ fn Auditor.replay(edit self, day: Day) {
 
   for event in events {
     expect event.at == @plan.hours.closes.minute
-    expect stage_of(event.action) is :refusals | :standby_refusals | :discards
+    match stage_of(event.action) {
+      :refusals | :standby_refusals => {}
+      :shots => expect @present.is_empty() and @on_the_way.is_empty()
+      :discards => expect @next_to_help() is none
+      else => panic("that doesn't happen at closing")
+    }
+
     @check(event)
   }
 }
@@ -594,7 +630,8 @@ fn audit(plan: Plan, crowd: Crowd, day: Day) {
     expect kept.all(vial => auditor.expiry(vial) >= plan.hours.opens.minute + 24 * 60)
 
     stock = day.stocks[index]
-    expect stock.given == auditor.treated.count(((visitor, _, _)) => visitor.product == index)
+    treated = auditor.treated.count(((visitor, _, _)) => visitor.product == index)
+    expect stock.given == treated + auditor.helpers_given(index)
     expect stock.waste == auditor.waste(index)
     expect stock.doses_left() == (product.vials - vials.size + kept.size) * product.vial.doses
     expect stock.given + stock.waste.total() + stock.doses_left()
@@ -767,6 +804,53 @@ test "a day keeps the rules when the list is called for the last vials" (seed: I
   }
 }
 
+// Helpers are offered the leftovers. The hall closes early, while vials are open and chairs busy.
+fn helping_plan(edit rng: Rng) -> Plan {
+  var plan = if rng.below(4) == 0 { sparing_plan(edit rng) } else { any_plan(edit rng) }
+  plan.rules[0].leftovers_to_helpers = true
+  if rng.below(2) == 0 { plan.hours.closes = plan.hours.last_entry }
+  if rng.below(2) == 0 { plan.minutes.vaccination = 1 }
+  for edit product in plan.products { product.helpers = rng.below(12) }
+  plan
+}
+
+test "a day keeps the rules when helpers are offered the leftovers" (seed: Int) {
+  for day in 1..=5 {
+    var rng = random.stream(seed, -day)
+    plan = helping_plan(edit rng)
+    crowd = visitors.invent(plan, seed, day)
+    audit(plan, crowd, hall.play(plan, plan.rules[0], crowd))
+  }
+}
+
+fn Day.without_leftovers(self) -> List<Event> {
+  @events.filter(event => {
+    event.action is not :helper_vaccinated(_, _) | :discarded(_, Discard { reason: :left_open, .. })
+  })
+}
+
+test "helpers change nothing but the doses that are left open" (seed: Int) {
+  for day in 1..=5 {
+    var rng = random.stream(seed, -day)
+    plan = helping_plan(edit rng)
+    rule = Rule { ..plan.rules[0], leftovers_to_helpers: false }
+    alone = Plan { ..plan, products: plan.products.map(each => Product { ..each, helpers: 0 }) }
+    plain = hall.play(alone, rule, visitors.invent(alone, seed, day))
+
+    crowd = visitors.invent(plan, seed, day)
+    expect hall.play(plan, rule, crowd).events == plain.events
+
+    helping = hall.play(plan, plan.rules[0], crowd)
+    expect helping.without_leftovers() == plain.without_leftovers()
+    for product, stock in helping.stocks {
+      before = plain.stocks[product]
+      helped = stock.given - before.given
+      expect 0 <= helped <= plan.products[product].helpers
+      expect stock.waste == Waste { ..before.waste, left_open: before.waste.left_open - helped }
+    }
+  }
+}
+
 // Everyone keeps their booking to the minute, nothing is scarce, and the rule looks far enough
 // ahead. Staff can see each expiry coming, since an open vial outlasts the making of another, and
 // preparing takes longer than check-in.
@@ -884,6 +968,33 @@ test "the invented halls meet every end to a wait for the last vials" {
   expect seen.has("too few in the day") and seen.has("too few at closing")
 }
 
+test "the invented halls meet every reason for helpers' doses to stop" {
+  var seen = Set<Text>()
+  for day in 1..=300 {
+    var rng = random.stream(1, -day)
+    plan = helping_plan(edit rng)
+    crowd = visitors.invent(plan, 1, day)
+    played = hall.play(plan, plan.rules[0], crowd)
+    var auditor = Auditor { plan, crowd }
+    auditor.replay(played)
+    for index, product in plan.products {
+      helped = auditor.helpers_given(index)
+      is_dose_left = played.stocks[index].waste.left_open > 0
+      if helped == product.helpers {
+        if helped > 0 and is_dose_left { seen.add("all helped") }
+      } else if not is_dose_left {
+        if helped > 0 { seen.add("no dose") }
+      } else {
+        seen.add(
+          if auditor.has_free_chair(plan.hours.closes.minute) { "too old" } else { "no chair" }
+        )
+      }
+    }
+  }
+
+  expect seen == Set.of(["all helped", "no dose", "too old", "no chair"])
+}
+
 fn Day.refusals(self) -> List<(Visitor, Refusal)> {
   @events.filter_map(event => {
     if event.action is :turned_away(visitor, why) { some((visitor, why)) } else { none }
@@ -911,6 +1022,11 @@ fn expected_summary(plan: Plan, crowds: [Crowd]) -> Summary {
       doses[visitor.product].given += 1
       doses[visitor.product].in_stock -= 1
       if visitor.origin is :standby { standby.vaccinated += 1 }
+    }
+
+    for product in auditor.helped {
+      doses[product].given += 1
+      doses[product].in_stock -= 1
     }
 
     for (product, discard) in auditor.discarded {
@@ -942,7 +1058,7 @@ fn expected_summary(plan: Plan, crowds: [Crowd]) -> Summary {
 
 test "each rule's totals are those of the same audited days" (seed: Int) {
   var rng = random.stream(seed, 0)
-  for hall_plan in [any_plan(edit rng), sparing_plan(edit rng)] {
+  for hall_plan in [any_plan(edit rng), sparing_plan(edit rng), helping_plan(edit rng)] {
     var plan = copy hall_plan
     plan.rules.push(Rule { ..any_rule(edit rng, plan.hours), name: "other" })
     crowds = [1, 2].map(day => visitors.invent(plan, seed, day))
