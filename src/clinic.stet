@@ -149,8 +149,44 @@ pub fn Clinic.vaccinate(edit self, edit stock: Stock, now: Int, minutes: Int) ->
   shot
 }
 
+// Whether a dose from this vial is drawn up now, and in date until the minute ends.
+spec fn suits_helper(vial: OpenVial, kind: VialType, now: Int) -> Bool {
+  vial.opened_at + kind.prepare_minutes <= now < expiry(vial, kind)
+}
+
 // Vaccinates a helper within this minute, if there's a chair and a dose for them.
 pub fn Clinic.vaccinate_helper(edit self, edit stock: Stock, now: Int) -> Shot? {
+  // No helper is refused while there's a free chair and a dose in date, whatever its table.
+  claim (result is not none)
+    == old (@chairs.free_at.any(minute => minute <= now)
+      and any vial in stock.opened { suits_helper(vial, stock.kind, now) })
+
+  // A dose leaves an open vial exactly when a shot is recorded, and no other vial is touched.
+  claim @shots == if result is some(shot) { old @shots + [shot] } else { old @shots }
+  claim stock.given == old stock.given + if result is none { 0 } else { 1 }
+  claim stock.sealed == old stock.sealed and stock.frozen == old stock.frozen
+  claim stock.waste == old stock.waste
+  claim every vial in stock.opened {
+    any earlier in old stock.opened { has_same_times(vial, earlier) }
+  }
+
+  claim if result is some(shot) {
+    shot.at == now
+      and shot.done_at == now + 1
+      and shot.table is none
+      and shot.kind == old stock.kind
+      and any earlier in old stock.opened { has_same_times(shot.vial, earlier) }
+  }
+
+  // The usable dose that expires soonest goes first.
+  claim if result is some(shot) {
+    suits_helper(shot.vial, stock.kind, now) and every vial in old stock.opened {
+      if suits_helper(vial, stock.kind, now) {
+        expiry(shot.vial, stock.kind) <= expiry(vial, stock.kind)
+      }
+    }
+  }
+
   chair = try @chairs.first_free(now)
   done_at = now + 1
   stock.share()  // A helper goes to no table, so it doesn't matter whose vial it is.

@@ -51,6 +51,24 @@ pub spec fn keeps_to_plan(event: Event, plan: Plan) -> Bool {
     and shot.chair_free_at == done_at + plan.minutes.observation
 }
 
+// Whether a helper's vaccination is in the minute of closing, and is in date and has a chair by the
+// plan's own numbers.
+pub spec fn helper_keeps_to_plan(event: Event, plan: Plan) -> Bool {
+  :helper_vaccinated(which, shot) = event.action else return true
+  product = plan.products.get(which) else return false
+  shot.at == event.at
+    and event.at == plan.hours.closes.minute
+    and shot.kind == product.vial
+    and shot.done_at == event.at + 1
+    and shot.vial.thawed_at <= shot.vial.opened_at
+    and shot.vial.opened_at + product.vial.prepare_minutes <= event.at
+    and shot.done_at <= shot.vial.thawed_at + product.vial.keeps_thawed_minutes
+    and shot.done_at <= shot.vial.opened_at + product.vial.keeps_open_minutes
+    and shot.table is none
+    and shot.chair < plan.chairs
+    and shot.chair_free_at == shot.done_at + plan.minutes.observation
+}
+
 // Whether the record shows this vial leaving the freezer so as to have thawed at `thawed_at`.
 pub spec fn shows_thawing(events: [Event], product: Int, kind: VialType, vial: SealedVial) -> Bool {
   any event in events {
@@ -118,6 +136,11 @@ pub spec fn doses_given(events: [Event], product: Int) -> Int {
     :helper_vaccinated(which, _) => which == product
     else => false
   })
+}
+
+// Those among them that went to helpers.
+pub spec fn doses_to_helpers(events: [Event], product: Int) -> Int {
+  events.count(event => event.action is :helper_vaccinated(which, _) and which == product)
 }
 
 // The doses of a product that the record shows being thrown away.

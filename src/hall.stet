@@ -2,8 +2,8 @@
 import ./clinic { Clinic }
 import ./events {
   Action, Day, Event, Refusal, calls_accepted, calls_only_into_room, doses_discarded, doses_given,
-  holds_only_walk_ins, is_one_at_a_time, keeps_to_plan, outcomes, people_waiting, shots_in,
-  shows_thawing, shows_times, shows_times_of_shots,
+  doses_to_helpers, helper_keeps_to_plan, holds_only_walk_ins, is_one_at_a_time, keeps_to_plan,
+  outcomes, people_waiting, shots_in, shows_thawing, shows_times, shows_times_of_shots,
 }
 import ./places { Places }
 import ./plan { Plan, Rule }
@@ -34,6 +34,8 @@ type Hall {
   claim @clinic.longest_visit == @plan.minutes.vaccination * 3 / 2
   claim @clinic.observation == @plan.minutes.observation
   claim every event in @events { keeps_to_plan(event, @plan) }
+  claim every event in @events { helper_keeps_to_plan(event, @plan) }
+  claim if @now < @plan.hours.closes.minute { has_no_helpers(@events) }
   claim calls_only_into_room(@events, @plan.chairs)
   claim every visitor in @on_the_way { visitor.origin is :standby }
   claim every guest in @line {
@@ -113,6 +115,17 @@ spec fn covers_bookings(line: [Guest], stocks: [Stock], held_back: [Size]) -> Bo
   }
 }
 
+spec fn has_no_helpers(events: [Event]) -> Bool {
+  every event in events { event.action is not :helper_vaccinated(_, _) }
+}
+
+// Whether the doses that went to helpers are at most one each, and none unless the rule says so.
+spec fn is_one_per_helper(events: [Event], plan: Plan, rule: Rule) -> Bool {
+  every index, product in plan.products {
+    doses_to_helpers(events, index) <= if rule.leftovers_to_helpers { product.helpers } else { 0 }
+  }
+}
+
 // Whether these are the stocks that the plan delivers.
 spec fn is_delivery(stocks: [Stock], plan: Plan) -> Bool {
   stocks.size == plan.products.size and every index, stock in stocks {
@@ -133,8 +146,12 @@ pub fn play(plan: Plan, rule: Rule, crowd: Crowd) -> Day {
 
   // No dose is given after its time runs out, or without a chair that's the visitor's alone.
   claim every event in result.events { keeps_to_plan(event, plan) }
+  claim every event in result.events { helper_keeps_to_plan(event, plan) }
   claim shows_times_of_shots(result.events)
   claim is_one_at_a_time(shots_in(result.events))
+
+  // A helper gets one dose at most, and only under a rule with the setting.
+  claim is_one_per_helper(result.events, plan, rule)
 
   // Nobody is called while those in line and on their way would fill the chairs.
   claim calls_only_into_room(result.events, plan.chairs)
@@ -173,6 +190,7 @@ pub fn play(plan: Plan, rule: Rule, crowd: Crowd) -> Day {
     }
 
     invariant hall.overlooked() <= 0
+    invariant hall.now <= plan.hours.closes.minute and has_no_helpers(hall.events)
     invariant every visitor in hall.to_come { crowd.visitors.has(visitor) }
     invariant if hall.now == plan.hours.closes.minute
         and crowd.visitors.all(visitor => visitor.arrives_at < hall.now) {
@@ -217,7 +235,11 @@ fn record_discards(edit events: List<Event>, at: Int, product: Size, discards: [
   // The other counts are as they were.
   claim shots_in(events) == shots_in(old events)
   claim people_waiting(events) == people_waiting(old events)
-  claim every which: Int { doses_given(events, which) == doses_given(old events, which) }
+  claim every which: Int {
+    doses_given(events, which) == doses_given(old events, which)
+      and doses_to_helpers(events, which) == doses_to_helpers(old events, which)
+  }
+
   claim every number: Int {
     outcomes(events, number) == outcomes(old events, number)
       and calls_accepted(events, number) == calls_accepted(old events, number)
@@ -604,6 +626,9 @@ fn Hall.call_standby(edit self, held_back: [Size]) {
 }
 
 fn Hall.close(edit self) {
+  proved require @now == @plan.hours.closes.minute and has_no_helpers(@events)
+
+  claim is_one_per_helper(@events, @plan, @rule)
   claim @line.is_empty() and @on_the_way.is_empty()
   claim every stock in @stocks { stock.opened.is_empty() }
 
@@ -639,11 +664,36 @@ fn Hall.close(edit self) {
 
 // Gives each helper a leftover dose, while there are doses in date and chairs free.
 fn Hall.vaccinate_helpers(edit self) {
+  // No visitor can lose a dose to a helper, since the hall has closed and they've all left.
+  proved require @now == @plan.hours.closes.minute and @line.is_empty() and @on_the_way.is_empty()
+  proved require has_no_helpers(@events)
+
+  claim is_one_per_helper(@events, @plan, @rule)
+  claim if not @rule.leftovers_to_helpers { identical(self, old self) }
+
+  // Only doses that were open are given.
+  claim every product, stock in @stocks {
+    before = (old @stocks)[product]
+    stock.sealed == before.sealed and stock.frozen == before.frozen and stock.waste == before.waste
+  }
+
   if not @rule.leftovers_to_helpers { return }
 
   for product in 0..@stocks.size {
-    for _ in 0..@plan.products[product].helpers {
+    invariant every number: Int { @heads(number) == old @heads(number) }
+    invariant @overlooked() <= old @overlooked()
+    invariant is_one_per_helper(@events, @plan, @rule)
+    invariant every later in product..@stocks.size { doses_to_helpers(@events, later) == 0 }
+
+    for helped in 0..@plan.products[product].helpers {
+      invariant every number: Int { @heads(number) == old @heads(number) }
+      invariant @overlooked() <= old @overlooked()
+      invariant is_one_per_helper(@events, @plan, @rule)
+      invariant every later in product + 1..@stocks.size { doses_to_helpers(@events, later) == 0 }
+      invariant doses_to_helpers(@events, product) == helped
+
       shot = @clinic.vaccinate_helper(edit @stocks[product], @now) else break
+      prove shows_times(@events, product, shot.kind, shot.vial)
       record(edit @events, @now, :helper_vaccinated(product, shot))
     }
   }
