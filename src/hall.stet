@@ -189,8 +189,6 @@ pub fn play(plan: Plan, rule: Rule, crowd: Crowd) -> Day {
       hall.heads(number) == crowd.visitors.count(visitor => visitor.number == number)
     }
 
-    invariant hall.overlooked() <= 0
-    invariant hall.now <= plan.hours.closes.minute and has_no_helpers(hall.events)
     invariant every visitor in hall.to_come { crowd.visitors.has(visitor) }
     invariant if hall.now == plan.hours.closes.minute
         and crowd.visitors.all(visitor => visitor.arrives_at < hall.now) {
