@@ -65,3 +65,15 @@ done
 # No vial is opened to give a table its own, so the hall keeps up only when its tables share.
 [ "$given" -gt 49000 ]
 [ "$(wc -l < asked)" -gt 1000 ]
+
+# A million helpers want what's left of huge vials, and as many have a dose as there are free chairs.
+sed -e 's/"doses": 6/"doses": 1000000/' -e 's/"name": "Flu",/& "helpers": 1000000,/' \
+  -e 's/"chairs": 900/"chairs": 20000/' plan.json > binning.json
+sed -e 's/"name": "mixed",/& "leftovers_to_helpers": true,/' binning.json > helping.json
+"$PROGRAM" binning.json --diary mixed > plain
+"$PROGRAM" helping.json --diary mixed > diary
+helped=$(grep -c '^24:00  a helper is vaccinated' diary)
+[ "$helped" = 20000 ]
+set -- $(tail -n 1 plain)
+[ "$(tail -n 1 diary)" = "Flu: $(($2 + helped)) given, $(($4 - helped)) discarded, $6 in stock" ]
+[ "$(sed '/^24:00/,$d' plain | cksum)" = "$(sed '/^24:00/,$d' diary | cksum)" ]
