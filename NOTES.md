@@ -25,7 +25,7 @@
 - People are served in order of arrival, but someone whose product isn't ready doesn't hold up the others.
 - Doses aren't held for bookings. Booked visitors and walk-ins stand in one line, so if stock is short, a walk-in can take the dose that a later booking needed. Staff stop expecting a booking once its time has passed, so the standby list can take the dose of someone who is late.
 - A dose is usable if it's drawn up, in date, and shared or at a free table. So a dose at a busy table may be passed over, even if it expires sooner.
-- A dose must stay in date until the longest possible visit to the table would end.
+- A visitor's dose must stay in date until the longest possible visit to the table would end.
 - A chair is held from the moment that its visitor is called to a table. Observation may go on after closing.
 - People leave when their patience ends (but not in the middle of check-in), when their product has run out, or at closing. If the product has run out and their patience ends too, it counts as no dose.
 - If someone leaves a check-in desk because there's no dose for them, the next person takes it at once.

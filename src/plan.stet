@@ -26,7 +26,7 @@ pub data Plan {
 
 pub Plan is Json
 
-// Staff can thaw and open vials from `setup`. No vaccination begins at `closes` or later.
+// Staff can thaw and open vials from `setup`. No visitor's vaccination begins at `closes` or later.
 pub data Hours { setup: ClockTime, opens: ClockTime, last_entry: ClockTime, closes: ClockTime }
   where setup.minute <= opens.minute < last_entry.minute <= closes.minute,
     "must be in the order setup, opens, last_entry, closes, with some time to enter"
