@@ -3,7 +3,7 @@ import json
 import server/scenarios { CommandResult, run_command, write_file }
 import ./clock { ClockTime }
 import ./fixtures { small_json, small_plan, clock_time, wave }
-import ./plan { Count, LastVials, Product, Rule, StandbyList, Wave }
+import ./plan { Count, LastVials, Product, Rule, Staff, StandbyList, VialType, Wave }
 
 fn with_tool(scene: fn()) {
   scenarios.run(main, autostart: false, files: [("plan.json", small_json)], scene)
@@ -581,6 +581,138 @@ test "a hall that vaccinates only helpers has no waits to report" with scenarios
     expect output.contains("early         3.0          -        2.0  40.0%          0.0\n")
     expect output.contains("Shortest wait:       -\n")
   })
+}
+
+// Two desks and two tables, which are set up as the hall opens, and vials from the fridge. One
+// person is booked at each time, and the early rule thaws and opens equally far ahead.
+fn from_fridge(times: [Str], ahead: Count) -> Plan {
+  var hall_plan = Plan { ..booked_at(times), chairs: 12 }
+  hall_plan.hours.setup = hall_plan.hours.opens
+  hall_plan.staff = Staff { check_in: 2, preparers: 1, vaccinators: 2 }
+  hall_plan.products[0].vial = VialType {
+    doses: 2,
+    thaw_minutes: 0,
+    keeps_thawed_minutes: 43_200,
+    prepare_minutes: 5,
+    keeps_open_minutes: 60,
+  }
+
+  hall_plan.rules = [Rule { name: "early", thaw_ahead_minutes: ahead, open_ahead_minutes: ahead }]
+  hall_plan
+}
+
+fn with_list(take hall_plan: Plan, people: Count, from: Str, travel_minutes: Positive = 1) -> Plan {
+  hall_plan.products[0].standby = StandbyList { people, accept_percent: 100, travel_minutes }
+  hall_plan.rules[0].call_standby_from = clock_time(from)
+  hall_plan
+}
+
+// Tables don't share, and two people are booked for after the first vials have expired.
+fn two_sessions(vials: Count) -> Plan {
+  times = ["09:15", "09:20", "09:30", "09:32", "10:20", "10:25"]
+  var hall_plan = with_list(from_fridge(times, ahead: 20), 8, from: "09:06")
+  hall_plan.products[0].vials = vials
+  hall_plan.products[0].vial.doses = 3
+  hall_plan.products[0].vial.keeps_open_minutes = 45
+  hall_plan.rules[0].share_vials = :never
+  hall_plan
+}
+
+test "the list doesn't use up the stock that later bookings need" with scenarios {
+  expect_diary(two_sessions(vials: 4), """
+    09:00  Flu vial 1 is taken out to thaw
+    09:00  Flu vial 2 is taken out to thaw
+    09:00  Flu vial 1 is opened for table 1
+    09:05  Flu vial 2 is opened for table 2
+    09:15  booked #1 arrives for Flu
+    09:16  booked #1 is vaccinated from Flu vial 1 after 1 min: table 1, chair 1
+    09:20  booked #2 arrives for Flu
+    09:21  booked #2 is vaccinated from Flu vial 1 after 1 min: table 1, chair 2
+    09:30  booked #3 arrives for Flu
+    09:31  booked #3 is vaccinated from Flu vial 1 after 1 min: table 1, chair 3
+    09:32  booked #4 arrives for Flu
+    09:32  standby #7 is called for Flu, and accepts
+    09:32  standby #8 is called for Flu, and accepts
+    09:33  standby #7 arrives for Flu
+    09:33  standby #8 arrives for Flu
+    09:33  booked #4 is vaccinated from Flu vial 2 after 1 min: table 2, chair 1
+    09:34  standby #7 is vaccinated from Flu vial 2 after 1 min: table 2, chair 4
+    09:35  standby #8 is vaccinated from Flu vial 2 after 2 min: table 2, chair 5
+    10:00  Flu vial 3 is taken out to thaw
+    10:00  Flu vial 3 is opened for table 1
+    10:00  standby #9 is called for Flu, and accepts
+    10:01  standby #9 arrives for Flu
+    10:05  standby #9 is vaccinated from Flu vial 3 after 4 min: table 1, chair 1
+    10:05  Flu vial 4 is taken out to thaw
+    10:05  Flu vial 4 is opened for table 2
+    10:05  standby #10 is called for Flu, and accepts
+    10:05  standby #11 is called for Flu, and accepts
+    10:05  standby #12 is called for Flu, and accepts
+    10:06  standby #10 arrives for Flu
+    10:06  standby #11 arrives for Flu
+    10:06  standby #12 arrives for Flu
+    10:07  standby #10 is vaccinated from Flu vial 3 after 1 min: table 1, chair 2
+    10:08  standby #11 is vaccinated from Flu vial 3 after 2 min: table 1, chair 3
+    10:10  standby #12 is vaccinated from Flu vial 4 after 4 min: table 2, chair 4
+    10:20  booked #5 arrives for Flu
+    10:21  booked #5 is vaccinated from Flu vial 4 after 1 min: table 2, chair 1
+    10:25  booked #6 arrives for Flu
+    10:26  booked #6 is vaccinated from Flu vial 4 after 1 min: table 2, chair 2
+    Flu: 12 given, 0 discarded, 0 in stock
+    """)
+}
+
+test "a table's leftovers are offered while the stock can replace its vial" with scenarios {
+  expect_diary(two_sessions(vials: 5), """
+    09:00  Flu vial 1 is taken out to thaw
+    09:00  Flu vial 2 is taken out to thaw
+    09:00  Flu vial 1 is opened for table 1
+    09:05  Flu vial 2 is opened for table 2
+    09:06  standby #7 is called for Flu, and accepts
+    09:06  standby #8 is called for Flu, and accepts
+    09:07  standby #7 arrives for Flu
+    09:07  standby #8 arrives for Flu
+    09:08  standby #7 is vaccinated from Flu vial 1 after 1 min: table 1, chair 1
+    09:09  standby #8 is vaccinated from Flu vial 1 after 2 min: table 1, chair 2
+    09:15  booked #1 arrives for Flu
+    09:16  booked #1 is vaccinated from Flu vial 1 after 1 min: table 1, chair 3
+    09:16  Flu vial 3 is taken out to thaw
+    09:16  Flu vial 3 is opened for table 1
+    09:20  booked #2 arrives for Flu
+    09:21  booked #2 is vaccinated from Flu vial 2 after 1 min: table 2, chair 4
+    09:30  booked #3 arrives for Flu
+    09:31  booked #3 is vaccinated from Flu vial 2 after 1 min: table 2, chair 1
+    09:32  booked #4 arrives for Flu
+    09:32  standby #9 is called for Flu, and accepts
+    09:32  standby #10 is called for Flu, and accepts
+    09:32  standby #11 is called for Flu, and accepts
+    09:33  standby #9 arrives for Flu
+    09:33  standby #10 arrives for Flu
+    09:33  standby #11 arrives for Flu
+    09:33  booked #4 is vaccinated from Flu vial 2 after 1 min: table 2, chair 2
+    09:34  standby #9 is vaccinated from Flu vial 3 after 1 min: table 1, chair 3
+    09:35  standby #10 is vaccinated from Flu vial 3 after 2 min: table 1, chair 5
+    09:36  standby #11 is vaccinated from Flu vial 3 after 3 min: table 1, chair 6
+    10:00  Flu vial 4 is taken out to thaw
+    10:00  Flu vial 4 is opened for table 1
+    10:00  standby #12 is called for Flu, and accepts
+    10:01  standby #12 arrives for Flu
+    10:05  standby #12 is vaccinated from Flu vial 4 after 4 min: table 1, chair 1
+    10:05  Flu vial 5 is taken out to thaw
+    10:05  Flu vial 5 is opened for table 2
+    10:05  standby #13 is called for Flu, and accepts
+    10:05  standby #14 is called for Flu, and accepts
+    10:06  standby #13 arrives for Flu
+    10:06  standby #14 arrives for Flu
+    10:07  standby #13 is vaccinated from Flu vial 4 after 1 min: table 1, chair 2
+    10:08  standby #14 is vaccinated from Flu vial 4 after 2 min: table 1, chair 3
+    10:20  booked #5 arrives for Flu
+    10:21  booked #5 is vaccinated from Flu vial 5 after 1 min: table 2, chair 1
+    10:25  booked #6 arrives for Flu
+    10:26  booked #6 is vaccinated from Flu vial 5 after 1 min: table 2, chair 2
+    10:50  Flu vial 5 is discarded with 1 dose: expired
+    Flu: 14 given, 1 discarded, 0 in stock
+    """)
 }
 
 test "a wrong number of helpers is refused" with scenarios {
