@@ -893,6 +893,63 @@ test "in an unhurried hall, a punctual booking waits only for check-in" (seed: I
   }
 }
 
+// A long list of people who all accept, and who all take the average time to come.
+fn eager_crowd(plan: Plan, seed: Int, day: Int) -> Crowd {
+  list = plan.products[0].standby else panic("the product has a list")
+  var crowd = visitors.invent(plan, seed, day)
+  for edit volunteer in crowd.standby[0] {
+    volunteer.accepts = true
+    volunteer.travel = list.travel_minutes
+  }
+
+  crowd
+}
+
+// Only the stock is scarce. Punctual bookings come in two sessions, each shorter than a vial keeps,
+// and the first one's vials have expired by the second.
+fn two_session_plan(edit rng: Rng) -> Plan {
+  var plan = unhurried_plan(edit rng)
+  plan.staff.vaccinators = rng.between(1, 4)
+  plan.minutes = Durations { ..plan.minutes, vaccination: 1, observation: 1, patience: 600 }
+
+  edit product = plan.products[0]
+  product.vials = rng.between(1, 12)
+  product.vial.thaw_minutes = 0
+  product.vial.keeps_thawed_minutes = 43_200
+  product.vial.keeps_open_minutes = rng.between(60, 90)
+  product.standby = StandbyList { people: 120, accept_percent: 100, travel_minutes: 2 }
+  product.bookings = ["09:20", "12:00"].map(time => {
+    from = clock_time(time)
+    until = any_time(edit rng, from.minute + 1, from.minute + 20)
+    Wave { from, until, people: rng.between(1, 12) }
+  })
+
+  ahead = rng.between(6, 20)
+  plan.rules[0] = Rule {
+    ..any_rule(edit rng, plan.hours),
+    thaw_ahead_minutes: ahead,
+    open_ahead_minutes: ahead,
+    call_standby_from: any_time(edit rng, plan.hours.opens.minute, plan.hours.opens.minute + 30),
+  }
+
+  plan
+}
+
+fn Day.bookings_served(self) -> Int {
+  @events.count(event => event.action is :vaccinated(visitor, _) and visitor.origin is :booked)
+}
+
+test "calls cost no punctual booking its dose, in a day of two short sessions" (seed: Int) {
+  for day in 1..=5 {
+    var rng = random.stream(seed, -day)
+    plan = two_session_plan(edit rng)
+    crowd = eager_crowd(plan, seed, day)
+    without_calls = hall.play(plan, Rule { ..plan.rules[0], call_standby_from: none }, crowd)
+    expect hall.play(plan, plan.rules[0], crowd).bookings_served()
+      >= without_calls.bookings_served()
+  }
+}
+
 test "nobody hears that no dose is left in a minute when one is opened or offered" (seed: Int) {
   for day in 1..=5 {
     (plan, crowd) = competing_day(seed, day)
