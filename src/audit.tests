@@ -481,6 +481,36 @@ fn Auditor.can_make_up_number(self, product: Int, now: Int, at_table: Int) -> Bo
     and at_table <= @last_minute(vial)
 }
 
+// Whether a table's vial is kept for its own people, since the stock couldn't stand another
+// opening.
+fn Auditor.is_kept_from_list(self, vial: Vial, now: Int) -> Bool {
+  if @is_shared(now) or @keeps_last_vials(now) { return false }
+  by_then = @forecast(vial.product, now, @last_minute(vial))
+  afterward = @forecast(vial.product, @last_minute(vial), 24 * 60)
+  if by_then == 0 or afterward == 0 { return false }
+
+  product = @plan.products[vial.product]
+  frozen = product.vials - @vials.count(each => each.product == vial.product)
+  unopened = frozen + @sealed_vials(vial.product).size
+  (unopened - @plan.staff.vaccinators) * product.vial.doses < afterward
+}
+
+// Hands out the open doses one by one, each to someone who would come in time for it, and counts
+// those that are left for a list whose people would be ready at `at_table`.
+fn Auditor.spare_doses(self, product: Int, now: Int, at_table: Int) -> Int {
+  var taken = 0, spare = 0
+  for vial in @open_vials(product).sorted_by(vial => @expiry(vial)) {
+    if @last_minute(vial) < at_table { continue }
+    takers = @in_line(product) + @forecast(product, now, @last_minute(vial))
+    is_offered = not @is_kept_from_list(vial, now)
+    for _ in 0..vial.doses {
+      if taken < takers { taken += 1 } else if is_offered { spare += 1 }
+    }
+  }
+
+  spare
+}
+
 // Who has to be called now for this product, or none if there's no room or no dose for them.
 fn Auditor.next_to_call(self, product: Int, now: Int) -> Volunteer? {
   from = try @plan.rules[0].call_standby_from
@@ -490,20 +520,8 @@ fn Auditor.next_to_call(self, product: Int, now: Int) -> Volunteer? {
   if at_table >= @plan.hours.closes.minute { return none }
   if @present.size + @on_the_way.size >= @plan.chairs { return none }
 
-  waiting = @present.count(each => each.visitor.product == product)
-    + @on_the_way.count(visitor => visitor.product == product)
-
-  // Hands out the doses one by one, each to someone who would come in time for it.
-  var taken = 0, has_spare = false
-  for vial in @open_vials(product).sorted_by(vial => @expiry(vial)) {
-    latest = @expiry(vial) - @plan.minutes.vaccination * 3 / 2
-    if latest < at_table { continue }
-    takers = waiting + @forecast(product, now, latest)
-    for _ in 0..vial.doses {
-      if taken < takers { taken += 1 } else { has_spare = true }
-    }
-  }
-
+  promised = @takers(product, 0) - @in_line(product)
+  has_spare = @spare_doses(product, now, at_table) > promised
   if not has_spare and not @can_make_up_number(product, now, at_table) { return none }
   @crowd.standby[product].first_where(volunteer => not @called.has(volunteer.number))
 }

@@ -598,7 +598,7 @@ fn Hall.call_standby(edit self, held_back: [Size]) {
     var wanted = if held_back.has(product) and @demand(product) is some(demand) {
       outlook.takers_to_call(@stocks[product], demand)
     } else {
-      outlook.spare_doses(@stocks[product], @promised(product))
+      outlook.spare_doses(@rule, @stocks[product], @promised(product))
     }
 
     while wanted > 0 and @has_room() {

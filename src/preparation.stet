@@ -301,22 +301,34 @@ pub fn Outlook.takers_to_call(self, stock: Stock, demand: Demand) -> Int {
   @takers_short(stock, demand)
 }
 
+// Whether the leftovers of a vial with this last minute are kept from the list. If the list emptied
+// it, its table would open another for the people who come by then, out of the stock that those who
+// come later need.
+fn Outlook.keeps_leftovers(self, rule: Rule, stock: Stock, last_minute: Int) -> Bool {
+  if rule.shares_at(@now) or rule.min_people_at(@now) is not none { return false }
+
+  vials_over = max(stock.frozen + stock.sealed.size - @plan.staff.vaccinators, 0)
+  @expected_between(last_minute + 1, @plan.hours.closes.minute) > vials_over * stock.kind.doses
+    and @expected_within(last_minute - @now) > 0
+}
+
 // The open doses that someone who is called now could reach in time, and that nobody else is
 // expected to need. `promised` counts those who have accepted a call and are still to be served.
-pub fn Outlook.spare_doses(self, stock: Stock, promised: Int) -> Int {
+pub fn Outlook.spare_doses(self, rule: Rule, stock: Stock, promised: Int) -> Int {
   at_table = @standby_at_table() else return 0
-  in_reach =
-    stock.opened.filter(vial => at_table + @plan.longest_visit() <= vial.use_by(stock.kind))
 
-  // Of the doses that expire by some time, those beyond the people who come by then are spare,
-  // however many come later.
-  var doses = 0, spare = 0
-  for vial in in_reach.sorted_by(vial => vial.use_by(stock.kind)) {
-    doses += vial.doses
-    last_visit = vial.use_by(stock.kind) - @plan.longest_visit()
-    needed = @in_line + promised + @expected_within(last_visit - @now)
-    spare = max(spare, doses - needed)
+  // People are counted off against the vials, and each covers only those who come in time for it.
+  var covered = 0, spare = 0
+  for vial in stock.opened.sorted_by(vial => vial.use_by(stock.kind)) {
+    last_minute = vial.use_by(stock.kind) - @plan.longest_visit()
+    if last_minute < at_table { continue }
+
+    needed = min(@in_line + @expected_within(last_minute - @now) - covered, vial.doses)
+    covered += needed
+    if needed < vial.doses and not @keeps_leftovers(rule, stock, last_minute) {
+      spare += vial.doses - needed
+    }
   }
 
-  spare
+  max(spare - promised, 0)
 }
