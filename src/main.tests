@@ -715,6 +715,84 @@ test "a table's leftovers are offered while the stock can replace its vial" with
     """)
 }
 
+// Two people from the list are checked in just as two who are booked arrive.
+fn list_just_ahead(ahead: Count) -> Plan {
+  var hall_plan = with_list(from_fridge(["10:00", "10:00"], ahead), 2, from: "09:58")
+  hall_plan.products[0].vial.keeps_open_minutes = 30
+  hall_plan
+}
+
+test "the list takes no dose while someone who is booked is in line" with scenarios {
+  var hall_plan = list_just_ahead(29)
+  hall_plan.products[0].vials = 2
+  hall_plan.rules[0].share_vials = :never
+  expect_diary(hall_plan, """
+    09:31  Flu vial 1 is taken out to thaw
+    09:31  Flu vial 2 is taken out to thaw
+    09:31  Flu vial 1 is opened for table 1
+    09:36  Flu vial 2 is opened for table 2
+    09:58  standby #3 is called for Flu, and accepts
+    09:58  standby #4 is called for Flu, and accepts
+    09:59  standby #3 arrives for Flu
+    09:59  standby #4 arrives for Flu
+    10:00  booked #1 arrives for Flu
+    10:00  booked #2 arrives for Flu
+    10:01  Flu vial 1 is discarded with 2 doses: expired
+    10:01  booked #1 is vaccinated from Flu vial 2 after 1 min: table 2, chair 1
+    10:02  booked #2 is vaccinated from Flu vial 2 after 2 min: table 2, chair 2
+    10:02  standby #3 is turned away: no dose is left
+    10:02  standby #4 is turned away: no dose is left
+    Flu: 2 given, 2 discarded, 0 in stock
+    """)
+}
+
+test "the list takes no chair from people who are checking in" with scenarios {
+  var hall_plan = Plan { ..list_just_ahead(25), chairs: 2 }
+  hall_plan.products[0].vials = 1
+  hall_plan.products[0].vial.doses = 4
+  expect_diary(hall_plan, """
+    09:35  Flu vial 1 is taken out to thaw
+    09:35  Flu vial 1 is opened for all tables
+    09:58  standby #3 is called for Flu, and accepts
+    09:58  standby #4 is called for Flu, and accepts
+    09:59  standby #3 arrives for Flu
+    09:59  standby #4 arrives for Flu
+    10:00  booked #1 arrives for Flu
+    10:00  booked #2 arrives for Flu
+    10:01  booked #1 is vaccinated from Flu vial 1 after 1 min: table 1, chair 1
+    10:01  booked #2 is vaccinated from Flu vial 1 after 1 min: table 2, chair 2
+    10:05  Flu vial 1 is discarded with 2 doses: expired
+    10:05  standby #3 is turned away: no dose is left
+    10:05  standby #4 is turned away: no dose is left
+    Flu: 2 given, 2 discarded, 0 in stock
+    """)
+}
+
+test "a list waits for its own product's line, and follows it in the same minute" with scenarios {
+  var hall_plan = with_list(from_fridge(["10:00"], ahead: 20), 1, from: "09:58")
+  hall_plan.staff.check_in = 3
+  bookings = one_at_each(["09:50"])
+  hall_plan.products.push(Product { ..hall_plan.products[0], name: "Child", bookings })
+  expect_diary(hall_plan, """
+    09:30  Child vial 1 is taken out to thaw
+    09:30  Child vial 1 is opened for all tables
+    09:40  Flu vial 1 is taken out to thaw
+    09:40  Flu vial 1 is opened for all tables
+    09:50  booked #1 arrives for Child
+    09:51  booked #1 is vaccinated from Child vial 1 after 1 min: table 1, chair 1
+    09:58  standby #3 is called for Flu, and accepts
+    09:58  standby #4 is called for Child, and accepts
+    09:59  standby #3 arrives for Flu
+    09:59  standby #4 arrives for Child
+    10:00  booked #2 arrives for Flu
+    10:00  standby #4 is vaccinated from Child vial 1 after 1 min: table 1, chair 2
+    10:01  booked #2 is vaccinated from Flu vial 1 after 1 min: table 1, chair 3
+    10:01  standby #3 is vaccinated from Flu vial 1 after 2 min: table 2, chair 4
+    Flu: 2 given, 0 discarded, 6 in stock
+    Child: 2 given, 0 discarded, 6 in stock
+    """)
+}
+
 test "a wrong number of helpers is refused" with scenarios {
   with_tool(() => {
     write_file("plan.json", small_json.replace(`"Flu"`, `"Flu", "helpers": -1`))
