@@ -230,10 +230,8 @@ fn Auditor.check_shot(edit self, now: Int, visitor: Visitor, shot: Shot) {
   @treated.push((visitor, now, table))
   @leave(visitor)
 
-  // Someone from the standby list leaves an open dose for everyone else who is in line.
-  if visitor.origin is :standby {
-    expect @open_doses(visitor.product) >= @in_line(visitor.product)
-  }
+  // Someone from the standby list goes ahead of nobody else who is in line for their product.
+  if visitor.origin is :standby { expect @in_line(visitor.product) == 0 }
 }
 
 // The open vials that are drawn up, and in date for the whole minute of closing.

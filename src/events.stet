@@ -181,6 +181,30 @@ pub spec fn calls_only_into_room(events: [Event], chairs: Int) -> Bool {
   }
 }
 
+// The booked people and walk-ins whom the record shows to be in line for a product.
+pub spec fn people_in_line(events: [Event], product: Int) -> Int {
+  events.sum(event => match event.action {
+    :arrived(visitor) => if is_visitor_for(visitor, product) { 1 } else { 0 }
+    :vaccinated(visitor, _) | :turned_away(visitor, _) => {
+      if is_visitor_for(visitor, product) { -1 } else { 0 }
+    }
+    else => 0
+  })
+}
+
+spec fn is_visitor_for(visitor: Visitor, product: Int) -> Bool {
+  visitor.product == product and visitor.origin is not :standby
+}
+
+// Whether each dose for someone from a standby list was given with none of those in line for it.
+pub spec fn serves_list_last(events: [Event]) -> Bool {
+  every index, event in events {
+    if event.action is :vaccinated(visitor, _) and visitor.origin is :standby {
+      people_in_line(events[..index], visitor.product) == 0
+    }
+  }
+}
+
 // Whether it's a walk-in, if this event asks someone to wait or turns them away as too few.
 pub spec fn holds_only_walk_ins(event: Event) -> Bool {
   if event.action is :asked_to_wait(visitor) | :turned_away(visitor, :too_few) {

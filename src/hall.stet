@@ -3,7 +3,8 @@ import ./clinic { Clinic }
 import ./events {
   Action, Day, Event, Refusal, calls_accepted, calls_only_into_room, doses_discarded, doses_given,
   doses_to_helpers, helper_keeps_to_plan, holds_only_walk_ins, is_one_at_a_time, keeps_to_plan,
-  outcomes, people_waiting, shots_in, shows_thawing, shows_times, shows_times_of_shots,
+  outcomes, people_in_line, people_waiting, serves_list_last, shots_in, shows_thawing, shows_times,
+  shows_times_of_shots,
 }
 import ./places { Places }
 import ./plan { Plan, Rule }
@@ -37,6 +38,10 @@ type Hall {
   claim every event in @events { helper_keeps_to_plan(event, @plan) }
   claim if @now < @plan.hours.closes.minute { has_no_helpers(@events) }
   claim calls_only_into_room(@events, @plan.chairs)
+  claim serves_list_last(@events)
+  claim every product: Int {
+    people_in_line(@events, product) == people_needing(@line, product)
+  }
   claim every visitor in @on_the_way { visitor.origin is :standby }
   claim every guest in @line {
     if guest.was_asked_to_wait { guest.visitor.origin is :walk_in }
@@ -156,6 +161,9 @@ pub fn play(plan: Plan, rule: Rule, crowd: Crowd) -> Day {
   // Nobody is called while those in line and on their way would fill the chairs.
   claim calls_only_into_room(result.events, plan.chairs)
 
+  // Nobody from a list is vaccinated while a booked person or walk-in is in line for that product.
+  claim serves_list_last(result.events)
+
   // A booked person is never asked to wait, or turned away as too few for a vial.
   claim every event in result.events { holds_only_walk_ins(event) }
 
@@ -236,6 +244,7 @@ fn record_discards(edit events: List<Event>, at: Int, product: Size, discards: [
   claim every which: Int {
     doses_given(events, which) == doses_given(old events, which)
       and doses_to_helpers(events, which) == doses_to_helpers(old events, which)
+      and people_in_line(events, which) == people_in_line(old events, which)
   }
 
   claim every number: Int {
@@ -332,6 +341,15 @@ fn Hall.serve(edit self, from_standby: Bool, take doses: List<Int>) {
 
     invariant @overlooked() <= old @overlooked() + (old @line).size - done
 
+    invariant every which: Int {
+      people_in_line(@events, which)
+        == people_needing(@line, which) + people_needing((old @line)[done..], which)
+    }
+
+    invariant every product, stock in @stocks {
+      every vial in stock.opened { shows_times(@events, product, stock.kind, vial) }
+    }
+
     visitor = guest.visitor
     is_next = visitor.is_standby() == from_standby and guest.is_checked_in(@now)
     if is_next and doses[visitor.product] > 0 {
@@ -375,6 +393,11 @@ fn Hall.turn_away(edit self, from_standby: Bool, has_run_out: [Bool]) {
     invariant every number: Int {
       @heads(number) + (old @line)[done..].count(each => each.visitor.number == number)
         == old @heads(number)
+    }
+
+    invariant every which: Int {
+      people_in_line(@events, which)
+        == people_needing(@line, which) + people_needing((old @line)[done..], which)
     }
 
     visitor = guest.visitor
