@@ -16,6 +16,7 @@
 10. A booked person is never asked to wait, or turned away as too few for a vial.
 11. Helpers change nothing before closing. No vial is thawed or opened for one, and no visitor loses a dose to one.
 12. A helper gets one dose at most, only under a rule with `leftovers_to_helpers`, and only one that would otherwise have been left open at closing. Nobody else is vaccinated at closing.
+13. Nobody from a standby list is vaccinated while a booked person or walk-in is in line for that product, checked in or not, even if a dose expires meanwhile.
 
 ## Other rules
 - Each day starts afresh with the plan's whole stock in the freezer. A day can't run past midnight.
@@ -44,7 +45,7 @@
 - While tables don't share, and before any time for `last_vials`, a vial's leftover doses aren't spare if people are expected both by its last minute and after it. It still covers its own people. They are spare if the product's frozen and sealed vials, less one for each table, hold enough doses for everyone expected after that minute. People who are already in line don't count as expected.
 - Each call is made only while the people in line, plus those on their way from a list, are fewer than the plan's chairs, busy or not. Every product counts. The line is everyone who has arrived and has neither reached a table nor left, standby included.
 - Lists are called in the plan's order of products. Someone who declines takes no room. Someone who can't be called yet keeps their place, and calls resume in the first minute with room.
-- People from the standby list may enter after last entry. They're served last, and only from open doses that the rest of the line can spare. No vial is opened for them alone. They leave once none is open, unless a thawed one is due to be opened for others or is held back. They don't wait for one to thaw. They count as turned away if they accept and get no dose.
+- People from the standby list may enter after last entry. Their turn follows the others' in each minute, and another product's line doesn't hold it up. No vial is opened for them alone. They leave once none is open, unless a thawed one is due to be opened for others or is held back. They don't wait for one to thaw. They count as turned away if they accept and get no dose.
 - A plan is refused if a rule's `call_standby_from`, or its time for `share_vials` or `last_vials`, is before `setup` or after `closes`. Those two times themselves are allowed.
 - A diary ignores `--days`. Only `--day` chooses its day.
 - Rules are ranked by their exact totals, so one can come first where the rounded figures look the same.

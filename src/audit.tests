@@ -140,7 +140,7 @@ fn Auditor.next_to_serve(self, now: Int) -> Visitor? {
   in_stock = Set.of(@vials.filter(vial => @is_usable(vial, now)).map(vial => vial.product))
   ready = checked_in.map(each => each.visitor).filter(visitor => in_stock.has(visitor.product))
   ready.first_where(visitor => visitor.origin != :standby)
-    else ready.first_where(visitor => @open_doses(visitor.product) > @in_line(visitor.product))
+    else ready.first_where(visitor => @in_line(visitor.product) == 0)
 }
 
 fn Auditor.has_run_out(self, product: Int) -> Bool {

@@ -314,24 +314,26 @@ fn Hall.check_in(edit self) {
 fn Guest.is_at_desk(self, now: Int) -> Bool { @checked_in_at is some(minute) and now < minute }
 fn Guest.is_checked_in(self, now: Int) -> Bool { @checked_in_at is some(minute) and minute <= now }
 
-// People from the standby list go last, and only get doses that the rest of the line can spare.
+// People from a standby list go last, once nobody else is in line for their product.
 fn Hall.vaccinate(edit self) {
   proved require @now < @plan.hours.closes.minute
 
-  @serve(from_standby: false, doses: @stocks.map(stock => stock.open_doses()))
-
-  var spare = List<Int>()
-  for product, outlook in outlooks(@plan, @line, @now) {
-    spare.push(@stocks[product].open_doses() - outlook.in_line)
-  }
-
-  @serve(from_standby: true, doses: spare)
+  @serve(from_standby: false, may_serve: @stocks.map(stock => not stock.opened.is_empty()))
+  @serve(
+    from_standby: true,
+    may_serve: outlooks(@plan, @line, @now).map(outlook => outlook.in_line == 0),
+  )
 }
 
-// Serves people in order of arrival, with at most so many doses of each product. Someone whose
+// Serves people in order of arrival, if they came for a product that may be served. Someone whose
 // product isn't ready doesn't hold up those who came for another.
-fn Hall.serve(edit self, from_standby: Bool, take doses: List<Int>) {
+fn Hall.serve(edit self, from_standby: Bool, take may_serve: List<Bool>) {
   proved require @now < @plan.hours.closes.minute
+  proved require if from_standby {
+    every product, is_allowed in may_serve {
+      if is_allowed { people_needing(@line, product) == 0 }
+    }
+  }
 
   for done, guest in replace(edit @line, []) {
     invariant every number: Int {
@@ -350,18 +352,23 @@ fn Hall.serve(edit self, from_standby: Bool, take doses: List<Int>) {
       every vial in stock.opened { shows_times(@events, product, stock.kind, vial) }
     }
 
+    invariant if from_standby {
+      every which, is_allowed in may_serve {
+        if is_allowed { people_in_line(@events, which) == 0 }
+      }
+    }
+
     visitor = guest.visitor
     is_next = visitor.is_standby() == from_standby and guest.is_checked_in(@now)
-    if is_next and doses[visitor.product] > 0 {
+    if is_next and may_serve[visitor.product] {
       shot = @clinic.vaccinate(edit @stocks[visitor.product], @now, visitor.pace.vaccination)
       if shot is some(given) {
-        doses[visitor.product] -= 1
         prove shows_times(@events, visitor.product, given.kind, given.vial)
         record(edit @events, @now, :vaccinated(visitor, given))
         continue
       }
 
-      doses[visitor.product] = 0
+      may_serve[visitor.product] = false
     }
 
     @line.push(guest)

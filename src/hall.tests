@@ -227,7 +227,7 @@ test "walk-ins come before the standby list, for whom no vial is opened" {
   expect day.refusals() == [:no_dose, :no_dose] and day.stocks[0].doses_left() == 15
 }
 
-test "the standby list leaves a dose for someone who is still to be checked in" {
+test "the standby list waits for someone who is still to be checked in" {
   var plan = standby_plan("09:40")
   plan.staff.check_in = each(1, 2)
   var crowd = visitors.invent(plan, 1, 1)
@@ -238,7 +238,7 @@ test "the standby list leaves a dose for someone who is still to be checked in" 
   })
 
   // Numbers 4 and 5 were called in for the last two doses.
-  expect served == [1, 2, 3, 4, 8]
+  expect served == [1, 2, 3, 8, 4]
   expect day.refusals() == [:no_dose] and day.stocks[0].doses_left() == 15
 }
 
