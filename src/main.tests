@@ -793,6 +793,39 @@ test "a list waits for its own product's line, and follows it in the same minute
     """)
 }
 
+test "a vial is opened for someone in line before more are for the forecast" with scenarios {
+  var hall_plan = from_fridge(["09:30", "09:30", "09:30", "09:30"], ahead: 30)
+  hall_plan.staff = Staff { check_in: 4, preparers: 1, vaccinators: 4 }
+  bookings = one_at_each(["09:02"])
+  hall_plan.products.push(Product { ..hall_plan.products[0], name: "Child", bookings })
+  hall_plan.products[0].vial.doses = 1
+  expect_diary(hall_plan, """
+    09:00  Flu vial 1 is taken out to thaw
+    09:00  Flu vial 2 is taken out to thaw
+    09:00  Flu vial 3 is taken out to thaw
+    09:00  Flu vial 4 is taken out to thaw
+    09:00  Child vial 1 is taken out to thaw
+    09:00  Flu vial 1 is opened for all tables
+    09:02  booked #1 arrives for Child
+    09:05  Child vial 1 is opened for all tables
+    09:10  booked #1 is vaccinated from Child vial 1 after 8 min: table 1, chair 1
+    09:10  Flu vial 2 is opened for all tables
+    09:15  Flu vial 3 is opened for all tables
+    09:20  Flu vial 4 is opened for all tables
+    09:30  booked #2 arrives for Flu
+    09:30  booked #3 arrives for Flu
+    09:30  booked #4 arrives for Flu
+    09:30  booked #5 arrives for Flu
+    09:31  booked #2 is vaccinated from Flu vial 1 after 1 min: table 1, chair 1
+    09:31  booked #3 is vaccinated from Flu vial 2 after 1 min: table 2, chair 2
+    09:31  booked #4 is vaccinated from Flu vial 3 after 1 min: table 3, chair 3
+    09:31  booked #5 is vaccinated from Flu vial 4 after 1 min: table 4, chair 4
+    10:05  Child vial 1 is discarded with 1 dose: expired
+    Flu: 4 given, 0 discarded, 0 in stock
+    Child: 1 given, 1 discarded, 6 in stock
+    """)
+}
+
 test "a wrong number of helpers is refused" with scenarios {
   with_tool(() => {
     write_file("plan.json", small_json.replace(`"Flu"`, `"Flu", "helpers": -1`))
