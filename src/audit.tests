@@ -113,6 +113,8 @@ fn Auditor.in_line(self, product: Int) -> Int {
   @present.count(each => each.visitor.product == product and each.visitor.origin != :standby)
 }
 
+fn Auditor.is_covered(self, product: Int) -> Bool { @in_line(product) <= @open_doses(product) }
+
 fn Auditor.has_free_chair(self, now: Int) -> Bool {
   seated = @treated.count(((visitor, at, _)) => {
     now < at + visitor.pace.vaccination + @plan.minutes.observation
@@ -456,6 +458,14 @@ fn Auditor.next_to_open(self, now: Int) -> Int? {
 
 fn Auditor.check_opening(edit self, now: Int, product: Int, opened: OpenVial) {
   expect @next_to_open(now) == product
+
+  // The forecast comes after everyone who is waiting for a vial.
+  if @is_covered(product) {
+    expect every other in 0..@plan.products.size {
+      @is_covered(other) or @due_to_open(other, now) == 0
+    }
+  }
+
   expect @sealed_vials(product).first()?.number == opened.number
   expect (opened.table is none) == @is_shared(now)
   if opened.table is some(table) {
@@ -775,6 +785,19 @@ test "a day keeps the rules when calls are made for vials of different ages" (se
       product.standby = StandbyList { people: 60, accept_percent: 70, travel_minutes: 3 }
     }
 
+    crowd = visitors.invent(plan, seed, day)
+    audit(plan, crowd, hall.play(plan, plan.rules[0], crowd))
+  }
+}
+
+// Several products want vials far ahead, and there's one preparer for them all.
+test "a day keeps the rules when the forecast competes with the line" (seed: Int) {
+  for day in 1..=3 {
+    var rng = random.stream(seed, -day), plan = any_plan(edit rng)
+    plan.staff.preparers = 1
+    plan.products.push(any_product(edit rng, plan.hours))
+    ahead = rng.between(20, 90)
+    plan.rules[0] = Rule { ..plan.rules[0], thaw_ahead_minutes: ahead, open_ahead_minutes: ahead }
     crowd = visitors.invent(plan, seed, day)
     audit(plan, crowd, hall.play(plan, plan.rules[0], crowd))
   }

@@ -8,7 +8,9 @@ import ./events {
 }
 import ./places { Places }
 import ./plan { Plan, Rule }
-import ./preparation { Demand, Outlook, neediest_product, neediest_table, vials_lost_overnight }
+import ./preparation {
+  Demand, Outlook, neediest_product, neediest_table, room_within, vials_lost_overnight,
+}
 import ./stock { Discard, Stock }
 import ./visitors { Crowd, Visitor, Volunteer }
 
@@ -110,6 +112,23 @@ spec fn Hall.may_open(self, product: Int, vials: Int) -> Bool {
       and (takers >= min(setting.min_people, stock.kind.doses)
         or has_uncovered_booking(@line, product, doses)
         or vials <= vials_lost_overnight(@plan, stock)))
+}
+
+// The booked people and walk-ins in line for a product, less its open doses.
+spec fn Hall.uncovered(self, product: Int) -> Int {
+  stock = @stocks.get(product) else return 0
+  people_needing(@line, product) - stock.opened.sum(vial => vial.doses)
+}
+
+// Whether a product has a thawed vial, and its line would still lack doses with so many more open.
+// People for whom there's no time or no room don't count.
+spec fn Hall.line_lacks(self, product: Int, vials: Int) -> Bool {
+  stock = @stocks.get(product) else return false
+  room = room_within(@plan, @now, stock.kind.prepare_minutes + @rule.open_ahead_minutes)
+  stock.sealed.any(vial => vial.thawed_at <= @now)
+    and @now + stock.kind.prepare_minutes < @plan.hours.closes.minute
+    and stock.opened.sum(vial => vial.doses) + vials * stock.kind.doses
+      < min(people_needing(@line, product), room)
 }
 
 // Whether the open doses cover everyone who is booked for a product that's held back.
@@ -544,6 +563,10 @@ fn Hall.open_vials(edit self) {
 // Every vial is opened here.
 fn Hall.open_vial(edit self, product: Size, preparer: Size) {
   proved require @may_open(product, 1)
+
+  // No vial is opened for a line that's covered, while another line lacks one that has thawed.
+  proved require @uncovered(product) > 0
+    or every other in 0..@stocks.size { not @line_lacks(other, 0) }
 
   // It uses up one of this product's vials that may be opened, and none of another's.
   claim every which: Int {

@@ -43,7 +43,7 @@ spec fn people_taken(places: Int, turn: Int, span: Int) -> Int {
 
 // A generous estimate of the people that both the tables and the chairs could take within so many
 // minutes, if they were all free and kept for one product.
-spec fn room_within(plan: Plan, now: Int, minutes: Int) -> Int {
+pub spec fn room_within(plan: Plan, now: Int, minutes: Int) -> Int {
   span = min(minutes, plan.hours.closes.minute - now)
   min(
     people_taken(plan.staff.vaccinators, plan.minutes.vaccination, span),
