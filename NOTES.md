@@ -17,6 +17,7 @@
 11. Helpers change nothing before closing. No vial is thawed or opened for one, and no visitor loses a dose to one.
 12. A helper gets one dose at most, only under a rule with `leftovers_to_helpers`, and only one that would otherwise have been left open at closing. Nobody else is vaccinated at closing.
 13. Nobody from a standby list is vaccinated while a booked person or walk-in is in line for that product, checked in or not, even if a dose expires meanwhile.
+14. No vial is opened for a product whose line is covered, while a thawed one is wanted for a product whose line isn't. A line is *covered* unless its booked people and walk-ins outnumber the open doses, counting vials just opened.
 
 ## Other rules
 - Each day starts afresh with the plan's whole stock in the freezer. A day can't run past midnight.
@@ -37,7 +38,7 @@
 - For each ending vial, staff count the people still expected, within the rule's time ahead for that step, who'd finish an average check-in after its last minute. That's rounded up and limited by the estimate of room. People who are already in line aren't counted here.
 - Staff want doses for those people in that product's vials with a later last minute: open ones when opening, and open or sealed ones when thawing. Older vials don't count against the estimate of room here. Replacing goes by doses alone, whether or not tables share.
 - A product is short by the most vials that any one ending vial calls for, or that the line and the forecast do with every vial counted. These aren't added together.
-- A free preparer takes the product that is the most vials short, of those with a vial that has thawed. An unshared vial goes to the table with the fewest doses of that product. Ties go to the first product in the plan, and to the first table.
+- A free preparer chooses among the products that are short, and have a vial that has thawed. Those whose line isn't covered come first, and within each group, the one that is the most vials short. An unshared vial goes to the table with the fewest doses of that product. Ties go to the first product in the plan, and to the first table.
 - A vial is discarded as soon as it's too near its use-by time for a dose to be prepared and given. A plan whose vials could never be used in time is refused.
 - At closing, open vials are discarded, after any helpers have had their doses. A thawed, sealed vial stays in stock only if it keeps until the next day's opening time.
 - Standby calls are made only while the hall is open, and only for doses that an average journey would reach in time. A dose isn't held for people who are expected only after it expires. A call takes no time, and nobody is called twice in a day.

@@ -444,16 +444,21 @@ fn Auditor.next_to_open(self, now: Int) -> Int? {
 
   if being_prepared >= @plan.staff.preparers { return none }
 
-  var neediest: Int? = none, most = 0
-  for product in 0..@plan.products.size {
-    short = @due_to_open(product, now)
-    if short > most {
-      neediest = product
-      most = short
+  for is_covered in [false, true] {
+    var neediest: Int? = none, most = 0
+    for product in 0..@plan.products.size {
+      if @is_covered(product) != is_covered { continue }
+      short = @due_to_open(product, now)
+      if short > most {
+        neediest = product
+        most = short
+      }
     }
+
+    if neediest is not none { return neediest }
   }
 
-  neediest
+  none
 }
 
 fn Auditor.check_opening(edit self, now: Int, product: Int, opened: OpenVial) {

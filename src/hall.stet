@@ -9,7 +9,7 @@ import ./events {
 import ./places { Places }
 import ./plan { Plan, Rule }
 import ./preparation {
-  Demand, Outlook, neediest_product, neediest_table, room_within, vials_lost_overnight,
+  Demand, Outlook, Shortage, neediest_product, neediest_table, room_within, vials_lost_overnight,
 }
 import ./stock { Discard, Stock }
 import ./visitors { Crowd, Visitor, Volunteer }
@@ -404,9 +404,9 @@ fn Hall.send_standby_home(edit self, held_back: [Size]) {
   if not @line.any(guest => guest.visitor.is_standby()) { return }
 
   var has_run_out = List<Bool>()
-  for product, vials in @shortages() {
+  for product, shortage in @shortages() {
     has_run_out.push(
-      @stocks[product].opened.is_empty() and vials == 0 and not held_back.has(product)
+      @stocks[product].opened.is_empty() and shortage.vials == 0 and not held_back.has(product)
     )
   }
 
@@ -517,18 +517,23 @@ fn Hall.thaw(edit self) {
   }
 }
 
-// How many more vials of each product the rule wants open, or 0 if none has thawed.
-fn Hall.shortages(self) -> List<Int> {
-  claim every product, vials in result {
-    if vials > 0 { @may_open(product, vials) }
-  }
+// Whether a product's shortage allows no vial that the rule doesn't, and leaves out none that its
+// line lacks before the time for the last vials.
+spec fn Hall.is_short_by(self, product: Int, shortage: Shortage) -> Bool {
+  shortage.uncovered == @uncovered(product)
+    and (if shortage.vials > 0 { @may_open(product, shortage.vials) })
+    and (if @rule.min_people_at(@now) is none { not @line_lacks(product, max(shortage.vials, 0)) })
+}
 
-  var shortages = List<Int>()
+// One for each product.
+fn Hall.shortages(self) -> List<Shortage> {
+  claim result.size == @stocks.size
+  claim every product, shortage in result { @is_short_by(product, shortage) }
+
+  var shortages = List<Shortage>()
   for product, outlook in outlooks(@plan, @line, @now) {
     invariant shortages.size == product
-    invariant every which, vials in shortages {
-      if vials > 0 { @may_open(which, vials) }
-    }
+    invariant every which, shortage in shortages { @is_short_by(which, shortage) }
 
     stock = @stocks[product]
     vials = if not stock.can_open(@now) {
@@ -540,23 +545,24 @@ fn Hall.shortages(self) -> List<Int> {
     }
 
     prove if vials > 0 { @may_open(product, vials) }
-    shortages.push(vials)
+    shortages.push(Shortage { vials, uncovered: outlook.in_line - stock.open_doses() })
   }
 
   shortages
 }
 
-// Each free preparer takes the product that is the most vials short.
+// Each free preparer takes the neediest product, counting the vials that were just opened.
 fn Hall.open_vials(edit self) {
   var shortages = @shortages()
   while @preparers.first_free(@now) is some(preparer) {
-    invariant every which, vials in shortages {
-      if vials > 0 { @may_open(which, vials) }
-    }
+    invariant shortages.size == @stocks.size
+    invariant every which, shortage in shortages { @is_short_by(which, shortage) }
 
     product = neediest_product(shortages) else return
     @open_vial(product, preparer)
-    shortages[product] = if @stocks[product].can_open(@now) { shortages[product] - 1 } else { 0 }
+    edit shortage = shortages[product]
+    shortage.vials = if @stocks[product].can_open(@now) { shortage.vials - 1 } else { 0 }
+    shortage.uncovered -= @stocks[product].kind.doses
   }
 }
 
@@ -577,6 +583,15 @@ fn Hall.open_vial(edit self, product: Size, preparer: Size) {
 
   claim every vials: Int {
     if old @may_open(product, vials + 1) { @may_open(product, vials) }
+  }
+
+  // Its doses go to this product's line, and no other's.
+  claim every which: Int {
+    opened = if which == product { 1 } else { 0 }
+    @uncovered(which) == old @uncovered(which) - opened * @stocks[product].kind.doses
+      and every vials: Int {
+        if @line_lacks(which, vials) { old @line_lacks(which, vials + opened) }
+      }
   }
 
   edit stock = @stocks[product]

@@ -120,6 +120,12 @@ test "a product that is still thawing doesn't hold up another" {
   expect play_rule(plan, late).shot_times() == ["09:09", "09:34", "09:34", "09:35"]
 }
 
+fn Day.products_opened(self) -> List<Size> {
+  @events.filter_map(event => {
+    if event.action is :opened(product, _) { some(product) } else { none }
+  })
+}
+
 test "a free preparer takes the product that is the most vials short" {
   var plan = small_plan()
   plan.chairs = 20
@@ -127,12 +133,21 @@ test "a free preparer takes the product that is the most vials short" {
   plan.products.push(plan.products[0])
   plan.products[0].bookings = [wave("09:00", "09:01", 1)]
   plan.products[1].bookings = [wave("09:00", "09:01", 3)]
-  opened = play_rule(plan, late).events.filter_map(event => {
-    if event.action is :opened(product, _) { some(product) } else { none }
-  })
 
   // Once both are one vial short, the first in the plan goes first.
-  expect opened == [1, 1, 0, 1]
+  expect play_rule(plan, late).products_opened() == [1, 1, 0, 1]
+}
+
+test "a product goes first only until its line is covered, even by a vial that was just opened" {
+  var plan = Plan { ..small_plan(), chairs: 20 }
+  plan.hours.setup = plan.hours.opens
+  plan.staff.preparers = each(1, 3)
+  plan.products[0].vial.doses = 1
+  plan.products[0].vial.thaw_minutes = 0
+  plan.products.push(plan.products[0])
+  plan.products[0].bookings = [wave("09:10", "09:11", 3)]
+  plan.products[1].bookings = [wave("09:00", "09:01", 1), wave("09:10", "09:11", 1)]
+  expect play_rule(plan, early).products_opened()[..3] == [1, 0, 0]
 }
 
 test "tables that don't share open a vial each, and waste more" {

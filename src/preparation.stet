@@ -262,15 +262,29 @@ pub fn Outlook.holds_back(self, rule: Rule, stock: Stock, demand: Demand) -> Boo
   @vials_for_line(rule, stock) > 0 and @last_vials_to_open(rule, stock, demand) == 0
 }
 
-// The product that a free preparer takes, given how many vials each is short.
-pub fn neediest_product(shortages: [Int]) -> Size? {
-  claim (result is none) == every vials in shortages { vials <= 0 }
+// What one product lacks.
+pub data Shortage {
+  vials: Int,      // that the rule wants opened, or 0 if none has thawed
+  uncovered: Int,  // the booked people and walk-ins in line, less the open doses
+}
+
+// The product that a free preparer takes. Those that people are waiting for come first, and then
+// the one that is the most vials short.
+pub fn neediest_product(shortages: [Shortage]) -> Size? {
+  claim (result is none) == every each in shortages { each.vials <= 0 }
   claim if result is some(product) {
-    product < shortages.size and every vials in shortages { vials <= shortages[product] }
+    product < shortages.size and shortages[product].vials > 0 and every other in shortages {
+      chosen = shortages[product]
+      if (other.uncovered > 0) == (chosen.uncovered > 0) {
+        other.vials <= chosen.vials
+      } else {
+        other.vials <= 0 or chosen.uncovered > 0
+      }
+    }
   }
 
-  product = try shortages.find_max_by(vials => vials)
-  if shortages[product] > 0 { product } else { none }
+  product = try shortages.find_max_by(each => (each.vials > 0 and each.uncovered > 0, each.vials))
+  if shortages[product].vials > 0 { product } else { none }
 }
 
 // Where a vial goes when tables don't share: to the one with the fewest doses of this product.
