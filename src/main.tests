@@ -826,6 +826,77 @@ test "a vial is opened for someone in line before more are for the forecast" wit
     """)
 }
 
+// Five people are booked at one time. When calls begin, the first vial has four doses left, and its
+// last minute is 10:59, which is too soon for the list.
+fn late_rush_at(time: Str) -> Plan {
+  times = ["09:05", time, time, time, time, time]
+  var hall_plan = with_list(from_fridge(times, ahead: 20), 6, from: "10:40", travel_minutes: 20)
+  hall_plan.hours.last_entry = clock_time("11:00")
+  hall_plan.hours.closes = clock_time("11:10")
+  hall_plan.staff = Staff { check_in: 5, preparers: 1, vaccinators: 5 }
+  hall_plan.products[0].vials = 2
+  hall_plan.products[0].vial.doses = 5
+  hall_plan.products[0].vial.keeps_open_minutes = 120
+  hall_plan
+}
+
+test "no later dose is held for people whom a vial out of reach will serve" with scenarios {
+  expect_diary(late_rush_at("10:50"), """
+    09:00  Flu vial 1 is taken out to thaw
+    09:00  Flu vial 1 is opened for all tables
+    09:05  booked #1 arrives for Flu
+    09:06  booked #1 is vaccinated from Flu vial 1 after 1 min: table 1, chair 1
+    10:30  Flu vial 2 is taken out to thaw
+    10:30  Flu vial 2 is opened for all tables
+    10:40  standby #7 is called for Flu, and accepts
+    10:40  standby #8 is called for Flu, and accepts
+    10:40  standby #9 is called for Flu, and accepts
+    10:40  standby #10 is called for Flu, and accepts
+    10:50  booked #2 arrives for Flu
+    10:50  booked #3 arrives for Flu
+    10:50  booked #4 arrives for Flu
+    10:50  booked #5 arrives for Flu
+    10:50  booked #6 arrives for Flu
+    10:51  booked #2 is vaccinated from Flu vial 1 after 1 min: table 1, chair 1
+    10:51  booked #3 is vaccinated from Flu vial 1 after 1 min: table 2, chair 2
+    10:51  booked #4 is vaccinated from Flu vial 1 after 1 min: table 3, chair 3
+    10:51  booked #5 is vaccinated from Flu vial 1 after 1 min: table 4, chair 4
+    10:51  booked #6 is vaccinated from Flu vial 2 after 1 min: table 5, chair 5
+    10:57  standby #7 arrives for Flu
+    10:57  standby #9 arrives for Flu
+    10:58  standby #7 is vaccinated from Flu vial 2 after 1 min: table 1, chair 6
+    10:58  standby #9 is vaccinated from Flu vial 2 after 1 min: table 2, chair 7
+    11:02  standby #10 arrives for Flu
+    11:03  standby #10 is vaccinated from Flu vial 2 after 1 min: table 1, chair 8
+    11:05  standby #8 arrives for Flu
+    11:06  standby #8 is vaccinated from Flu vial 2 after 1 min: table 1, chair 9
+    Flu: 10 given, 0 discarded, 0 in stock
+    """)
+}
+
+test "a vial out of reach covers nobody who would check in too late for it" with scenarios {
+  expect_diary(late_rush_at("10:59"), """
+    09:00  Flu vial 1 is taken out to thaw
+    09:00  Flu vial 1 is opened for all tables
+    09:05  booked #1 arrives for Flu
+    09:06  booked #1 is vaccinated from Flu vial 1 after 1 min: table 1, chair 1
+    10:39  Flu vial 2 is taken out to thaw
+    10:39  Flu vial 2 is opened for all tables
+    10:59  booked #2 arrives for Flu
+    10:59  booked #3 arrives for Flu
+    10:59  booked #4 arrives for Flu
+    10:59  booked #5 arrives for Flu
+    10:59  booked #6 arrives for Flu
+    11:00  Flu vial 1 is discarded with 4 doses: expired
+    11:00  booked #2 is vaccinated from Flu vial 2 after 1 min: table 1, chair 1
+    11:00  booked #3 is vaccinated from Flu vial 2 after 1 min: table 2, chair 2
+    11:00  booked #4 is vaccinated from Flu vial 2 after 1 min: table 3, chair 3
+    11:00  booked #5 is vaccinated from Flu vial 2 after 1 min: table 4, chair 4
+    11:00  booked #6 is vaccinated from Flu vial 2 after 1 min: table 5, chair 5
+    Flu: 6 given, 4 discarded, 0 in stock
+    """)
+}
+
 test "a wrong number of helpers is refused" with scenarios {
   with_tool(() => {
     write_file("plan.json", small_json.replace(`"Flu"`, `"Flu", "helpers": -1`))
