@@ -994,6 +994,57 @@ test "calls cost no punctual booking its dose, in a day of two short sessions" (
   }
 }
 
+// The number and the last minute of each vial that was opened by this time.
+fn Day.last_minutes(self, plan: Plan, time: Int) -> Map<Int, Int> {
+  kind = plan.products[0].vial
+  Map.of_pairs(@events.filter_map(event => {
+    :opened(_, vial) = event.action else return none
+    if event.at > time { return none }
+    expiry = min(vial.thawed_at + kind.keeps_thawed_minutes, event.at + kind.keeps_open_minutes)
+    some((vial.number, expiry - plan.minutes.vaccination * 3 / 2))
+  }))
+}
+
+// Staff can foresee an unhurried day, so the same day without calls shows which doses are spare.
+fn expect_calls_for_waste(plan: Plan, crowd: Crowd, without_calls: Day, time: Int) {
+  list = plan.products[0].standby else panic("the product has a list")
+  at_table = time + list.travel_minutes + plan.minutes.check_in
+  if time < plan.hours.opens.minute or at_table >= plan.hours.closes.minute { return }
+
+  var in_reach = without_calls.last_minutes(plan, time)
+  in_reach.retain((_, last_minute) => at_table <= last_minute)
+  wasted = without_calls.events.sum(event => {
+    :discarded(_, discard) = event.action else return 0
+    if in_reach.has(discard.vial) { discard.doses } else { 0 }
+  })
+
+  // Staff may hold a dose in vain for someone in line, or who comes in its vial's last minute.
+  doubtful = crowd.visitors.count(visitor => {
+    visitor.arrives_at == time or in_reach.values().has(visitor.arrives_at)
+  })
+
+  rule = Rule { ..plan.rules[0], call_standby_from: ClockTime { minute: time } }
+  events = hall.play(plan, rule, crowd).events
+  calls = events.count(event => event.at == time and event.action is :called(_, _, _))
+  expect wasted - doubtful <= calls <= wasted
+}
+
+test "the first calls are for just the doses in reach that would be thrown away" (seed: Int) {
+  for day in 1..=3 {
+    var rng = random.stream(seed, -day), plan = unhurried_plan(edit rng)
+    travel_minutes = rng.between(1, 25)
+    plan.chairs = 100
+    plan.products[0].standby = StandbyList { people: 100, accept_percent: 100, travel_minutes }
+    crowd = eager_crowd(plan, seed, day)
+    without_calls = hall.play(plan, plan.rules[0], crowd)
+
+    // Calls begin a little before a vial's end, when it may be in reach or out of it.
+    for _, last_minute in without_calls.last_minutes(plan, plan.hours.closes.minute) {
+      expect_calls_for_waste(plan, crowd, without_calls, last_minute - rng.below(30))
+    }
+  }
+}
+
 test "nobody hears that no dose is left in a minute when one is opened or offered" (seed: Int) {
   for day in 1..=5 {
     (plan, crowd) = competing_day(seed, day)
