@@ -42,7 +42,7 @@
 - A vial is discarded as soon as it's too near its use-by time for a dose to be prepared and given. A plan whose vials could never be used in time is refused.
 - At closing, open vials are discarded, after any helpers have had their doses. A thawed, sealed vial stays in stock only if it keeps until the next day's opening time.
 - Standby calls are made only while the hall is open, and only for doses that an average journey would reach in time. A dose isn't held for people who are expected only after it expires. A call takes no time, and nobody is called twice in a day.
-- To find the spare doses, the people in line and those expected by each vial's last minute are counted off against the open vials in reach, soonest to expire first. People from the list who are in line or on their way come off the total that's spare.
+- To find the spare doses, people are counted off against the open vials, soonest to expire first. A vial that the list couldn't reach covers those expected to finish an average check-in by its last minute, as far as its doses go, and nobody who is already in line. Vials in reach cover the rest: the booked people and walk-ins in line, and those expected by each one's last minute. People from the list who are in line or on their way come off the total that's spare.
 - While tables don't share, and before any time for `last_vials`, a vial's leftover doses aren't spare if people are expected both by its last minute and after it. It still covers its own people. They are spare if the product's frozen and sealed vials, less one for each table, hold enough doses for everyone expected after that minute. People who are already in line don't count as expected.
 - Each call is made only while the people in line, plus those on their way from a list, are fewer than the plan's chairs, busy or not. Every product counts. The line is everyone who has arrived and has neither reached a table nor left, standby included.
 - Lists are called in the plan's order of products. Someone who declines takes no room. Someone who can't be called yet keeps their place, and calls resume in the first minute with room.

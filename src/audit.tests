@@ -513,9 +513,14 @@ fn Auditor.is_kept_from_list(self, vial: Vial, now: Int) -> Bool {
 fn Auditor.spare_doses(self, product: Int, now: Int, at_table: Int) -> Int {
   var taken = 0, spare = 0
   for vial in @open_vials(product).sorted_by(vial => @expiry(vial)) {
-    if @last_minute(vial) < at_table { continue }
-    takers = @in_line(product) + @forecast(product, now, @last_minute(vial))
-    is_offered = not @is_kept_from_list(vial, now)
+    is_in_reach = at_table <= @last_minute(vial)
+    takers = if is_in_reach {
+      @in_line(product) + @forecast(product, now, @last_minute(vial))
+    } else {
+      @forecast(product, now, @last_minute(vial) - @plan.minutes.check_in)
+    }
+
+    is_offered = is_in_reach and not @is_kept_from_list(vial, now)
     for _ in 0..vial.doses {
       if taken < takers { taken += 1 } else if is_offered { spare += 1 }
     }

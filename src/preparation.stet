@@ -335,7 +335,12 @@ pub fn Outlook.spare_doses(self, rule: Rule, stock: Stock, promised: Int) -> Int
   var covered = 0, spare = 0
   for vial in stock.opened.sorted_by(vial => vial.use_by(stock.kind)) {
     last_minute = vial.use_by(stock.kind) - @plan.longest_visit()
-    if last_minute < at_table { continue }
+    if last_minute < at_table {
+      // The list couldn't reach this one, but no later dose is held for those whom it will serve.
+      in_time = @expected_within(last_minute - @plan.minutes.check_in - @now)
+      covered = min(in_time, covered + vial.doses)
+      continue
+    }
 
     needed = min(@in_line + @expected_within(last_minute - @now) - covered, vial.doses)
     covered += needed

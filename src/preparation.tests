@@ -234,3 +234,25 @@ test "a vial that's kept covers its own people, and those who were called come o
   (promised, spare) = each((0, 4), (1, 3), (5, 0))
   expect outlook_at(plan, "09:00").spare_doses(plan.rules[0], stock, promised) == spare
 }
+
+// It's 09:30. Two vials' last minutes are 09:44 and 09:49, which are too soon for the list, and a
+// third's is 10:19.
+fn spare_past_two_vials(bookings: List<Wave>, in_line: Int = 0, promised: Int = 0) -> Int {
+  var plan = rush_plan(0)
+  plan.products[0].bookings = bookings
+  plan.products[0].standby = StandbyList { people: 9, accept_percent: 100, travel_minutes: 20 }
+  stock = opened_at(plan, ["08:45", "08:50", "09:20"])
+  outlook_at(plan, "09:30", in_line).spare_doses(plan.rules[0], stock, promised)
+}
+
+test "each vial out of reach covers those who'd check in by its last minute, while it has doses" {
+  expect spare_past_two_vials([wave("09:43", "09:44", 12)]) == 3
+  expect spare_past_two_vials([wave("09:44", "09:45", 7)]) == 3
+  expect spare_past_two_vials([wave("09:48", "09:49", 2)]) == 5
+  expect spare_past_two_vials([wave("09:49", "09:50", 2)]) == 3
+}
+
+test "a vial out of reach covers nobody who is in line, or was called from the list" {
+  expect spare_past_two_vials([], in_line: 2) == 3
+  expect spare_past_two_vials([], promised: 2) == 3
+}
