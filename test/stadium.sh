@@ -77,3 +77,14 @@ helped=$(grep -c '^24:00  a helper is vaccinated' diary)
 set -- $(tail -n 1 plain)
 [ "$(tail -n 1 diary)" = "Flu: $(($2 + helped)) given, $(($4 - helped)) discarded, $6 in stock" ]
 [ "$(sed '/^24:00/,$d' plain | cksum)" = "$(sed '/^24:00/,$d' diary | cksum)" ]
+
+# The list is called all day to tables that don't share, and is served only when the line is empty.
+sed -e 's/{"from": "22:00"}/"never"/' -e 's/"call_standby_from": "23:00"/"call_standby_from": "01:00"/' \
+  plan.json > calling.json
+"$PROGRAM" calling.json --diary mixed > diary
+grep -q 'standby #[0-9]* is vaccinated' diary
+awk '
+  $2 != "standby" && / arrives for / { in_line++ }
+  $2 != "standby" && / is (vaccinated|turned away)/ { in_line-- }
+  $2 == "standby" && / is vaccinated/ && in_line != 0 { exit 1 }
+' diary
