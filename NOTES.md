@@ -1,7 +1,7 @@
 # Notes
 
 ## Open questions
-- May helpers be observed somewhere other than the plan's chairs? The ticket for `leftovers_to_helpers` gives each a dose while the open vials last, but SPEC.md says that nobody is vaccinated without a chair (rule 4). That rule is kept, so no more helpers are vaccinated than there are chairs free at closing, even if doses are then discarded.
+- Should the list be called while its product's line is unlikely to empty? Calls go by spare doses and room alone, but the list isn't served until that line is empty (rule 13). So with a steady line, people are called in and then give up. In the town hall, "own vials" with calls from 15:00 turns away 1.1 of them a day, and none with calls from 16:20.
 
 ## Rules that must always hold
 1. Every dose is exactly one of given, discarded or still in stock.
