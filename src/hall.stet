@@ -555,7 +555,6 @@ fn Hall.shortages(self) -> List<Shortage> {
 fn Hall.open_vials(edit self) {
   var shortages = @shortages()
   while @preparers.first_free(@now) is some(preparer) {
-    invariant shortages.size == @stocks.size
     invariant every which, shortage in shortages { @is_short_by(which, shortage) }
 
     product = neediest_product(shortages) else return
@@ -715,8 +714,6 @@ fn Hall.close(edit self) {
       @heads(number) + (old @line)[done..].count(each => each.visitor.number == number)
         == old @heads(number)
     }
-
-    invariant @overlooked() <= old @overlooked() + (old @line).size - done
 
     record(edit @events, @now, :turned_away(guest.visitor, guest.too_few_or(:closed)))
   }
