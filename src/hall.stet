@@ -309,6 +309,13 @@ fn Hall.admit(edit self) {
 
     invariant @overlooked() <= old @overlooked() + (old @on_the_way).size - done
 
+    // This keeps the proof quick.
+    prove every number: Int {
+      (old @on_the_way)[done..].count(each => each.number == number)
+        == (old @on_the_way)[done + 1..].count(each => each.number == number)
+          + if visitor.number == number { 1 } else { 0 }
+    }
+
     if visitor.arrives_at <= @now { @join_line(visitor) } else { @on_the_way.push(visitor) }
   }
 }
