@@ -1,8 +1,5 @@
 # Notes
 
-## Open questions
-- Should the list be called while its product's line is unlikely to empty? Calls go by spare doses and room alone, but the list isn't served until that line is empty (rule 13). So with a steady line, people are called in and then give up. In the town hall, "own vials" with calls from 15:00 turns away 1.1 of them a day, and none with calls from 16:20.
-
 ## Rules that must always hold
 1. Every dose is exactly one of given, discarded or still in stock.
 2. No dose is given after its time runs out, whether that is counted from thawing or from opening.
