@@ -62,15 +62,13 @@ type Hall {
   }
 
   // Nobody is lost or counted twice on the way through the hall.
-  claim every method except [join_line] {
-    every number: Int { @heads(number) == old @heads(number) }
-  }
-  claim every method except [join_line] { @overlooked() <= old @overlooked() }
+  claim every method except [join_line] { @keeps_track(old self) }
   claim every method { @now == old @now }
   claim every method except [admit] { @to_come == old @to_come }
 
-// How many people with this number are still to be dealt with or have been, less those called in.
-spec fn Hall.heads(self, number: Int) -> Int {
+// How many times the person with this number is still to come, on their way, in line, vaccinated or
+// turned away. Someone from a list is new to the hall, so the call that they accepted is taken off.
+spec fn Hall.times_accounted_for(self, number: Int) -> Int {
   @to_come.items().count(visitor => visitor.number == number)
     + @on_the_way.count(visitor => visitor.number == number)
     + @line.count(guest => guest.visitor.number == number)
@@ -79,7 +77,27 @@ spec fn Hall.heads(self, number: Int) -> Int {
 }
 
 // How many more people the record shows to be waiting than are in line or on their way.
-spec fn Hall.overlooked(self) -> Int { people_waiting(@events) - @line.size - @on_the_way.size }
+spec fn Hall.waiting_only_on_record(self) -> Int {
+  people_waiting(@events) - @line.size - @on_the_way.size
+}
+
+// Whether nobody has been lost or counted twice since `before`.
+spec fn Hall.keeps_track(self, before: Hall) -> Bool { @keeps_track_with(before, [], []) }
+
+// The same, for a loop that has taken people out of a list, and is still to deal with these.
+spec fn Hall.keeps_track_with(self, before: Hall, visitors: [Visitor], guests: [Guest]) -> Bool {
+  @waiting_only_on_record() - visitors.size - guests.size <= before.waiting_only_on_record()
+    and every product: Int {
+      people_in_line(@events, product)
+        == people_needing(@line, product) + people_needing(guests, product)
+    }
+    and every number: Int {
+      @times_accounted_for(number)
+          + visitors.count(visitor => visitor.number == number)
+          + guests.count(guest => guest.visitor.number == number)
+        == before.times_accounted_for(number)
+    }
+}
 
 // Whether these are the stocks that the plan delivers.
 spec fn is_delivery(stocks: [Stock], plan: Plan) -> Bool {
@@ -144,7 +162,7 @@ pub fn play(plan: Plan, rule: Rule, crowd: Crowd) -> Day {
 
   while hall.now < plan.hours.closes.minute {
     invariant every number: Int {
-      hall.heads(number) == crowd.visitors.count(visitor => visitor.number == number)
+      hall.times_accounted_for(number) == crowd.visitors.count(visitor => visitor.number == number)
     }
 
     invariant every visitor in hall.to_come { crowd.visitors.has(visitor) }

@@ -32,13 +32,12 @@ fn Hall.has_room(self) -> Bool { @line.size + @on_the_way.size < @plan.chairs }
 // Calls down each list until someone is coming for every spare dose, or enough are for a vial
 // that's held back, or there's no more room. A product that's held back has no spare dose.
 fn Hall.call_standby(edit self, held_back: [Size]) {
-  proved require @overlooked() <= 0
+  proved require @waiting_only_on_record() <= 0
 
   if not @rule.calls_at(@now) or @now < @plan.hours.opens.minute { return }
 
   for product, outlook in outlooks(@plan, @line, @now) {
-    invariant every number: Int { @heads(number) == old @heads(number) }
-    invariant @overlooked() <= old @overlooked()
+    invariant @keeps_track(old self)
 
     var wanted = if held_back.has(product) and @demand(product) is some(demand) {
       outlook.takers_to_call(@stocks[product], demand)
@@ -47,8 +46,7 @@ fn Hall.call_standby(edit self, held_back: [Size]) {
     }
 
     while wanted > 0 and @has_room() {
-      invariant every each: Int { @heads(each) == old @heads(each) }
-      invariant @overlooked() <= old @overlooked()
+      invariant @keeps_track(old self)
 
       if held_back.has(product) and @to_call[product].size < wanted { break }
       Volunteer { number, accepts, travel, pace } = @to_call[product].pop_front() else break

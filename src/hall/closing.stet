@@ -9,22 +9,14 @@ fn Hall.close(edit self) {
   claim every stock in @stocks { stock.opened.is_empty() }
 
   for done, visitor in replace(edit @on_the_way, []) {
-    // This and the next invariant keep the proof quick.
-    invariant every number: Int {
-      @heads(number) + (old @on_the_way)[done..].count(each => each.number == number)
-        == old @heads(number)
-    }
-
-    invariant @overlooked() <= old @overlooked() + (old @on_the_way).size - done
+    // This keeps the proof quick.
+    invariant @keeps_track_with(old self, (old @on_the_way)[done..], [])
 
     record(edit @events, @now, :turned_away(visitor, :closed))
   }
 
   for done, guest in replace(edit @line, []) {
-    invariant every number: Int {
-      @heads(number) + (old @line)[done..].count(each => each.visitor.number == number)
-        == old @heads(number)
-    }
+    invariant @keeps_track_with(old self, [], (old @line)[done..])
 
     record(edit @events, @now, :turned_away(guest.visitor, guest.too_few_or(:closed)))
   }
@@ -65,14 +57,12 @@ fn Hall.vaccinate_helpers(edit self) {
   if not @rule.leftovers_to_helpers { return }
 
   for product in 0..@stocks.size {
-    invariant every number: Int { @heads(number) == old @heads(number) }
-    invariant @overlooked() <= old @overlooked()
+    invariant @keeps_track(old self)
     invariant is_one_per_helper(@events, @plan, @rule)
     invariant every later in product..@stocks.size { doses_to_helpers(@events, later) == 0 }
 
     for helped in 0..@plan.products[product].helpers {
-      invariant every number: Int { @heads(number) == old @heads(number) }
-      invariant @overlooked() <= old @overlooked()
+      invariant @keeps_track(old self)
       invariant is_one_per_helper(@events, @plan, @rule)
       invariant every later in product + 1..@stocks.size { doses_to_helpers(@events, later) == 0 }
       invariant doses_to_helpers(@events, product) == helped

@@ -39,9 +39,7 @@ fn Hall.admit(edit self) {
   claim every visitor in @to_come { (old @to_come).items().has(visitor) }
 
   while @to_come.first() is some(next) and next.arrives_at <= @now {
-    invariant every number: Int { @heads(number) == old @heads(number) }
-
-    invariant @overlooked() <= old @overlooked()
+    invariant @keeps_track(old self)
     invariant @now == old @now and @on_the_way == old @on_the_way
     invariant every visitor in @to_come { (old @to_come).items().has(visitor) }
 
@@ -49,12 +47,7 @@ fn Hall.admit(edit self) {
   }
 
   for done, visitor in replace(edit @on_the_way, []) {
-    invariant every number: Int {
-      @heads(number) + (old @on_the_way)[done..].count(each => each.number == number)
-        == old @heads(number)
-    }
-
-    invariant @overlooked() <= old @overlooked() + (old @on_the_way).size - done
+    invariant @keeps_track_with(old self, (old @on_the_way)[done..], [])
 
     // This keeps the proof quick.
     prove every number: Int {
@@ -106,17 +99,7 @@ fn Hall.serve(edit self, from_standby: Bool, take may_serve: List<Bool>) {
   }
 
   for done, guest in replace(edit @line, []) {
-    invariant every number: Int {
-      @heads(number) + (old @line)[done..].count(each => each.visitor.number == number)
-        == old @heads(number)
-    }
-
-    invariant @overlooked() <= old @overlooked() + (old @line).size - done
-
-    invariant every which: Int {
-      people_in_line(@events, which)
-        == people_needing(@line, which) + people_needing((old @line)[done..], which)
-    }
+    invariant @keeps_track_with(old self, [], (old @line)[done..])
 
     invariant every product, stock in @stocks {
       every vial in stock.opened { shows_times(@events, product, stock.kind, vial) }
@@ -152,15 +135,7 @@ fn Hall.send_home(edit self) {
 // Turns away the people whose product has run out, or whose patience has.
 fn Hall.turn_away(edit self, from_standby: Bool, has_run_out: [Bool]) {
   for done, guest in replace(edit @line, []) {
-    invariant every number: Int {
-      @heads(number) + (old @line)[done..].count(each => each.visitor.number == number)
-        == old @heads(number)
-    }
-
-    invariant every which: Int {
-      people_in_line(@events, which)
-        == people_needing(@line, which) + people_needing((old @line)[done..], which)
-    }
+    invariant @keeps_track_with(old self, [], (old @line)[done..])
 
     visitor = guest.visitor
     if visitor.is_standby() == from_standby

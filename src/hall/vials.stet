@@ -16,10 +16,10 @@ fn Hall.share_vials(edit self) {
 
 fn Hall.thaw(edit self) {
   for product, outlook in outlooks(@plan, @line, @now) {
-    invariant every number: Int { @heads(number) == old @heads(number) }
+    invariant @keeps_track(old self)
 
     for _ in 0..outlook.vials_to_thaw(@rule, @stocks[product]) {
-      invariant every number: Int { @heads(number) == old @heads(number) }
+      invariant @keeps_track(old self)
 
       vial = @stocks[product].thaw(@now)
       record(edit @events, @now, :thawed(product, vial))
