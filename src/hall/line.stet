@@ -81,23 +81,37 @@ fn Hall.check_in(edit self) {
 fn Hall.vaccinate(edit self) {
   proved require @now < @plan.hours.closes.minute
 
-  @serve(from_standby: false, may_serve: @stocks.map(stock => not stock.opened.is_empty()))
-  @serve(
-    from_standby: true,
-    may_serve: outlooks(@plan, @line, @now).map(outlook => outlook.in_line == 0),
-  )
+  @serve(from_standby: false, passed_over: [])
+  @serve(from_standby: true, passed_over: @products_with_a_line())
 }
 
-// Serves people in order of arrival, if they came for a product that may be served. Someone whose
-// product isn't ready doesn't hold up those who came for another.
-fn Hall.serve(edit self, from_standby: Bool, take may_serve: List<Bool>) {
+// The products for which a booked person or a walk-in is in line.
+fn Hall.products_with_a_line(self) -> List<Size> {
+  claim every product in 0..@stocks.size {
+    result.has(product) or people_needing(@line, product) == 0
+  }
+
+  var products = List<Size>()
+  for product in 0..@stocks.size {
+    if @line.any(guest => guest.needs(product)) { products.push(product) }
+  }
+
+  products
+}
+
+// Serves people in order of arrival, unless their product is passed over. Someone whose product
+// isn't ready doesn't hold up those who came for another.
+fn Hall.serve(edit self, from_standby: Bool, passed_over: [Size]) {
   proved require @now < @plan.hours.closes.minute
   proved require if from_standby {
-    every product, is_allowed in may_serve {
-      if is_allowed { people_needing(@line, product) == 0 }
+    every product in 0..@stocks.size {
+      passed_over.has(product) or people_needing(@line, product) == 0
     }
   }
 
+  // This is only for speed. The clinic searches its chairs and tables each time that it's asked, so
+  // it isn't asked for a product that has no open vial, or that it has just refused.
+  var is_worth_asking = @stocks.map(stock => not stock.opened.is_empty())
   for done, guest in replace(edit @line, []) {
     invariant @keeps_track_with(old self, [], (old @line)[done..])
 
@@ -106,14 +120,14 @@ fn Hall.serve(edit self, from_standby: Bool, take may_serve: List<Bool>) {
     }
 
     invariant if from_standby {
-      every which, is_allowed in may_serve {
-        if is_allowed { people_in_line(@events, which) == 0 }
+      every product in 0..@stocks.size {
+        passed_over.has(product) or people_in_line(@events, product) == 0
       }
     }
 
     visitor = guest.visitor
     is_next = visitor.is_standby() == from_standby and guest.is_checked_in(@now)
-    if is_next and may_serve[visitor.product] {
+    if is_next and is_worth_asking[visitor.product] and not passed_over.has(visitor.product) {
       shot = @clinic.vaccinate(edit @stocks[visitor.product], @now, visitor.pace.vaccination)
       if shot is some(given) {
         prove shows_times(@events, visitor.product, given.kind, given.vial)
@@ -121,7 +135,7 @@ fn Hall.serve(edit self, from_standby: Bool, take may_serve: List<Bool>) {
         continue
       }
 
-      may_serve[visitor.product] = false
+      is_worth_asking[visitor.product] = false
     }
 
     @line.push(guest)
