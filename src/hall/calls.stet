@@ -29,8 +29,8 @@ fn Hall.send_standby_home(edit self, held_back: [Size]) {
 // Whether the people in line and on their way, for any product, would leave a chair over.
 fn Hall.has_room(self) -> Bool { @line.size + @on_the_way.size < @plan.chairs }
 
-// Calls down each list until someone is coming for every spare dose, or enough are for a vial
-// that's held back, or there's no more room. A product that's held back has no spare dose.
+// A list is called for a vial that's held back, or else for spare doses. A product that's held back
+// has no spare dose.
 fn Hall.call_standby(edit self, held_back: [Size]) {
   proved require @waiting_only_on_record() <= 0
 
@@ -39,29 +39,47 @@ fn Hall.call_standby(edit self, held_back: [Size]) {
   for product, outlook in outlooks(@plan, @line, @now) {
     invariant @keeps_track(old self)
 
-    var wanted = if held_back.has(product) and @demand(product) is some(demand) {
-      outlook.takers_to_call(@stocks[product], demand)
+    if held_back.has(product) and @demand(product) is some(demand) {
+      @make_up_number(product, outlook.takers_to_call(@stocks[product], demand))
     } else {
-      outlook.spare_doses(@rule, @stocks[product], @promised(product))
-    }
-
-    while wanted > 0 and @has_room() {
-      invariant @keeps_track(old self)
-
-      if held_back.has(product) and @to_call[product].size < wanted { break }
-      Volunteer { number, accepts, travel, pace } = @to_call[product].pop_front() else break
-      record(edit @events, @now, :called(product, number, accepts))
-      if accepts {
-        @on_the_way.push(Visitor {
-          number,
-          product,
-          origin: :standby,
-          arrives_at: @now + travel,
-          pace,
-        })
-
-        wanted -= 1
-      }
+      @offer_spare_doses(product, outlook.spare_doses(@rule, @stocks[product], @promised(product)))
     }
   }
+}
+
+// Calls until so many people have accepted, unless the rest of the list would be too few.
+fn Hall.make_up_number(edit self, product: Size, takers: Int) {
+  proved require @waiting_only_on_record() <= 0
+
+  var wanted = takers
+  while 0 < wanted <= @to_call[product].size and @has_room() {
+    invariant @keeps_track(old self)
+
+    if @call_next(product) { wanted -= 1 }
+  }
+}
+
+// Calls until someone is coming for each dose, or the list ends.
+fn Hall.offer_spare_doses(edit self, product: Size, doses: Int) {
+  proved require @waiting_only_on_record() <= 0
+
+  var wanted = doses
+  while wanted > 0 and not @to_call[product].is_empty() and @has_room() {
+    invariant @keeps_track(old self)
+
+    if @call_next(product) { wanted -= 1 }
+  }
+}
+
+// Calls the next person on a product's list, and returns whether they accept.
+fn Hall.call_next(edit self, product: Size) -> Bool {
+  proved require people_waiting(@events) < @plan.chairs
+
+  Volunteer { number, accepts, travel, pace } = @to_call[product].remove(0)
+  record(edit @events, @now, :called(product, number, accepts))
+  if accepts {
+    @on_the_way.push(Visitor { number, product, origin: :standby, arrives_at: @now + travel, pace })
+  }
+
+  accepts
 }
