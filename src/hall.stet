@@ -10,7 +10,7 @@ import ./events {
   shows_times_of_shots,
 }
 import ./places { Places }
-import ./plan { Plan, Rule }
+import ./plan { Plan, Positive, Rule }
 import ./preparation {
   Demand, Outlook, Shortage, neediest_product, neediest_table, room_within, vials_lost_overnight,
 }
@@ -178,10 +178,12 @@ pub fn play(plan: Plan, rule: Rule, crowd: Crowd) -> Day {
     hall.vaccinate()
     hall.send_home()
     hall.thaw()
-    hall.open_vials()
-    held_back = hall.held_back()
+
+    min_people = rule.min_people_at(hall.now)  // This is none until the time for the last vials.
+    hall.open_vials(min_people)
+    held_back = if min_people is some(people) { hall.held_back(people) } else { [] }
     hall.ask_to_wait(held_back)
-    hall.send_standby_home(held_back)
+    hall.send_standby_home(min_people, held_back)
     hall.call_standby(held_back)
     hall.check_in()  // Someone who was sent home may have left a desk.
     hall.now += 1

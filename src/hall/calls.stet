@@ -13,14 +13,15 @@ fn Hall.promised(self, product: Int) -> Int {
 
 // No vial is opened for the standby list alone, but they wait for one that's due to be opened for
 // others, or is held back.
-fn Hall.send_standby_home(edit self, held_back: [Size]) {
+fn Hall.send_standby_home(edit self, min_people: Positive?, held_back: [HeldBack]) {
+  proved require min_people == @rule.min_people_at(@now)
+
   if not @line.any(guest => guest.visitor.is_standby()) { return }
 
   var has_run_out = List<Bool>()
-  for product, shortage in @shortages() {
-    has_run_out.push(
-      @stocks[product].opened.is_empty() and shortage.vials == 0 and not held_back.has(product)
-    )
+  for product, shortage in @shortages(min_people) {
+    is_awaited = shortage.vials > 0 or is_held_back(held_back, product)
+    has_run_out.push(@stocks[product].opened.is_empty() and not is_awaited)
   }
 
   @turn_away(from_standby: true, has_run_out)
@@ -31,7 +32,7 @@ fn Hall.has_room(self) -> Bool { @line.size + @on_the_way.size < @plan.chairs }
 
 // A list is called for a vial that's held back, or else for spare doses. A product that's held back
 // has no spare dose.
-fn Hall.call_standby(edit self, held_back: [Size]) {
+fn Hall.call_standby(edit self, held_back: [HeldBack]) {
   proved require @waiting_only_on_record() <= 0
 
   if not @rule.calls_at(@now) or @now < @plan.hours.opens.minute { return }
@@ -39,7 +40,8 @@ fn Hall.call_standby(edit self, held_back: [Size]) {
   for product, outlook in outlooks(@plan, @line, @now) {
     invariant @keeps_track(old self)
 
-    if held_back.has(product) and @demand(product) is some(demand) {
+    if held_back.first_where(held => held.product == product) is some(held) {
+      demand = @demand(product, held.min_people)
       @make_up_number(product, outlook.takers_to_call(@stocks[product], demand))
     } else {
       @offer_spare_doses(product, outlook.spare_doses(@rule, @stocks[product], @promised(product)))

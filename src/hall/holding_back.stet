@@ -1,6 +1,13 @@
 // Keeping the last vials sealed, and asking the walk-ins who need them to wait.
 part of hall
 
+// A product whose next thawed vial is kept sealed, because fewer than `min_people` want it.
+data HeldBack { product: Size, min_people: Positive }
+
+fn is_held_back(held_back: [HeldBack], product: Int) -> Bool {
+  held_back.any(held => held.product == product)
+}
+
 // Whether someone who is booked is left over when so many doses are counted off along the line.
 spec fn has_uncovered_booking(line: [Guest], product: Int, doses: Int) -> Bool {
   any place, guest in line {
@@ -11,8 +18,9 @@ spec fn has_uncovered_booking(line: [Guest], product: Int, doses: Int) -> Bool {
 }
 
 // Whether the open doses cover everyone who is booked for a product that's held back.
-spec fn covers_bookings(line: [Guest], stocks: [Stock], held_back: [Size]) -> Bool {
-  every product in held_back {
+spec fn covers_bookings(line: [Guest], stocks: [Stock], held_back: [HeldBack]) -> Bool {
+  every held in held_back {
+    product = held.product
     product < stocks.size
       and not has_uncovered_booking(line, product, stocks[product].opened.sum(vial => vial.doses))
   }
@@ -31,25 +39,21 @@ fn to_last_booking(line: [Guest], product: Int) -> Int {
   line[..last].count(guest => guest.needs(product)) + 1
 }
 
-// This is none before the rule's time for the last vials.
-fn Hall.demand(self, product: Int) -> Demand? {
+fn Hall.demand(self, product: Int, min_people: Positive) -> Demand {
   Demand {
-    min_people: try @rule.min_people_at(@now),
+    min_people,
     promised: @promised(product),
     to_last_booking: to_last_booking(@line, product),
   }
 }
 
-// The products whose next thawed vial is kept sealed because too few people want it.
-fn Hall.held_back(self) -> List<Size> {
+fn Hall.held_back(self, min_people: Positive) -> List<HeldBack> {
   claim covers_bookings(@line, @stocks, result)
 
-  if @rule.min_people_at(@now) is none { return [] }
-
-  var held_back = List<Size>()
+  var held_back = List<HeldBack>()
   for product, outlook in outlooks(@plan, @line, @now) {
-    if @demand(product) is some(demand) and outlook.holds_back(@rule, @stocks[product], demand) {
-      held_back.push(product)
+    if outlook.holds_back(@rule, @stocks[product], @demand(product, min_people)) {
+      held_back.push(HeldBack { product, min_people })
     }
   }
 
@@ -57,7 +61,7 @@ fn Hall.held_back(self) -> List<Size> {
 }
 
 // Counts off the open doses of each product that's held back, and asks those who are left over.
-fn Hall.ask_to_wait(edit self, held_back: [Size]) {
+fn Hall.ask_to_wait(edit self, held_back: [HeldBack]) {
   proved require covers_bookings(@line, @stocks, held_back)
 
   if held_back.is_empty() { return }
@@ -65,14 +69,14 @@ fn Hall.ask_to_wait(edit self, held_back: [Size]) {
   var doses = @stocks.map(stock => stock.open_doses())
   for done, edit guest in @line {
     invariant doses.size == @stocks.size and every which, stock in @stocks {
-      if held_back.has(which) {
+      if is_held_back(held_back, which) {
         doses[which] + people_needing((old @line)[..done], which)
           == stock.opened.sum(vial => vial.doses)
       }
     }
 
     product = guest.visitor.product
-    if guest.visitor.is_standby() or not held_back.has(product) { continue }
+    if guest.visitor.is_standby() or not is_held_back(held_back, product) { continue }
     doses[product] -= 1
     if doses[product] < 0 and not guest.was_asked_to_wait {
       guest.was_asked_to_wait = true

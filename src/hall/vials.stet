@@ -71,7 +71,9 @@ spec fn Hall.is_short_by(self, product: Int, shortage: Shortage) -> Bool {
 }
 
 // One for each product.
-fn Hall.shortages(self) -> List<Shortage> {
+fn Hall.shortages(self, min_people: Positive?) -> List<Shortage> {
+  proved require min_people == @rule.min_people_at(@now)
+
   claim result.size == @stocks.size
   claim every product, shortage in result { @is_short_by(product, shortage) }
 
@@ -83,8 +85,8 @@ fn Hall.shortages(self) -> List<Shortage> {
     stock = @stocks[product]
     vials = if not stock.can_open(@now) {
       0
-    } else if @demand(product) is some(demand) {
-      outlook.last_vials_to_open(@rule, stock, demand)
+    } else if min_people is some(people) {
+      outlook.last_vials_to_open(@rule, stock, @demand(product, people))
     } else {
       outlook.vials_to_open(@rule, stock)
     }
@@ -97,8 +99,10 @@ fn Hall.shortages(self) -> List<Shortage> {
 }
 
 // Each free preparer takes the neediest product, counting the vials that were just opened.
-fn Hall.open_vials(edit self) {
-  var shortages = @shortages()
+fn Hall.open_vials(edit self, min_people: Positive?) {
+  proved require min_people == @rule.min_people_at(@now)
+
+  var shortages = @shortages(min_people)
   while @preparers.first_free(@now) is some(preparer) {
     invariant every which, shortage in shortages { @is_short_by(which, shortage) }
 
