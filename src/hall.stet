@@ -9,11 +9,11 @@ import ./events {
   outcomes, people_in_line, people_waiting, serves_list_last, shots_in, shows_thawing, shows_times,
   shows_times_of_shots,
 }
-import ./places { Places }
-import ./plan { Plan, Positive, Rule }
-import ./preparation {
+import ./outlook {
   Demand, Outlook, Shortage, neediest_product, neediest_table, room_within, vials_lost_overnight,
 }
+import ./places { Places }
+import ./plan { Plan, Positive, Rule }
 import ./stock { Discard, Stock }
 import ./visitors { Crowd, Visitor, Volunteer }
 
