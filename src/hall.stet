@@ -10,7 +10,8 @@ import ./events {
   shows_times_of_shots,
 }
 import ./outlook {
-  Demand, Outlook, Shortage, neediest_product, neediest_table, room_within, vials_lost_overnight,
+  LastVialDemand, Outlook, Shortage, neediest_product, neediest_table, room_within,
+  vials_lost_overnight,
 }
 import ./places { Places }
 import ./plan { Plan, Positive, Rule }

@@ -64,3 +64,6 @@ fn Outlook.capacity_within(self, minutes: Int) -> Int {
   by_chairs = @plan.chairs * (1 + span.ceil_div(visit + @plan.minutes.observation))
   min(by_tables, by_chairs)
 }
+
+// A vial's last minute, which is the last at which a dose with this use-by time could begin.
+fn Outlook.last_minute(self, use_by: Int) -> Int { use_by - @plan.longest_visit() }

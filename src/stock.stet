@@ -96,6 +96,11 @@ pub fn Stock.doses_left(self) -> Int {
 
 pub fn SealedVial.use_by(self, kind: VialType) -> Int { @thawed_at + kind.keeps_thawed_minutes }
 
+// This vial as it would be if it were opened at this minute.
+pub fn SealedVial.opened(self, kind: VialType, minute: Int, table: Size? = none) -> OpenVial {
+  OpenVial { number: @number, thawed_at: @thawed_at, opened_at: minute, doses: kind.doses, table }
+}
+
 // Opening a vial never gives it longer than it had sealed.
 pub fn OpenVial.use_by(self, kind: VialType) -> Int {
   min(@thawed_at + kind.keeps_thawed_minutes, @opened_at + kind.keeps_open_minutes)
@@ -130,8 +135,7 @@ pub fn Stock.open(edit self, now: Int, table: Size? = none) -> OpenVial {
   claim result.doses == @kind.doses and result.table == table
 
   index = @sealed.find_min_by(vial => vial.thawed_at) else panic("a vial has thawed")
-  SealedVial { number, thawed_at } = @sealed.remove(index)
-  vial = OpenVial { number, thawed_at, opened_at: now, doses: @kind.doses, table }
+  vial = @sealed.remove(index).opened(@kind, now, table)
   @opened.push(vial)
   vial
 }

@@ -41,7 +41,7 @@ fn Hall.call_standby(edit self, held_back: [HeldBack]) {
     invariant @keeps_track(old self)
 
     if held_back.first_where(held => held.product == product) is some(held) {
-      demand = @demand(product, held.min_people)
+      demand = @last_vial_demand(product, held.min_people)
       @make_up_number(product, outlook.takers_to_call(@stocks[product], demand))
     } else {
       @offer_spare_doses(product, outlook.spare_doses(@rule, @stocks[product], @promised(product)))

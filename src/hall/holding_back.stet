@@ -39,8 +39,8 @@ fn to_last_booking(line: [Guest], product: Int) -> Int {
   line[..last].count(guest => guest.needs(product)) + 1
 }
 
-fn Hall.demand(self, product: Int, min_people: Positive) -> Demand {
-  Demand {
+fn Hall.last_vial_demand(self, product: Int, min_people: Positive) -> LastVialDemand {
+  LastVialDemand {
     min_people,
     promised: @promised(product),
     to_last_booking: to_last_booking(@line, product),
@@ -52,7 +52,7 @@ fn Hall.held_back(self, min_people: Positive) -> List<HeldBack> {
 
   var held_back = List<HeldBack>()
   for product, outlook in outlooks(@plan, @line, @now) {
-    if outlook.holds_back(@rule, @stocks[product], @demand(product, min_people)) {
+    if outlook.holds_back(@rule, @stocks[product], @last_vial_demand(product, min_people)) {
       held_back.push(HeldBack { product, min_people })
     }
   }

@@ -86,7 +86,7 @@ fn Hall.shortages(self, min_people: Positive?) -> List<Shortage> {
     vials = if not stock.can_open(@now) {
       0
     } else if min_people is some(people) {
-      outlook.last_vials_to_open(@rule, stock, @demand(product, people))
+      outlook.last_vials_to_open(@rule, stock, @last_vial_demand(product, people))
     } else {
       outlook.vials_to_open(@rule, stock)
     }

@@ -2,14 +2,14 @@
 part of outlook
 
 // What else staff go by, once a rule keeps a product's last vials sealed.
-pub data Demand {
+pub data LastVialDemand {
   min_people: Positive,
   promised: Int,         // people from the standby list, in line or on their way
   to_last_booking: Int,  // the others in line, as far back as the last who is booked
 }
 
 // How many more takers would reach the minimum. It's 0 or less once they do.
-fn Outlook.takers_short(self, stock: Stock, demand: Demand) -> Int {
+fn Outlook.takers_short(self, stock: Stock, demand: LastVialDemand) -> Int {
   min(demand.min_people, stock.kind.doses) - (@in_line + demand.promised - stock.open_doses())
 }
 
@@ -31,7 +31,13 @@ pub spec fn vials_lost_overnight(plan: Plan, stock: Stock) -> Int {
 }
 
 // Whether a thawed vial would be due, once so many older ones were open.
-spec fn Outlook.is_due_after(self, older: Int, rule: Rule, stock: Stock, demand: Demand) -> Bool {
+spec fn Outlook.is_due_after(
+  self,
+  older: Int,
+  rule: Rule,
+  stock: Stock,
+  demand: LastVialDemand,
+) -> Bool {
   doses = stock.opened.sum(vial => vial.doses) + older * stock.kind.doses
   older < stock.sealed.count(vial => vial.thawed_at <= @now)
     and doses < @in_line
@@ -43,7 +49,7 @@ spec fn Outlook.is_due_after(self, older: Int, rule: Rule, stock: Stock, demand:
 }
 
 // This takes the place of `vials_to_open`, from the rule's time for the last vials.
-pub fn Outlook.last_vials_to_open(self, rule: Rule, stock: Stock, demand: Demand) -> Int {
+pub fn Outlook.last_vials_to_open(self, rule: Rule, stock: Stock, demand: LastVialDemand) -> Int {
   // It's exactly as many as would be due in turn.
   claim result >= 0 and not @is_due_after(result, rule, stock, demand)
   claim if result > 0 { @is_due_after(result - 1, rule, stock, demand) }
@@ -59,7 +65,7 @@ pub fn Outlook.last_vials_to_open(self, rule: Rule, stock: Stock, demand: Demand
 }
 
 // Whether all that the next thawed vial lacks is a reason to open it.
-pub fn Outlook.holds_back(self, rule: Rule, stock: Stock, demand: Demand) -> Bool {
+pub fn Outlook.holds_back(self, rule: Rule, stock: Stock, demand: LastVialDemand) -> Bool {
   claim if result { demand.to_last_booking <= stock.open_doses() }
 
   @vials_for_line(rule, stock) > 0 and @last_vials_to_open(rule, stock, demand) == 0

@@ -4,7 +4,7 @@ import ../plan { Count }
 // thawing.
 fn last_vials_due(
   in_line: Int,
-  demand: Demand,
+  demand: LastVialDemand,
   keeps: Positive = 43_200,
   chairs: Count = 50,
 ) -> Int {
@@ -15,7 +15,7 @@ fn last_vials_due(
   outlook_at(plan, "10:00", in_line).last_vials_to_open(plan.rules[0], stock, demand)
 }
 
-const three_walk_ins = Demand { min_people: 3, promised: 0, to_last_booking: 0 }
+const three_walk_ins = LastVialDemand { min_people: 3, promised: 0, to_last_booking: 0 }
 
 test "each of the last vials needs its own takers, and has to have thawed" {
   (in_line, vials) = each((0, 0), (7, 0), (8, 1), (12, 1), (13, 2), (18, 3), (500, 3))
@@ -24,17 +24,17 @@ test "each of the last vials needs its own takers, and has to have thawed" {
 
 test "a full vial's takers are always enough" {
   (in_line, vials) = each((9, 0), (10, 1))
-  expect last_vials_due(in_line, Demand { ..three_walk_ins, min_people: 8 }) == vials
+  expect last_vials_due(in_line, LastVialDemand { ..three_walk_ins, min_people: 8 }) == vials
 }
 
 test "the standby list makes up the number, but only if someone else is uncovered" {
   (in_line, promised, vials) = each((6, 1, 0), (6, 2, 1), (6, 20, 1), (5, 20, 0))
-  expect last_vials_due(in_line, Demand { ..three_walk_ins, promised }) == vials
+  expect last_vials_due(in_line, LastVialDemand { ..three_walk_ins, promised }) == vials
 }
 
 test "a booking is a reason only while it's uncovered" {
   (in_line, to_last_booking, vials) = each((6, 5, 0), (6, 6, 1), (11, 10, 1), (11, 11, 2))
-  expect last_vials_due(in_line, Demand { ..three_walk_ins, to_last_booking }) == vials
+  expect last_vials_due(in_line, LastVialDemand { ..three_walk_ins, to_last_booking }) == vials
 }
 
 test "a vial that won't keep until reopening is opened for one person, and not for none" {

@@ -54,7 +54,7 @@ fn Outlook.replacements(self, stock: Stock, sealed: [SealedVial], ahead: Int, de
     invariant later_doses == doses_lasting(@plan, stock.kind, stock.opened[..at], [], ready_at)
     invariant every each in ending { each.doses >= 0 }
 
-    last_minute = vial.use_by(stock.kind) - @plan.longest_visit()
+    last_minute = @last_minute(vial.use_by(stock.kind))
     if last_minute < ready_at {
       ending.push(Supply { doses: vial.doses, last_minute })
     } else {
@@ -66,7 +66,7 @@ fn Outlook.replacements(self, stock: Stock, sealed: [SealedVial], ahead: Int, de
     invariant later_doses == doses_lasting(@plan, stock.kind, stock.opened, sealed[..at], ready_at)
     invariant every each in ending { each.doses >= 0 }
 
-    last_minute = vial.use_by(stock.kind) - @plan.longest_visit()
+    last_minute = @last_minute(vial.use_by(stock.kind))
     if last_minute < ready_at {
       ending.push(Supply { doses: stock.kind.doses, last_minute })
     } else {

@@ -10,12 +10,12 @@ fn Outlook.standby_at_table(self) -> Int? {
 
 // How many people have to accept a call for a vial that's held back, or 0 if they'd be too late
 // for it. The soonest that it could be opened is next minute.
-pub fn Outlook.takers_to_call(self, stock: Stock, demand: Demand) -> Int {
+pub fn Outlook.takers_to_call(self, stock: Stock, demand: LastVialDemand) -> Int {
   at_table = @standby_at_table() else return 0
   next = stock.sealed.min_by(vial => vial.thawed_at) else panic("a vial is held back")
-  ready_at = @now + 1 + stock.kind.prepare_minutes
-  use_by = min(next.use_by(stock.kind), @now + 1 + stock.kind.keeps_open_minutes)
-  if ready_at >= @plan.hours.closes.minute or use_by - @plan.longest_visit() < at_table { return 0 }
+  vial = next.opened(stock.kind, @now + 1)
+  if vial.ready_at(stock.kind) >= @plan.hours.closes.minute { return 0 }
+  if @last_minute(vial.use_by(stock.kind)) < at_table { return 0 }
   @takers_short(stock, demand)
 }
 
@@ -38,7 +38,7 @@ pub fn Outlook.spare_doses(self, rule: Rule, stock: Stock, promised: Int) -> Int
   // People are counted off against the vials, and each covers only those who come in time for it.
   var covered = 0, spare = 0
   for vial in stock.opened.sorted_by(vial => vial.use_by(stock.kind)) {
-    last_minute = vial.use_by(stock.kind) - @plan.longest_visit()
+    last_minute = @last_minute(vial.use_by(stock.kind))
     if last_minute < at_table {
       // The list couldn't reach this one, but no later dose is held for those whom it will serve.
       in_time = @expected_within(last_minute - @plan.minutes.check_in - @now)
