@@ -34,9 +34,32 @@ spec fn doses_lasting(
 // What's in a vial, and the last minute at which one of its doses could begin.
 data Supply { doses: Int, last_minute: Int }
 
-// The most new vials that any one ending vial calls for, of the open vials and those in `sealed`. A
-// vial is ending if a replacement that's begun now would be ready only after its last minute. The
-// people who are expected too late for it need doses in vials that last longer.
+// A product's vials, as seen by a replacement that would be ready at `ready_at`. A vial is ending
+// if that's after its last minute.
+data Supplies { ready_at: Int, ending: List<Supply> = [], lasting_doses: Int = 0 }
+
+fn Supplies.add(edit self, doses: Int, last_minute: Int) {
+  if last_minute < @ready_at {
+    @ending.push(Supply { doses, last_minute })
+  } else {
+    @lasting_doses += doses
+  }
+}
+
+// Sorts the open vials, and those in `sealed`, into the ending and the lasting.
+fn Outlook.supplies(self, stock: Stock, sealed: [SealedVial], ready_at: Int) -> Supplies {
+  claim result.lasting_doses == doses_lasting(@plan, stock.kind, stock.opened, sealed, ready_at)
+  claim every vial in result.ending { vial.doses >= 0 }
+
+  kind = stock.kind
+  var supplies = Supplies { ready_at }
+  for vial in stock.opened { supplies.add(vial.doses, @last_minute(vial.use_by(kind))) }
+  for vial in sealed { supplies.add(kind.doses, @last_minute(vial.use_by(kind))) }
+  supplies
+}
+
+// The most new vials that any one ending vial calls for, of the open vials and those in `sealed`.
+// The people who are expected too late for it need doses in vials that last longer.
 fn Outlook.replacements(self, stock: Stock, sealed: [SealedVial], ahead: Int, delay: Int) -> Int {
   spec lasting = doses_lasting(@plan, stock.kind, stock.opened, sealed, @now + delay)
   spec room = room_within(@plan, @now, delay + ahead)
@@ -49,37 +72,13 @@ fn Outlook.replacements(self, stock: Stock, sealed: [SealedVial], ahead: Int, de
   ready_at = @now + delay
   if ready_at >= @plan.hours.closes.minute { return 0 }
 
-  var ending = List<Supply>(), later_doses = 0
-  for at, vial in stock.opened {
-    invariant later_doses == doses_lasting(@plan, stock.kind, stock.opened[..at], [], ready_at)
-    invariant every each in ending { each.doses >= 0 }
-
-    last_minute = @last_minute(vial.use_by(stock.kind))
-    if last_minute < ready_at {
-      ending.push(Supply { doses: vial.doses, last_minute })
-    } else {
-      later_doses += vial.doses
-    }
-  }
-
-  for at, vial in sealed {
-    invariant later_doses == doses_lasting(@plan, stock.kind, stock.opened, sealed[..at], ready_at)
-    invariant every each in ending { each.doses >= 0 }
-
-    last_minute = @last_minute(vial.use_by(stock.kind))
-    if last_minute < ready_at {
-      ending.push(Supply { doses: stock.kind.doses, last_minute })
-    } else {
-      later_doses += stock.kind.doses
-    }
-  }
-
-  if ending.is_empty() { return 0 }
+  var supplies = @supplies(stock, sealed, ready_at)
+  if supplies.ending.is_empty() { return 0 }
 
   // The vial that ends last goes first, so `later_doses` grows by each one that's passed.
-  var short = 0
-  ending.sort_by_int(vial => -vial.last_minute)
-  for vial in ending {
+  var short = 0, later_doses = supplies.lasting_doses
+  supplies.ending.sort_by_int(vial => -vial.last_minute)
+  for vial in supplies.ending {
     invariant later_doses >= lasting
     invariant short == 0 or 0 < short <= room - lasting
 
