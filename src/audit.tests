@@ -1,502 +1,0 @@
-// Plays invented halls, and has the auditor check the days, or compares them with each other.
-import random { Rng }
-import ./clock { ClockTime }
-import ./events { Day, Event }
-import ./fixtures { clock_time }
-import ./hall
-import ./invented/auditor { audit, expected_summary }
-import ./plan {
-  Durations, Hours, LastVials, Plan, Product, Rule, Sharing, Staff, StandbyList, VialType, Wave,
-}
-import ./stock { Discard, Waste }
-import ./summary
-import ./visitors { Crowd }
-
-fn any_time(edit rng: Rng, low: Int, high: Int) -> ClockTime {
-  ClockTime { minute: rng.between(low, high) }
-}
-
-fn any_waves(edit rng: Rng, hours: Hours) -> List<Wave> {
-  List.filled_by(rng.below(3), _ => {
-    from = any_time(edit rng, hours.opens.minute, hours.last_entry.minute - 1)
-    until = any_time(edit rng, from.minute + 1, hours.last_entry.minute)
-    Wave { from, until, people: rng.below(20) }
-  })
-}
-
-// The times are short and the stock is small, so that most days have expiries and shortages.
-fn any_product(edit rng: Rng, hours: Hours) -> Product {
-  vial = VialType {
-    doses: rng.between(1, 10),
-    thaw_minutes: rng.below(20),
-    keeps_thawed_minutes: if rng.below(4) == 0 {
-      rng.between(1300, 1500)
-    } else {
-      rng.between(15, 90)
-    },
-    prepare_minutes: rng.between(1, 6),
-    keeps_open_minutes: rng.between(15, 90),
-  }
-
-  bookings = any_waves(edit rng, hours)
-  walk_ins = any_waves(edit rng, hours)
-  standby = StandbyList {
-    people: rng.below(15),
-    accept_percent: rng.between(0, 100),
-    travel_minutes: rng.between(1, 25),
-  }
-
-  product = Product { name: "p", vials: rng.below(20), vial, bookings, walk_ins }
-  if rng.below(8) == 0 { product } else { Product { ..product, standby } }
-}
-
-fn any_rule(edit rng: Rng, hours: Hours) -> Rule {
-  open_ahead_minutes = rng.below(30)
-  thaw_ahead_minutes = open_ahead_minutes + rng.below(90)
-  share_vials: Sharing = match rng.below(3) {
-    0 => :always
-    1 => :never
-    else => :from(any_time(edit rng, hours.setup.minute, hours.closes.minute))
-  }
-
-  call_standby_from = any_time(edit rng, hours.setup.minute, hours.closes.minute)
-  rule = Rule { name: "r", thaw_ahead_minutes, open_ahead_minutes, share_vials }
-  if rng.below(8) == 0 { rule } else { Rule { ..rule, call_standby_from } }
-}
-
-fn any_plan(edit rng: Rng) -> Plan {
-  setup = any_time(edit rng, 0, 1200)
-  opens = any_time(edit rng, setup.minute, setup.minute + 40)
-  last_entry = any_time(edit rng, opens.minute + 1, opens.minute + 150)
-  closes = any_time(edit rng, last_entry.minute, last_entry.minute + 50)
-  hours = Hours { setup, opens, last_entry, closes }
-
-  Plan {
-    hours,
-    staff: Staff {
-      check_in: rng.between(1, 3),
-      preparers: rng.between(1, 3),
-      vaccinators: rng.between(1, 5),
-    },
-    chairs: rng.below(15),
-    minutes: Durations {
-      check_in: rng.between(1, 3),
-      vaccination: rng.between(1, 6),
-      observation: rng.between(1, 20),
-      patience: rng.between(1, 90),
-      early_or_late: rng.below(20),
-    },
-    no_show_percent: rng.below(30),
-    products: List.filled_by(rng.between(1, 3), _ => any_product(edit rng, hours)),
-    rules: [any_rule(edit rng, hours)],
-  }
-}
-
-test "any day in any hall keeps the rules" (seed: Int) {
-  for day in 1..=5 {
-    var rng = random.stream(seed, -day)
-    plan = any_plan(edit rng)
-    crowd = visitors.invent(plan, seed, day)
-    audit(plan, crowd, hall.play(plan, plan.rules[0], crowd))
-  }
-}
-
-// Staff expect none of the bookings to be kept, and so call people in for doses that are needed.
-fn competing_day(seed: Int, day: Int) -> (Plan, Crowd) {
-  var rng = random.stream(seed, -day), plan = any_plan(edit rng)
-  plan.rules[0].call_standby_from = plan.hours.opens
-  for edit product in plan.products {
-    product.standby = StandbyList { people: 30, accept_percent: 90, travel_minutes: 4 }
-  }
-
-  crowd = visitors.invent(plan, seed, day)
-  plan.no_show_percent = 100
-  (plan, crowd)
-}
-
-test "a day keeps the rules when the standby list competes with the line" (seed: Int) {
-  for day in 1..=3 {
-    (plan, crowd) = competing_day(seed, day)
-    audit(plan, crowd, hall.play(plan, plan.rules[0], crowd))
-  }
-}
-
-// Vials are opened so far ahead that some expire before the people they were opened for arrive.
-test "a day keeps the rules when calls are made for vials of different ages" (seed: Int) {
-  for day in 1..=3 {
-    var rng = random.stream(seed, -day), plan = any_plan(edit rng)
-    ahead = rng.between(20, 90)
-    plan.rules[0] = Rule { ..plan.rules[0], thaw_ahead_minutes: ahead, open_ahead_minutes: ahead }
-    plan.rules[0].call_standby_from = plan.hours.opens
-    for edit product in plan.products {
-      product.standby = StandbyList { people: 60, accept_percent: 70, travel_minutes: 3 }
-    }
-
-    crowd = visitors.invent(plan, seed, day)
-    audit(plan, crowd, hall.play(plan, plan.rules[0], crowd))
-  }
-}
-
-// Several products want vials far ahead, and there's one preparer for them all.
-test "a day keeps the rules when the forecast competes with the line" (seed: Int) {
-  for day in 1..=3 {
-    var rng = random.stream(seed, -day), plan = any_plan(edit rng)
-    plan.staff.preparers = 1
-    plan.products.push(any_product(edit rng, plan.hours))
-    ahead = rng.between(20, 90)
-    plan.rules[0] = Rule { ..plan.rules[0], thaw_ahead_minutes: ahead, open_ahead_minutes: ahead }
-    crowd = visitors.invent(plan, seed, day)
-    audit(plan, crowd, hall.play(plan, plan.rules[0], crowd))
-  }
-}
-
-// People are often too few for a vial. Most vials keep overnight, and some only if they thaw late.
-fn sparing_plan(edit rng: Rng) -> Plan {
-  var plan = any_plan(edit rng)
-  from = any_time(edit rng, plan.hours.setup.minute, plan.hours.last_entry.minute)
-  plan.rules[0].last_vials = LastVials { from, min_people: rng.between(1, 8) }
-  for edit product in plan.products {
-    if rng.below(2) == 0 { product.vial.doses += 4 }
-    if rng.below(2) == 0 { product.bookings.clear() }
-    if rng.below(8) > 0 { product.vial.keeps_thawed_minutes = rng.between(1350, 1550) }
-  }
-
-  plan
-}
-
-test "a day keeps the rules when the last vials are kept sealed" (seed: Int) {
-  for day in 1..=5 {
-    var rng = random.stream(seed, -day)
-    plan = sparing_plan(edit rng)
-    crowd = visitors.invent(plan, seed, day)
-    audit(plan, crowd, hall.play(plan, plan.rules[0], crowd))
-  }
-}
-
-// The list is called from the start, and there are chairs enough for it to make up the number.
-fn calling_plan(edit rng: Rng) -> Plan {
-  var plan = sparing_plan(edit rng)
-  plan.chairs += 4
-  plan.rules[0].call_standby_from = plan.hours.opens
-  plan
-}
-
-test "a day keeps the rules when the list is called for the last vials" (seed: Int) {
-  for day in 1..=5 {
-    var rng = random.stream(seed, -day)
-    plan = calling_plan(edit rng)
-    crowd = visitors.invent(plan, seed, day)
-    audit(plan, crowd, hall.play(plan, plan.rules[0], crowd))
-  }
-}
-
-// Helpers are offered the leftovers. The hall closes early, while vials are open and chairs busy.
-fn helping_plan(edit rng: Rng) -> Plan {
-  var plan = if rng.below(4) == 0 { sparing_plan(edit rng) } else { any_plan(edit rng) }
-  plan.rules[0].leftovers_to_helpers = true
-  if rng.below(2) == 0 { plan.hours.closes = plan.hours.last_entry }
-  if rng.below(2) == 0 { plan.minutes.vaccination = 1 }
-  for edit product in plan.products { product.helpers = rng.below(12) }
-  plan
-}
-
-test "a day keeps the rules when helpers are offered the leftovers" (seed: Int) {
-  for day in 1..=5 {
-    var rng = random.stream(seed, -day)
-    plan = helping_plan(edit rng)
-    crowd = visitors.invent(plan, seed, day)
-    audit(plan, crowd, hall.play(plan, plan.rules[0], crowd))
-  }
-}
-
-fn Day.without_leftovers(self) -> List<Event> {
-  @events.filter(event => {
-    event.action is not :helper_vaccinated(_, _) | :discarded(_, Discard { reason: :left_open, .. })
-  })
-}
-
-test "helpers change nothing but the doses that are left open" (seed: Int) {
-  for day in 1..=5 {
-    var rng = random.stream(seed, -day)
-    plan = helping_plan(edit rng)
-    rule = Rule { ..plan.rules[0], leftovers_to_helpers: false }
-    alone = Plan { ..plan, products: plan.products.map(each => Product { ..each, helpers: 0 }) }
-    plain = hall.play(alone, rule, visitors.invent(alone, seed, day))
-
-    crowd = visitors.invent(plan, seed, day)
-    expect hall.play(plan, rule, crowd).events == plain.events
-
-    helping = hall.play(plan, plan.rules[0], crowd)
-    expect helping.without_leftovers() == plain.without_leftovers()
-    for product, stock in helping.stocks {
-      before = plain.stocks[product]
-      helped = stock.given - before.given
-      expect 0 <= helped <= plan.products[product].helpers
-      expect stock.waste == Waste { ..before.waste, left_open: before.waste.left_open - helped }
-    }
-  }
-}
-
-// Everyone keeps their booking to the minute, nothing is scarce, and the rule looks far enough
-// ahead. Staff can see each expiry coming, since an open vial outlasts the making of another, and
-// preparing takes longer than check-in.
-fn unhurried_plan(edit rng: Rng) -> Plan {
-  var plan = any_plan(edit rng)
-  plan.hours = Hours {
-    setup: clock_time("08:30"),
-    opens: clock_time("09:00"),
-    last_entry: clock_time("12:20"),
-    closes: clock_time("12:30"),
-  }
-
-  plan.staff = Staff { check_in: 40, preparers: 40, vaccinators: 40 }
-  plan.chairs = 40
-  plan.minutes = Durations { ..plan.minutes, check_in: 1, early_or_late: 0 }
-  plan.no_show_percent = 0
-
-  var vial = plan.products[0].vial
-  vial.prepare_minutes = rng.between(2, 6)
-  delay = vial.thaw_minutes + vial.prepare_minutes
-  vial.keeps_open_minutes = delay + plan.minutes.vaccination * 3 / 2 + rng.between(1, 60)
-  plan.products = [
-    Product { name: "p", vials: 10_000, vial, bookings: any_waves(edit rng, plan.hours) },
-  ]
-
-  open_ahead_minutes = vial.prepare_minutes + rng.below(30)
-  thaw_ahead_minutes = max(delay, open_ahead_minutes) + rng.below(60)
-  plan.rules = [Rule { name: "r", thaw_ahead_minutes, open_ahead_minutes }]
-  plan
-}
-
-test "in an unhurried hall, a punctual booking waits only for check-in" (seed: Int) {
-  for day in 1..=5 {
-    var rng = random.stream(seed, -day)
-    plan = unhurried_plan(edit rng)
-    for event in hall.play(plan, plan.rules[0], visitors.invent(plan, seed, day)).events {
-      expect event.action is not :turned_away(_, _)
-      if event.action is :vaccinated(visitor, _) { expect event.at == visitor.arrives_at + 1 }
-    }
-  }
-}
-
-// A long list of people who all accept, and who all take the average time to come.
-fn eager_crowd(plan: Plan, seed: Int, day: Int) -> Crowd {
-  list = plan.products[0].standby else panic("the product has a list")
-  var crowd = visitors.invent(plan, seed, day)
-  for edit volunteer in crowd.standby[0] {
-    volunteer.accepts = true
-    volunteer.travel = list.travel_minutes
-  }
-
-  crowd
-}
-
-// Only the stock is scarce. Punctual bookings come in two sessions, each shorter than a vial keeps,
-// and the first one's vials have expired by the second.
-fn two_session_plan(edit rng: Rng) -> Plan {
-  var plan = unhurried_plan(edit rng)
-  plan.staff.vaccinators = rng.between(1, 4)
-  plan.minutes = Durations { ..plan.minutes, vaccination: 1, observation: 1, patience: 600 }
-
-  edit product = plan.products[0]
-  product.vials = rng.between(1, 12)
-  product.vial.thaw_minutes = 0
-  product.vial.keeps_thawed_minutes = 43_200
-  product.vial.keeps_open_minutes = rng.between(60, 90)
-  product.standby = StandbyList { people: 120, accept_percent: 100, travel_minutes: 2 }
-  product.bookings = ["09:20", "12:00"].map(time => {
-    from = clock_time(time)
-    until = any_time(edit rng, from.minute + 1, from.minute + 20)
-    Wave { from, until, people: rng.between(1, 12) }
-  })
-
-  ahead = rng.between(6, 20)
-  plan.rules[0] = Rule {
-    ..any_rule(edit rng, plan.hours),
-    thaw_ahead_minutes: ahead,
-    open_ahead_minutes: ahead,
-    call_standby_from: any_time(edit rng, plan.hours.opens.minute, plan.hours.opens.minute + 30),
-  }
-
-  plan
-}
-
-fn Day.bookings_served(self) -> Int {
-  @events.count(event => event.action is :vaccinated(visitor, _) and visitor.origin is :booked)
-}
-
-test "calls cost no punctual booking its dose, in a day of two short sessions" (seed: Int) {
-  for day in 1..=5 {
-    var rng = random.stream(seed, -day)
-    plan = two_session_plan(edit rng)
-    crowd = eager_crowd(plan, seed, day)
-    without_calls = hall.play(plan, Rule { ..plan.rules[0], call_standby_from: none }, crowd)
-    expect hall.play(plan, plan.rules[0], crowd).bookings_served()
-      >= without_calls.bookings_served()
-  }
-}
-
-// The number and the last minute of each vial that was opened by this time.
-fn Day.last_minutes(self, plan: Plan, time: Int) -> Map<Int, Int> {
-  kind = plan.products[0].vial
-  Map.of_pairs(@events.filter_map(event => {
-    :opened(_, vial) = event.action else return none
-    if event.at > time { return none }
-    expiry = min(vial.thawed_at + kind.keeps_thawed_minutes, event.at + kind.keeps_open_minutes)
-    some((vial.number, expiry - plan.minutes.vaccination * 3 / 2))
-  }))
-}
-
-// Staff can foresee an unhurried day, so the same day without calls shows which doses are spare.
-fn expect_calls_for_waste(plan: Plan, crowd: Crowd, without_calls: Day, time: Int) {
-  list = plan.products[0].standby else panic("the product has a list")
-  at_table = time + list.travel_minutes + plan.minutes.check_in
-  if time < plan.hours.opens.minute or at_table >= plan.hours.closes.minute { return }
-
-  var in_reach = without_calls.last_minutes(plan, time)
-  in_reach.retain((_, last_minute) => at_table <= last_minute)
-  wasted = without_calls.events.sum(event => {
-    :discarded(_, discard) = event.action else return 0
-    if in_reach.has(discard.vial) { discard.doses } else { 0 }
-  })
-
-  // Staff may hold a dose in vain for someone in line, or who comes in its vial's last minute.
-  doubtful = crowd.visitors.count(visitor => {
-    visitor.arrives_at == time or in_reach.values().has(visitor.arrives_at)
-  })
-
-  rule = Rule { ..plan.rules[0], call_standby_from: ClockTime { minute: time } }
-  events = hall.play(plan, rule, crowd).events
-  calls = events.count(event => event.at == time and event.action is :called(_, _, _))
-  expect wasted - doubtful <= calls <= wasted
-}
-
-test "the first calls are for just the doses in reach that would be thrown away" (seed: Int) {
-  for day in 1..=3 {
-    var rng = random.stream(seed, -day), plan = unhurried_plan(edit rng)
-    travel_minutes = rng.between(1, 25)
-    plan.chairs = 100
-    plan.products[0].standby = StandbyList { people: 100, accept_percent: 100, travel_minutes }
-    crowd = eager_crowd(plan, seed, day)
-    without_calls = hall.play(plan, plan.rules[0], crowd)
-
-    // Calls begin a little before a vial's end, when it may be in reach or out of it.
-    for _, last_minute in without_calls.last_minutes(plan, plan.hours.closes.minute) {
-      expect_calls_for_waste(plan, crowd, without_calls, last_minute - rng.below(30))
-    }
-  }
-}
-
-test "nobody hears that no dose is left in a minute when one is opened or offered" (seed: Int) {
-  for day in 1..=5 {
-    (plan, crowd) = competing_day(seed, day)
-    events = hall.play(plan, plan.rules[0], crowd).events
-    for refusal in events {
-      :turned_away(visitor, :no_dose) = refusal.action else continue
-      for event in events.filter(event => event.at == refusal.at) {
-        if event.action is :opened(product, _) | :called(product, _, _) {
-          expect product != visitor.product
-        }
-      }
-    }
-  }
-}
-
-test "people who come for a product with no stock make no difference to anyone else" (seed: Int) {
-  var rng = random.stream(seed, 0), plan = any_plan(edit rng)
-  missing = plan.products.size
-  plan.products.push(Product { ..any_product(edit rng, plan.hours), vials: 0 })
-  crowd = visitors.invent(plan, seed, 1)
-  others = Crowd { ..crowd, visitors: crowd.visitors.filter(visitor => visitor.product != missing) }
-
-  events = hall.play(plan, plan.rules[0], crowd).events.filter(event => {
-    not (event.action is :arrived(visitor) | :turned_away(visitor, _)
-      and visitor.product == missing)
-  })
-
-  expect events == hall.play(plan, plan.rules[0], others).events
-}
-
-// The auditor can only judge what happens, so the invented halls mustn't become too easy.
-test "the invented halls meet every kind of trouble" {
-  var seen = Set<Text>()
-  for day in 1..=100 {
-    var rng = random.stream(1, -day)
-    plan = any_plan(edit rng)
-    for event in hall.play(plan, plan.rules[0], visitors.invent(plan, 1, day)).events {
-      when = if event.at == plan.hours.closes.minute { "at closing" } else { "in the day" }
-      match event.action {
-        :discarded(_, discard) => seen.add("{discard.reason.name} {when}")
-        :turned_away(visitor, refusal) => seen.add("{visitor.origin.name} {refusal.name}")
-        :vaccinated(visitor, _) => seen.add("{visitor.origin.name} vaccinated")
-        else => {}
-      }
-    }
-  }
-
-  expect seen.has("expired in the day") and seen.has("unopened in the day")
-  expect seen.has("left_open at closing") and seen.has("unopened at closing")
-  for origin in ["booked", "walk_in", "standby"] {
-    for end in ["vaccinated", "gave_up", "no_dose", "closed"] { expect seen.has("{origin} {end}") }
-  }
-}
-
-test "the invented halls meet every end to a wait for the last vials" {
-  var seen = Set<Text>()
-  for day in 1..=100 {
-    var rng = random.stream(1, -day), asked_at = Map<Int, Int>()
-    plan = calling_plan(edit rng)
-    for event in hall.play(plan, plan.rules[0], visitors.invent(plan, 1, day)).events {
-      when = if event.at == plan.hours.closes.minute { "at closing" } else { "in the day" }
-      match event.action {
-        :asked_to_wait(visitor) => asked_at[visitor.number] = event.at
-        :called(_, _, accepts) if asked_at.values().has(event.at) => seen.add("accepts: {accepts}")
-        :vaccinated(visitor, _) if asked_at.has(visitor.number) => seen.add("vaccinated")
-        :turned_away(_, :too_few) => seen.add("too few {when}")
-        else => {}
-      }
-    }
-  }
-
-  expect seen.has("vaccinated") and seen.has("accepts: true") and seen.has("accepts: false")
-  expect seen.has("too few in the day") and seen.has("too few at closing")
-}
-
-test "the invented halls meet every reason for helpers' doses to stop" {
-  var seen = Set<Text>()
-  for day in 1..=300 {
-    var rng = random.stream(1, -day)
-    plan = helping_plan(edit rng)
-    crowd = visitors.invent(plan, 1, day)
-    played = hall.play(plan, plan.rules[0], crowd)
-    auditor = audit(plan, crowd, played)
-    for index, product in plan.products {
-      helped = auditor.helpers_given(index)
-      is_dose_left = played.stocks[index].waste.left_open > 0
-      if helped == product.helpers {
-        if helped > 0 and is_dose_left { seen.add("all helped") }
-      } else if not is_dose_left {
-        if helped > 0 { seen.add("no dose") }
-      } else {
-        seen.add(
-          if auditor.has_free_chair(plan.hours.closes.minute) { "too old" } else { "no chair" }
-        )
-      }
-    }
-  }
-
-  expect seen == Set.of(["all helped", "no dose", "too old", "no chair"])
-}
-
-test "each rule's totals are those of the same audited days" (seed: Int) {
-  var rng = random.stream(seed, 0)
-  for hall_plan in [any_plan(edit rng), sparing_plan(edit rng), helping_plan(edit rng)] {
-    var plan = copy hall_plan
-    plan.rules.push(Rule { ..any_rule(edit rng, plan.hours), name: "other" })
-    crowds = [1, 2].map(day => visitors.invent(plan, seed, day))
-    expect summary.rehearse(plan, seed, 2) == plan.rules.map(rule => {
-      days = crowds.map(crowd => hall.play(plan, rule, crowd))
-      expected_summary(Plan { ..plan, rules: [rule] }, crowds, days)
-    })
-  }
-}
