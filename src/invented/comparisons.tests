@@ -4,11 +4,12 @@ import random
 import ../clock { ClockTime }
 import ../events { Day, Event }
 import ../hall
-import ../plan { Plan, Product, Rule, StandbyList }
+import ../plan { Plan, Product, Rule }
 import ../stock { Discard, Waste }
 import ../visitors { Crowd }
 import ./halls {
-  any_plan, any_product, competing_day, eager_crowd, helping_plan, two_session_plan, unhurried_plan,
+  competing_days, eager_crowd, helping_plan, invent_days, long_list_plan, missing_product_plan,
+  two_session_plan, unhurried_plan,
 }
 
 fn Day.without_leftovers(self) -> List<Event> {
@@ -18,17 +19,14 @@ fn Day.without_leftovers(self) -> List<Event> {
 }
 
 test "helpers change nothing but the doses that are left open" (seed: Int) {
-  for day in 1..=5 {
-    var rng = random.stream(seed, -day)
-    plan = helping_plan(edit rng)
+  for day in invent_days(seed, 5, helping_plan) {
+    plan = day.plan
     rule = Rule { ..plan.rules[0], leftovers_to_helpers: false }
     alone = Plan { ..plan, products: plan.products.map(each => Product { ..each, helpers: 0 }) }
-    plain = hall.play(alone, rule, visitors.invent(alone, seed, day))
+    plain = hall.play(alone, rule, visitors.invent(alone, seed, day.number))
+    expect hall.play(plan, rule, day.crowd).events == plain.events
 
-    crowd = visitors.invent(plan, seed, day)
-    expect hall.play(plan, rule, crowd).events == plain.events
-
-    helping = hall.play(plan, plan.rules[0], crowd)
+    helping = day.play()
     expect helping.without_leftovers() == plain.without_leftovers()
     for product, stock in helping.stocks {
       before = plain.stocks[product]
@@ -40,10 +38,8 @@ test "helpers change nothing but the doses that are left open" (seed: Int) {
 }
 
 test "in an unhurried hall, a punctual booking waits only for check-in" (seed: Int) {
-  for day in 1..=5 {
-    var rng = random.stream(seed, -day)
-    plan = unhurried_plan(edit rng)
-    for event in hall.play(plan, plan.rules[0], visitors.invent(plan, seed, day)).events {
+  for day in invent_days(seed, 5, unhurried_plan) {
+    for event in day.play().events {
       expect event.action is not :turned_away(_, _)
       if event.action is :vaccinated(visitor, _) { expect event.at == visitor.arrives_at + 1 }
     }
@@ -55,10 +51,9 @@ fn Day.bookings_served(self) -> Int {
 }
 
 test "calls cost no punctual booking its dose, in a day of two short sessions" (seed: Int) {
-  for day in 1..=5 {
-    var rng = random.stream(seed, -day)
-    plan = two_session_plan(edit rng)
-    crowd = eager_crowd(plan, seed, day)
+  for day in invent_days(seed, 5, two_session_plan) {
+    plan = day.plan
+    crowd = eager_crowd(plan, seed, day.number)
     without_calls = hall.play(plan, Rule { ..plan.rules[0], call_standby_from: none }, crowd)
     expect hall.play(plan, plan.rules[0], crowd).bookings_served()
       >= without_calls.bookings_served()
@@ -102,10 +97,8 @@ fn expect_calls_for_waste(plan: Plan, crowd: Crowd, without_calls: Day, time: In
 
 test "the first calls are for just the doses in reach that would be thrown away" (seed: Int) {
   for day in 1..=3 {
-    var rng = random.stream(seed, -day), plan = unhurried_plan(edit rng)
-    travel_minutes = rng.between(1, 25)
-    plan.chairs = 100
-    plan.products[0].standby = StandbyList { people: 100, accept_percent: 100, travel_minutes }
+    var rng = random.stream(seed, -day)
+    plan = long_list_plan(edit rng)
     crowd = eager_crowd(plan, seed, day)
     without_calls = hall.play(plan, plan.rules[0], crowd)
 
@@ -117,9 +110,8 @@ test "the first calls are for just the doses in reach that would be thrown away"
 }
 
 test "nobody hears that no dose is left in a minute when one is opened or offered" (seed: Int) {
-  for day in 1..=5 {
-    (plan, crowd) = competing_day(seed, day)
-    events = hall.play(plan, plan.rules[0], crowd).events
+  for day in competing_days(seed, 5) {
+    events = day.play().events
     for refusal in events {
       :turned_away(visitor, :no_dose) = refusal.action else continue
       for event in events.filter(event => event.at == refusal.at) {
@@ -132,9 +124,9 @@ test "nobody hears that no dose is left in a minute when one is opened or offere
 }
 
 test "people who come for a product with no stock make no difference to anyone else" (seed: Int) {
-  var rng = random.stream(seed, 0), plan = any_plan(edit rng)
-  missing = plan.products.size
-  plan.products.push(Product { ..any_product(edit rng, plan.hours), vials: 0 })
+  var rng = random.stream(seed, 0)
+  plan = missing_product_plan(edit rng)
+  missing = plan.products.size - 1
   crowd = visitors.invent(plan, seed, 1)
   others = Crowd { ..crowd, visitors: crowd.visitors.filter(visitor => visitor.product != missing) }
 

@@ -1,6 +1,7 @@
 // Invents halls at random for the tests in this folder, and tests that they meet enough trouble.
 import random { Rng }
 import ../clock { ClockTime }
+import ../events { Day }
 import ../fixtures { clock_time }
 import ../hall
 import ../plan {
@@ -8,6 +9,21 @@ import ../plan {
 }
 import ../visitors { Crowd }
 import ./auditor { audit }
+
+// One day of a hall, with the people who come on it. Days are numbered from 1.
+pub data InventedDay { number: Int, plan: Plan, crowd: Crowd }
+
+pub fn InventedDay.play(self) -> Day { hall.play(@plan, @plan.rules[0], @crowd) }
+
+// Each day is in a hall of its own, which `draw_plan` draws.
+pub fn invent_days(seed: Int, days: Int, draw_plan: fn(edit Rng) -> Plan) -> List<InventedDay> {
+  List.filled_by(days, index => {
+    number = index + 1
+    var rng = random.stream(seed, -number)
+    plan = draw_plan(edit rng)
+    InventedDay { number, plan, crowd: visitors.invent(plan, seed, number) }
+  })
+}
 
 fn any_time(edit rng: Rng, low: Int, high: Int) -> ClockTime {
   ClockTime { minute: rng.between(low, high) }
@@ -22,7 +38,7 @@ fn any_waves(edit rng: Rng, hours: Hours) -> List<Wave> {
 }
 
 // The times are short and the stock is small, so that most days have expiries and shortages.
-pub fn any_product(edit rng: Rng, hours: Hours) -> Product {
+fn any_product(edit rng: Rng, hours: Hours) -> Product {
   vial = VialType {
     doses: rng.between(1, 10),
     thaw_minutes: rng.below(20),
@@ -89,17 +105,46 @@ pub fn any_plan(edit rng: Rng) -> Plan {
   }
 }
 
-// Staff expect none of the bookings to be kept, and so call people in for doses that are needed.
-pub fn competing_day(seed: Int, day: Int) -> (Plan, Crowd) {
-  var rng = random.stream(seed, -day), plan = any_plan(edit rng)
+// Every product has this list, and it's called from the start.
+fn call_all_day(edit plan: Plan, list: StandbyList) {
   plan.rules[0].call_standby_from = plan.hours.opens
-  for edit product in plan.products {
-    product.standby = StandbyList { people: 30, accept_percent: 90, travel_minutes: 4 }
-  }
+  for edit product in plan.products { product.standby = list }
+}
 
-  crowd = visitors.invent(plan, seed, day)
-  plan.no_show_percent = 100
-  (plan, crowd)
+fn look_far_ahead(edit rng: Rng, edit plan: Plan) {
+  ahead = rng.between(20, 90)
+  plan.rules[0] = Rule { ..plan.rules[0], thaw_ahead_minutes: ahead, open_ahead_minutes: ahead }
+}
+
+// Long lists of people who live nearby, and nearly all accept.
+fn nearby_list_plan(edit rng: Rng) -> Plan {
+  var plan = any_plan(edit rng)
+  call_all_day(edit plan, StandbyList { people: 30, accept_percent: 90, travel_minutes: 4 })
+  plan
+}
+
+// Staff expect none of the bookings to be kept, and so call people in for doses that are needed.
+pub fn competing_days(seed: Int, days: Int) -> List<InventedDay> {
+  var invented = invent_days(seed, days, nearby_list_plan)
+  for edit day in invented { day.plan.no_show_percent = 100 }
+  invented
+}
+
+// Vials are opened so far ahead that some expire before the people they were opened for arrive.
+pub fn aging_vials_plan(edit rng: Rng) -> Plan {
+  var plan = any_plan(edit rng)
+  look_far_ahead(edit rng, edit plan)
+  call_all_day(edit plan, StandbyList { people: 60, accept_percent: 70, travel_minutes: 3 })
+  plan
+}
+
+// Several products want vials far ahead, and there's one preparer for them all.
+pub fn one_preparer_plan(edit rng: Rng) -> Plan {
+  var plan = any_plan(edit rng)
+  plan.staff.preparers = 1
+  plan.products.push(any_product(edit rng, plan.hours))
+  look_far_ahead(edit rng, edit plan)
+  plan
 }
 
 // People are often too few for a vial. Most vials keep overnight, and some only if they thaw late.
@@ -195,6 +240,22 @@ pub fn two_session_plan(edit rng: Rng) -> Plan {
   plan
 }
 
+// An unhurried hall, with a list and chairs enough for any spare doses.
+pub fn long_list_plan(edit rng: Rng) -> Plan {
+  var plan = unhurried_plan(edit rng)
+  travel_minutes = rng.between(1, 25)
+  plan.chairs = 100
+  plan.products[0].standby = StandbyList { people: 100, accept_percent: 100, travel_minutes }
+  plan
+}
+
+// The last of the products has no vials.
+pub fn missing_product_plan(edit rng: Rng) -> Plan {
+  var plan = any_plan(edit rng)
+  plan.products.push(Product { ..any_product(edit rng, plan.hours), vials: 0 })
+  plan
+}
+
 // A long list of people who all accept, and who all take the average time to come.
 pub fn eager_crowd(plan: Plan, seed: Int, day: Int) -> Crowd {
   list = plan.products[0].standby else panic("the product has a list")
@@ -210,11 +271,9 @@ pub fn eager_crowd(plan: Plan, seed: Int, day: Int) -> Crowd {
 // The auditor can only judge what happens, so the invented halls mustn't become too easy.
 test "the invented halls meet every kind of trouble" {
   var seen = Set<Text>()
-  for day in 1..=100 {
-    var rng = random.stream(1, -day)
-    plan = any_plan(edit rng)
-    for event in hall.play(plan, plan.rules[0], visitors.invent(plan, 1, day)).events {
-      when = if event.at == plan.hours.closes.minute { "at closing" } else { "in the day" }
+  for day in invent_days(1, 100, any_plan) {
+    for event in day.play().events {
+      when = if event.at == day.plan.hours.closes.minute { "at closing" } else { "in the day" }
       match event.action {
         :discarded(_, discard) => seen.add("{discard.reason.name} {when}")
         :turned_away(visitor, refusal) => seen.add("{visitor.origin.name} {refusal.name}")
@@ -233,11 +292,10 @@ test "the invented halls meet every kind of trouble" {
 
 test "the invented halls meet every end to a wait for the last vials" {
   var seen = Set<Text>()
-  for day in 1..=100 {
-    var rng = random.stream(1, -day), asked_at = Map<Int, Int>()
-    plan = calling_plan(edit rng)
-    for event in hall.play(plan, plan.rules[0], visitors.invent(plan, 1, day)).events {
-      when = if event.at == plan.hours.closes.minute { "at closing" } else { "in the day" }
+  for day in invent_days(1, 100, calling_plan) {
+    var asked_at = Map<Int, Int>()
+    for event in day.play().events {
+      when = if event.at == day.plan.hours.closes.minute { "at closing" } else { "in the day" }
       match event.action {
         :asked_to_wait(visitor) => asked_at[visitor.number] = event.at
         :called(_, _, accepts) if asked_at.values().has(event.at) => seen.add("accepts: {accepts}")
@@ -254,12 +312,10 @@ test "the invented halls meet every end to a wait for the last vials" {
 
 test "the invented halls meet every reason for helpers' doses to stop" {
   var seen = Set<Text>()
-  for day in 1..=300 {
-    var rng = random.stream(1, -day)
-    plan = helping_plan(edit rng)
-    crowd = visitors.invent(plan, 1, day)
-    played = hall.play(plan, plan.rules[0], crowd)
-    auditor = audit(plan, crowd, played)
+  for day in invent_days(1, 300, helping_plan) {
+    plan = day.plan
+    played = day.play()
+    auditor = audit(plan, day.crowd, played)
     for index, product in plan.products {
       helped = auditor.helpers_given(index)
       is_dose_left = played.stocks[index].waste.left_open > 0
