@@ -1,6 +1,6 @@
 // Plans that the tests share.
 import ./clock { ClockTime }
-import ./plan { Count, Plan, Wave }
+import ./plan { Count, Percent, Plan, Positive, StandbyList, Wave }
 
 // Three people are booked, at 09:00, 09:10 and 09:20. Check-in and vaccination take one minute,
 // which is too short to vary, so a day can be worked out by hand.
@@ -32,4 +32,18 @@ pub fn clock_time(text: Str) -> ClockTime { ClockTime.read(text) else panic("not
 
 pub fn wave(from: Str, until: Str, people: Count) -> Wave {
   Wave { from: clock_time(from), until: clock_time(until), people }
+}
+
+// Gives the first product a standby list, which the first rule calls from this time. A journey of
+// one minute is too short to vary.
+pub fn with_list(
+  take hall_plan: Plan,
+  people: Count,
+  from: Str,
+  accept_percent: Percent = 100,
+  travel_minutes: Positive = 1,
+) -> Plan {
+  hall_plan.products[0].standby = StandbyList { people, accept_percent, travel_minutes }
+  hall_plan.rules[0].call_standby_from = clock_time(from)
+  hall_plan
 }

@@ -1,7 +1,7 @@
 // Days that were worked out by hand.
 import ./clock { ClockTime }
-import ./fixtures { clock_time, small_plan, wave }
-import ./plan { LastVials, Percent, Product, StandbyList }
+import ./fixtures { clock_time, small_plan, wave, with_list }
+import ./plan { LastVials, Product }
 import ./stock { Waste }
 
 const early = 0
@@ -167,35 +167,27 @@ test "a table with no vial stands idle until sharing begins" {
   expect play_rule(plan, late).shot_times() == ["09:34", "09:35", "09:35"]
 }
 
-// The early rule, which leaves two doses over, with a list of people who live a minute away.
-fn standby_plan(from: Str, accept_percent: Percent = 100) -> Plan {
-  var plan = small_plan()
-  plan.products[0].standby = StandbyList { people: 4, accept_percent, travel_minutes: 1 }
-  plan.rules[early].call_standby_from = clock_time(from)
-  plan
-}
-
 fn Day.calls(self) -> Int { @events.count(event => event.action is :called(_, _, _)) }
 
 test "one person is called in for each leftover dose" {
-  day = play_rule(standby_plan("10:30"), early)
+  day = play_rule(with_list(small_plan(), 4, from: "10:30"), early)
   expect day.shot_times() == ["09:01", "09:11", "09:21", "10:32", "10:33"]
   expect day.calls() == 2 and day.stocks[0].waste.total() == 0
 }
 
 test "doses for people who are still expected aren't offered" {
-  day = play_rule(standby_plan("08:00"), early)
+  day = play_rule(with_list(small_plan(), 4, from: "08:00"), early)
   expect day.shot_times() == ["09:01", "09:02", "09:03", "09:11", "09:21"]
   expect day.calls() == 2 and day.stocks[0].doses_left() == 15
 }
 
 test "everyone on the list is called once, if they all decline" {
-  day = play_rule(standby_plan("10:30", accept_percent: 0), early)
+  day = play_rule(with_list(small_plan(), 4, from: "10:30", accept_percent: 0), early)
   expect day.calls() == 4 and day.stocks[0].waste == Waste { left_open: 2 }
 }
 
 test "someone who declines takes no room" {
-  plan = Plan { ..standby_plan("10:30"), chairs: 1 }
+  plan = Plan { ..with_list(small_plan(), 4, from: "10:30"), chairs: 1 }
   var crowd = visitors.invent(plan, 1, 1)
   crowd.standby[0][0].accepts = false
   calls =
@@ -206,12 +198,12 @@ test "someone who declines takes no room" {
 }
 
 test "nobody is called who couldn't be at a table before closing" {
-  expect play_rule(standby_plan("10:57"), early).calls() == 2
-  expect play_rule(standby_plan("10:58"), early).calls() == 0
+  expect play_rule(with_list(small_plan(), 4, from: "10:57"), early).calls() == 2
+  expect play_rule(with_list(small_plan(), 4, from: "10:58"), early).calls() == 0
 }
 
 test "nobody is called for a dose that would expire first" {
-  var plan = standby_plan("10:30")
+  var plan = with_list(small_plan(), 4, from: "10:30")
   plan.products[0].vial.keeps_open_minutes = 103  // It's opened at 08:50.
   expect play_rule(plan, early).calls() == 2
   plan.products[0].vial.keeps_open_minutes = 102
@@ -219,7 +211,7 @@ test "nobody is called for a dose that would expire first" {
 }
 
 test "doses that will expire before the next bookings are offered, though a later vial is open" {
-  var plan = standby_plan("10:00")
+  var plan = with_list(small_plan(), 4, from: "10:00")
   plan.hours.last_entry = clock_time("10:45")
   plan.rules[early].open_ahead_minutes = 60
   plan.products[0].vial.thaw_minutes = 0
@@ -234,7 +226,7 @@ test "doses that will expire before the next bookings are offered, though a late
 }
 
 test "walk-ins come before the standby list, for whom no vial is opened" {
-  plan = standby_plan("09:40")
+  plan = with_list(small_plan(), 4, from: "09:40")
   var crowd = visitors.invent(plan, 1, 1)
   surprise = Visitor { ..crowd.visitors[0], origin: :walk_in, arrives_at: 581 }
   crowd.visitors += [Visitor { ..surprise, number: 8 }, Visitor { ..surprise, number: 9 }]
@@ -243,7 +235,7 @@ test "walk-ins come before the standby list, for whom no vial is opened" {
 }
 
 test "the standby list waits for someone who is still to be checked in" {
-  var plan = standby_plan("09:40")
+  var plan = with_list(small_plan(), 4, from: "09:40")
   plan.staff.check_in = each(1, 2)
   var crowd = visitors.invent(plan, 1, 1)
   crowd.visitors.push(Visitor { ..crowd.visitors[0], number: 8, origin: :walk_in, arrives_at: 582 })
@@ -258,7 +250,7 @@ test "the standby list waits for someone who is still to be checked in" {
 }
 
 test "the standby list isn't sent home just as a vial is opened for someone else" {
-  var plan = standby_plan("09:40")
+  var plan = with_list(small_plan(), 4, from: "09:40")
   plan.products[0].vial.thaw_minutes = 0
   var crowd = visitors.invent(plan, 1, 1)
 
@@ -368,20 +360,12 @@ test "someone who was asked to wait hears that no dose is left, if the stock run
   expect day.shot_times() == ["09:14"] and day.refusals() == [:no_dose, :no_dose]
 }
 
-// Vials are held for three people, and there's a list of four who live a minute away.
-fn making_up_plan() -> Plan {
-  var plan = sparing_plan("08:00")
-  plan.products[0].standby = StandbyList { people: 4, accept_percent: 100, travel_minutes: 1 }
-  plan.rules[early].call_standby_from = plan.hours.opens
-  plan
-}
-
 fn one_walk_in(plan: Plan, time: Str) -> Day {
   play(plan, plan.rules[early], walk_ins(plan, [(time, 0)]))
 }
 
 test "calls for a vial stop once the rest of the list would be too few" {
-  plan = making_up_plan()
+  plan = with_list(sparing_plan("08:00"), 4, from: "09:00")
   var crowd = walk_ins(plan, [("10:00", 0)])
   for index in 0..3 { crowd.standby[0][index].accepts = false }
   day = play(plan, plan.rules[early], crowd)
@@ -389,7 +373,8 @@ test "calls for a vial stop once the rest of the list would be too few" {
 }
 
 test "calls for a vial keep to the room, and those who came wait while it's held back" {
-  day = one_walk_in(Plan { ..making_up_plan(), chairs: 2 }, "10:00")
+  plan = Plan { ..with_list(sparing_plan("08:00"), 4, from: "09:00"), chairs: 2 }
+  day = one_walk_in(plan, "10:00")
   expect day.calls() == 1 and day.refusals() == [:no_dose, :too_few]
 
   // From then on, the vial also lacks the time to be prepared.
@@ -397,7 +382,7 @@ test "calls for a vial keep to the room, and those who came wait while it's held
 }
 
 test "someone from the list leaves once nobody else waits for the vial" {
-  plan = Plan { ..making_up_plan(), chairs: 2 }
+  plan = Plan { ..with_list(sparing_plan("08:00"), 4, from: "09:00"), chairs: 2 }
   var crowd = walk_ins(plan, [("10:00", 0)])
   crowd.visitors[0].pace.patience = 10
   day = play(plan, plan.rules[early], crowd)
@@ -405,13 +390,13 @@ test "someone from the list leaves once nobody else waits for the vial" {
 }
 
 test "nobody is called for a vial that, opened next minute, would be ready only at closing" {
-  expect one_walk_in(making_up_plan(), "10:54").openings() == ["10:55"]
-  expect one_walk_in(making_up_plan(), "10:55").calls() == 0
+  plan = with_list(sparing_plan("08:00"), 4, from: "09:00")
+  expect one_walk_in(plan, "10:54").openings() == ["10:55"]
+  expect one_walk_in(plan, "10:55").calls() == 0
 }
 
 test "nobody is called for a vial that, opened next minute, would expire before they came" {
-  var plan = making_up_plan()
-  plan.products[0].standby = StandbyList { people: 4, accept_percent: 100, travel_minutes: 20 }
+  var plan = with_list(sparing_plan("08:00"), 4, from: "09:00", travel_minutes: 20)
   (keeps_open_minutes, calls) = each((21, 2), (20, 0))
   plan.products[0].vial.keeps_open_minutes = keeps_open_minutes
   expect one_walk_in(plan, "10:00").calls() == calls

@@ -2,11 +2,19 @@
 import json
 import server/scenarios { CommandResult, run_command, write_file }
 import ./clock { ClockTime }
-import ./fixtures { small_json, small_plan, clock_time, wave }
-import ./plan { Count, LastVials, Product, Rule, Staff, StandbyList, VialType, Wave }
+import ./fixtures { clock_time, small_json, small_plan, wave, with_list }
+import ./plan { Count, LastVials, Product, Rule, Staff, VialType, Wave }
 
 fn with_tool(scene: fn()) {
   scenarios.run(main, autostart: false, files: [("plan.json", small_json)], scene)
+}
+
+// The same, with this plan in plan.json.
+fn with_plan(hall_plan: Plan, scene: fn()) {
+  with_tool(() => {
+    write_file("plan.json", json.encode(hall_plan))
+    scene()
+  })
 }
 
 fn refusal(message: Str) -> CommandResult {
@@ -56,11 +64,8 @@ test "a hall that vaccinates nobody has no waits to report" with scenarios {
 }
 
 test "calls to a standby list are reported" with scenarios {
-  list = `"standby": {"people": 4, "accept_percent": 100, "travel_minutes": 1}, "vials"`
-  rule = `"call_standby_from": "10:30", "name": "early"`
-  with_tool(() => {
-    write_file("list.json", small_json.replace(`"vials"`, list).replace(`"name": "early"`, rule))
-    output = run_command("list.json").stdout
+  with_plan(with_list(small_plan(), 4, from: "10:30"), () => {
+    output = run_command("plan.json").stdout
     expect output.contains("Fewest discarded:    early\n")
     expect output.contains(
       "Vaccinated  Turned away\nearly            2.0         2.0          0.0\n\n"
@@ -91,11 +96,10 @@ test "a diary tells one day" with scenarios {
 }
 
 test "a diary tells of tables' own vials, calls and refusals" with scenarios {
-  list = `"standby": {"people": 1, "accept_percent": 100, "travel_minutes": 1}, "vials"`
-  rule = `"call_standby_from": "10:30", "share_vials": "never", "name": "early"`
-  with_tool(() => {
-    write_file("list.json", small_json.replace(`"vials"`, list).replace(`"name": "early"`, rule))
-    diary = run_command("list.json --diary early").stdout
+  var hall_plan = with_list(small_plan(), 1, from: "10:30")
+  hall_plan.rules[0].share_vials = :never
+  with_plan(hall_plan, () => {
+    diary = run_command("plan.json --diary early").stdout
     expect diary.contains("08:50  Flu vial 1 is opened for table 1\n")
     expect diary.contains("10:30  standby #4 is called for Flu, and accepts\n")
 
@@ -123,8 +127,7 @@ fn booked_at(times: [Str]) -> Plan {
 fn expect_diary(hall_plan: Plan, lines: Str) { expect_seeded_diary(hall_plan, 1, lines) }
 
 fn expect_seeded_diary(hall_plan: Plan, seed: Int, lines: Str) {
-  with_tool(() => {
-    write_file("plan.json", json.encode(hall_plan))
+  with_plan(hall_plan, () => {
     expect run_command("plan.json --diary early --seed {seed}")
       == CommandResult { stdout: "{lines}\n" }
   })
@@ -199,17 +202,15 @@ test "a sealed vial is replaced too" with scenarios {
     """)
 }
 
-// One booking leaves four doses over, for a list of people who live a minute away.
-fn calling_into(chairs: Count, people: Count) -> Plan {
+// One booking at 09:00 leaves four doses over, which keep until closing.
+fn one_early_booking(chairs: Count) -> Plan {
   var hall_plan = Plan { ..booked_at(["09:00"]), chairs }
   hall_plan.products[0].vial.keeps_open_minutes = 180
-  hall_plan.products[0].standby = StandbyList { people, accept_percent: 100, travel_minutes: 1 }
-  hall_plan.rules[0].call_standby_from = clock_time("09:10")
   hall_plan
 }
 
 test "calls stop when the chairs would be full, and resume as soon as there's room" with scenarios {
-  hall_plan = calling_into(chairs: 2, people: 4)
+  hall_plan = with_list(one_early_booking(chairs: 2), 4, from: "09:10")
   expect_diary(hall_plan, """
     08:00  Flu vial 1 is taken out to thaw
     08:50  Flu vial 1 is opened for all tables
@@ -233,7 +234,7 @@ test "calls stop when the chairs would be full, and resume as soon as there's ro
 
 test "every product's people take room, and the first product's list is called first"
     with scenarios {
-  var hall_plan = calling_into(chairs: 1, people: 1)
+  var hall_plan = with_list(one_early_booking(chairs: 1), 1, from: "09:10")
   bookings = [wave("09:05", "09:06", 1), wave("09:06", "09:07", 1)]
   hall_plan.products.push(Product { ..hall_plan.products[0], name: "Child", bookings })
   expect_diary(hall_plan, """
@@ -352,9 +353,7 @@ test "a vial that wouldn't keep until the next day is opened for one walk-in" wi
 }
 
 test "the list makes up the number, and is then offered the spare doses" with scenarios {
-  var hall_plan = walking_in_at(["10:15"])
-  hall_plan.products[0].standby = StandbyList { people: 3, accept_percent: 100, travel_minutes: 1 }
-  hall_plan.rules[0].call_standby_from = clock_time("10:20")
+  hall_plan = with_list(walking_in_at(["10:15"]), 3, from: "10:20")
   expect_seeded_diary(hall_plan, 1, """
     09:15  Flu vial 1 is taken out to thaw
     10:15  walk-in #1 arrives for Flu
@@ -376,10 +375,8 @@ test "the list makes up the number, and is then offered the spare doses" with sc
 }
 
 test "a list that's too short to make up the number isn't called" with scenarios {
-  var hall_plan = walking_in_at(["10:15"])
+  var hall_plan = with_list(walking_in_at(["10:15"]), 1, from: "10:00")
   hall_plan.minutes.patience = 10
-  hall_plan.products[0].standby = StandbyList { people: 1, accept_percent: 100, travel_minutes: 1 }
-  hall_plan.rules[0].call_standby_from = clock_time("10:00")
   expect_seeded_diary(hall_plan, 1, """
     09:15  Flu vial 1 is taken out to thaw
     10:15  walk-in #1 arrives for Flu
@@ -393,8 +390,7 @@ test "the report counts those who were too few, for every rule" with scenarios {
   var hall_plan = walking_in_at(["10:15", "10:20"])
   hall_plan.rules[0].name = "ahead"
   hall_plan.rules[1] = Rule { ..hall_plan.rules[0], name: "anyone", last_vials: none }
-  with_tool(() => {
-    write_file("plan.json", json.encode(hall_plan))
+  with_plan(hall_plan, () => {
     expect run_command("plan.json --seed 4 --days 1") == CommandResult { stdout: too_few_report }
   })
 }
@@ -514,9 +510,7 @@ test "helpers don't make up the number for a vial that's held back" with scenari
 }
 
 test "helpers have only what the standby list leaves" with scenarios {
-  var hall_plan = with_helpers(one_late_booking(), 2)
-  hall_plan.products[0].standby = StandbyList { people: 3, accept_percent: 100, travel_minutes: 1 }
-  hall_plan.rules[0].call_standby_from = clock_time("10:30")
+  hall_plan = with_list(with_helpers(one_late_booking(), 2), 3, from: "10:30")
   expect_diary(hall_plan, """
     09:20  Flu vial 1 is taken out to thaw
     10:10  Flu vial 1 is opened for all tables
@@ -540,8 +534,7 @@ test "the report counts helpers as vaccinated, and leaves them out of the waits"
   var hall_plan = with_helpers(one_late_booking(), 3)
   hall_plan.rules[0].name = "ahead"
   hall_plan.rules[1] = Rule { ..hall_plan.rules[0], name: "binned", leftovers_to_helpers: false }
-  with_tool(() => {
-    write_file("plan.json", json.encode(hall_plan))
+  with_plan(hall_plan, () => {
     expect run_command("plan.json --seed 1 --days 1") == CommandResult { stdout: helpers_report }
   })
 }
@@ -575,8 +568,7 @@ test "a hall that vaccinates only helpers has no waits to report" with scenarios
   // With this seed, the walk-in who is expected doesn't come.
   var hall_plan = with_helpers(booked_at([]), 3)
   hall_plan.products[0].walk_ins = one_at_each(["10:20"])
-  with_tool(() => {
-    write_file("plan.json", json.encode(hall_plan))
+  with_plan(hall_plan, () => {
     output = run_command("plan.json --seed 3 --days 1").stdout
     expect output.contains("early         3.0          -        2.0  40.0%          0.0\n")
     expect output.contains("Shortest wait:       -\n")
@@ -598,12 +590,6 @@ fn from_fridge(times: [Str], ahead: Count) -> Plan {
   }
 
   hall_plan.rules = [Rule { name: "early", thaw_ahead_minutes: ahead, open_ahead_minutes: ahead }]
-  hall_plan
-}
-
-fn with_list(take hall_plan: Plan, people: Count, from: Str, travel_minutes: Positive = 1) -> Plan {
-  hall_plan.products[0].standby = StandbyList { people, accept_percent: 100, travel_minutes }
-  hall_plan.rules[0].call_standby_from = clock_time(from)
   hall_plan
 }
 

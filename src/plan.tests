@@ -1,4 +1,4 @@
-import ./fixtures { small_json, small_plan }
+import ./fixtures { clock_time, small_json, small_plan }
 
 // What's wrong with the small plan once a piece of it is replaced.
 fn complaint(piece: Str, replacement: Str) -> Text {
@@ -72,6 +72,19 @@ test "sharing is written as a word, or as the time when it begins" {
 
   source = small_json.replace(`"name": "early"`, `"name": "early", "share_vials": ` + text)
   expect parse(source).rules[0].share_vials == sharing
+}
+
+test "a standby list is read, with the time when a rule calls it" {
+  list = `"standby": {"people": 4, "accept_percent": 60, "travel_minutes": 9}`
+  plan = parse(
+    small_json
+      .replace(`"Flu"`, `"Flu", ` + list)
+      .replace(`"early"`, `"early", "call_standby_from": "10:30"`)
+  )
+
+  expect plan.products[0].standby
+    == StandbyList { people: 4, accept_percent: 60, travel_minutes: 9 }
+  expect plan.rules[0].call_standby_from == clock_time("10:30")
 }
 
 test "a rule's times may be at setup or closing, and not beyond them" {

@@ -1,12 +1,11 @@
-import ../fixtures { clock_time, wave }
-import ../plan { Count, LastVials, StandbyList }
+import ../fixtures { clock_time, wave, with_list }
+import ../plan { Count, LastVials }
 
 // The two tables don't share, and the list lives a minute away.
 fn own_vial_plan(bookings: List<Wave>, vials: Count) -> Plan {
-  var plan = rush_plan(0)
+  var plan = with_list(rush_plan(0), 9, from: "09:00")
   plan.products[0].vials = vials
   plan.products[0].bookings = bookings
-  plan.products[0].standby = StandbyList { people: 9, accept_percent: 100, travel_minutes: 1 }
   plan.rules[0].share_vials = :never
   plan
 }
@@ -54,9 +53,8 @@ test "a vial that's kept covers its own people, and those who were called come o
 // It's 09:30. Two vials' last minutes are 09:44 and 09:49, which are too soon for the list, and a
 // third's is 10:19.
 fn spare_past_two_vials(bookings: List<Wave>, in_line: Int = 0, promised: Int = 0) -> Int {
-  var plan = rush_plan(0)
+  var plan = with_list(rush_plan(0), 9, from: "09:00", travel_minutes: 20)
   plan.products[0].bookings = bookings
-  plan.products[0].standby = StandbyList { people: 9, accept_percent: 100, travel_minutes: 20 }
   stock = opened_at(plan, ["08:45", "08:50", "09:20"])
   outlook_at(plan, "09:30", in_line).spare_doses(plan.rules[0], stock, promised)
 }
