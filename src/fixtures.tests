@@ -1,6 +1,9 @@
 // Plans that the tests share.
-import ./clock { ClockTime }
+import ./clock { ClockTime, minutes_per_day }
 import ./plan { Count, Percent, Plan, Positive, StandbyList, Wave }
+
+// Minutes that a product from the fridge keeps sealed, which is well past the next day's opening.
+pub const thirty_days = 30 * minutes_per_day
 
 // Three people are booked, at 09:00, 09:10 and 09:20. Check-in and vaccination take one minute,
 // which is too short to vary, so a day can be worked out by hand.
@@ -29,6 +32,7 @@ pub const small_json = """
 pub fn small_plan() -> Plan { plan.parse(small_json) }
 
 pub fn clock_time(text: Str) -> ClockTime { ClockTime.read(text) else panic("not a time") }
+pub fn minute_of(text: Str) -> Int { clock_time(text).minute }
 
 pub fn wave(from: Str, until: Str, people: Count) -> Wave {
   Wave { from: clock_time(from), until: clock_time(until), people }

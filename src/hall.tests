@@ -1,6 +1,6 @@
 // Days that were worked out by hand.
 import ./clock { ClockTime }
-import ./fixtures { clock_time, small_plan, wave, with_list }
+import ./fixtures { clock_time, minute_of, small_plan, thirty_days, wave, with_list }
 import ./plan { LastVials, Product }
 import ./stock { Waste }
 
@@ -55,7 +55,8 @@ test "someone who leaves because their product has run out doesn't keep a desk" 
   var crowd = visitors.invent(plan, 1, 1)
 
   // They come just ahead of the booking at 09:10, and their check-in would take five minutes.
-  var unlucky = Visitor { ..crowd.visitors[0], number: 4, product: 1, arrives_at: each(549, 550) }
+  arrives_at = minute_of(each("09:09", "09:10"))
+  var unlucky = Visitor { ..crowd.visitors[0], number: 4, product: 1, arrives_at }
   unlucky.pace.check_in = 5
   crowd.visitors.insert(1, unlucky)
   day = play(plan, plan.rules[early], crowd)
@@ -167,6 +168,11 @@ test "a table with no vial stands idle until sharing begins" {
   expect play_rule(plan, late).shot_times() == ["09:34", "09:35", "09:35"]
 }
 
+// A walk-in whom the plan doesn't expect, and who is otherwise like the crowd's first visitor.
+fn walk_in(crowd: Crowd, number: Int, time: Str) -> Visitor {
+  Visitor { ..crowd.visitors[0], number, origin: :walk_in, arrives_at: minute_of(time) }
+}
+
 fn Day.calls(self) -> Int { @events.count(event => event.action is :called(_, _, _)) }
 
 test "one person is called in for each leftover dose" {
@@ -228,8 +234,7 @@ test "doses that will expire before the next bookings are offered, though a late
 test "walk-ins come before the standby list, for whom no vial is opened" {
   plan = with_list(small_plan(), 4, from: "09:40")
   var crowd = visitors.invent(plan, 1, 1)
-  surprise = Visitor { ..crowd.visitors[0], origin: :walk_in, arrives_at: 581 }
-  crowd.visitors += [Visitor { ..surprise, number: 8 }, Visitor { ..surprise, number: 9 }]
+  crowd.visitors += [walk_in(crowd, 8, "09:41"), walk_in(crowd, 9, "09:41")]
   day = play(plan, plan.rules[early], crowd)
   expect day.refusals() == [:no_dose, :no_dose] and day.stocks[0].doses_left() == 15
 }
@@ -238,7 +243,7 @@ test "the standby list waits for someone who is still to be checked in" {
   var plan = with_list(small_plan(), 4, from: "09:40")
   plan.staff.check_in = each(1, 2)
   var crowd = visitors.invent(plan, 1, 1)
-  crowd.visitors.push(Visitor { ..crowd.visitors[0], number: 8, origin: :walk_in, arrives_at: 582 })
+  crowd.visitors.push(walk_in(crowd, 8, "09:42"))
   day = play(plan, plan.rules[early], crowd)
   served = day.events.filter_map(event => {
     if event.action is :vaccinated(visitor, _) { some(visitor.number) } else { none }
@@ -255,8 +260,8 @@ test "the standby list isn't sent home just as a vial is opened for someone else
   var crowd = visitors.invent(plan, 1, 1)
 
   // Two walk-ins take the doses that were offered. A third comes as the last of those is given.
-  for (number, arrives_at) in [(8, 581), (9, 581), (10, 583)] {
-    crowd.visitors.push(Visitor { ..crowd.visitors[0], number, origin: :walk_in, arrives_at })
+  for (number, time) in [(8, "09:41"), (9, "09:41"), (10, "09:43")] {
+    crowd.visitors.push(walk_in(crowd, number, time))
   }
 
   day = play(plan, plan.rules[early], crowd)
@@ -269,27 +274,27 @@ fn Day.openings(self) -> List<Text> {
 }
 
 // The early rule, with vials that keep overnight and are held for three people.
-fn sparing_plan(from: Str) -> Plan {
+fn held_back_from(from: Str) -> Plan {
   var plan = small_plan()
-  plan.products[0].vial.keeps_thawed_minutes = 43_200
+  plan.products[0].vial.keeps_thawed_minutes = thirty_days
   plan.rules[early].last_vials = LastVials { from: clock_time(from), min_people: 3 }
   plan
 }
 
 test "from the time for the last vials, none is opened for the forecast" {
-  expect play_rule(sparing_plan("08:51"), early).openings() == ["08:50"]
-  expect play_rule(sparing_plan("08:50"), early).openings() == ["09:00"]
+  expect play_rule(held_back_from("08:51"), early).openings() == ["08:50"]
+  expect play_rule(held_back_from("08:50"), early).openings() == ["09:00"]
 }
 
 test "from the time for the last vials, none is opened as a replacement" {
-  var plan = sparing_plan("08:51")
+  var plan = held_back_from("08:51")
   plan.products[0].vial.keeps_open_minutes = 30
   plan.products[0].vial.thaw_minutes = 0
   expect play_rule(plan, early).openings() == ["08:50", "09:20"]
 }
 
 test "from the time for the last vials, none is opened to give a table its own" {
-  var plan = sparing_plan("08:00")
+  var plan = held_back_from("08:00")
   plan.products[0].bookings = [wave("09:00", "09:01", 2)]
   plan.rules[early].share_vials = :never
   day = play_rule(plan, early)
@@ -297,12 +302,11 @@ test "from the time for the last vials, none is opened to give a table its own" 
 }
 
 // Only walk-ins come, each at a time and for a product.
-fn walk_ins(plan: Plan, arrivals: [(Str, Size)]) -> Crowd {
+fn only_walk_ins(plan: Plan, arrivals: [(Str, Size)]) -> Crowd {
   crowd = visitors.invent(plan, 1, 1)
   visitors = List.filled_by(arrivals.size, index => {
     (time, product) = arrivals[index]
-    arrives_at = clock_time(time).minute
-    Visitor { ..crowd.visitors[0], number: 101 + index, product, origin: :walk_in, arrives_at }
+    Visitor { ..walk_in(crowd, 101 + index, time), product }
   })
 
   Crowd { ..crowd, visitors }
@@ -316,19 +320,20 @@ fn Day.requests(self) -> List<Text> {
 }
 
 test "people are asked to wait once a vial has thawed, in order of arrival across products" {
-  var plan = sparing_plan("08:00")
+  var plan = held_back_from("08:00")
   plan.products.push(plan.products[0])
   plan.rules[early] = Rule { ..plan.rules[early], thaw_ahead_minutes: 0, open_ahead_minutes: 0 }
-  crowd = walk_ins(plan, [("09:00", 1), ("09:00", 0), ("09:10", 1), ("09:40", 0)])
+  crowd = only_walk_ins(plan, [("09:00", 1), ("09:00", 0), ("09:10", 1), ("09:40", 0)])
   expect play(plan, plan.rules[early], crowd).requests()
     == ["09:30 #101", "09:30 #102", "09:30 #103", "09:40 #104"]
 }
 
 test "nobody is asked to wait for a vial that only lacks a preparer" {
-  var plan = sparing_plan("08:00")
+  var plan = held_back_from("08:00")
   plan.products += [plan.products[0], plan.products[0]]
   plan.rules[early].last_vials = LastVials { from: plan.hours.setup, min_people: 2 }
-  crowd = walk_ins(plan, [("09:00", 0), ("09:00", 0), ("09:00", 1), ("09:00", 1), ("09:01", 2)])
+  crowd =
+    only_walk_ins(plan, [("09:00", 0), ("09:00", 0), ("09:00", 1), ("09:00", 1), ("09:01", 2)])
   day = play(plan, plan.rules[early], crowd)
 
   // The third product's vial is held back, though the preparer is busy then.
@@ -336,14 +341,14 @@ test "nobody is asked to wait for a vial that only lacks a preparer" {
 }
 
 test "nobody is asked to wait for a vial that couldn't be ready before closing" {
-  plan = sparing_plan("08:00")
-  crowd = walk_ins(plan, [("10:55", 0), ("10:56", 0)])
+  plan = held_back_from("08:00")
+  crowd = only_walk_ins(plan, [("10:55", 0), ("10:56", 0)])
   expect play(plan, plan.rules[early], crowd).requests() == ["10:55 #101"]
 }
 
 test "someone who was asked to wait is among the too few, even if a vial has been opened since" {
-  plan = sparing_plan("08:00")
-  var crowd = walk_ins(plan, [("09:00", 0), ("09:05", 0), ("09:10", 0)])
+  plan = held_back_from("08:00")
+  var crowd = only_walk_ins(plan, [("09:00", 0), ("09:05", 0), ("09:10", 0)])
   crowd.visitors[0].pace.patience = 12
   crowd.visitors[2].pace.patience = 2
   day = play(plan, plan.rules[early], crowd)
@@ -351,29 +356,33 @@ test "someone who was asked to wait is among the too few, even if a vial has bee
 }
 
 test "someone who was asked to wait hears that no dose is left, if the stock runs out" {
-  var plan = sparing_plan("08:00")
+  var plan = held_back_from("08:00")
   plan.products[0].vials = 1
   plan.products[0].vial.keeps_open_minutes = 5
   plan.staff.vaccinators = 1
-  day = play(plan, plan.rules[early], walk_ins(plan, [("09:00", 0), ("09:05", 0), ("09:10", 0)]))
+  day = play(plan, plan.rules[early], only_walk_ins(plan, [
+    ("09:00", 0),
+    ("09:05", 0),
+    ("09:10", 0),
+  ]))
   expect day.requests() == ["09:00 #101", "09:05 #102"]
   expect day.shot_times() == ["09:14"] and day.refusals() == [:no_dose, :no_dose]
 }
 
 fn one_walk_in(plan: Plan, time: Str) -> Day {
-  play(plan, plan.rules[early], walk_ins(plan, [(time, 0)]))
+  play(plan, plan.rules[early], only_walk_ins(plan, [(time, 0)]))
 }
 
 test "calls for a vial stop once the rest of the list would be too few" {
-  plan = with_list(sparing_plan("08:00"), 4, from: "09:00")
-  var crowd = walk_ins(plan, [("10:00", 0)])
+  plan = with_list(held_back_from("08:00"), 4, from: "09:00")
+  var crowd = only_walk_ins(plan, [("10:00", 0)])
   for index in 0..3 { crowd.standby[0][index].accepts = false }
   day = play(plan, plan.rules[early], crowd)
   expect day.calls() == 3 and day.refusals() == [:too_few]
 }
 
 test "calls for a vial keep to the room, and those who came wait while it's held back" {
-  plan = Plan { ..with_list(sparing_plan("08:00"), 4, from: "09:00"), chairs: 2 }
+  plan = Plan { ..with_list(held_back_from("08:00"), 4, from: "09:00"), chairs: 2 }
   day = one_walk_in(plan, "10:00")
   expect day.calls() == 1 and day.refusals() == [:no_dose, :too_few]
 
@@ -382,28 +391,28 @@ test "calls for a vial keep to the room, and those who came wait while it's held
 }
 
 test "someone from the list leaves once nobody else waits for the vial" {
-  plan = Plan { ..with_list(sparing_plan("08:00"), 4, from: "09:00"), chairs: 2 }
-  var crowd = walk_ins(plan, [("10:00", 0)])
+  plan = Plan { ..with_list(held_back_from("08:00"), 4, from: "09:00"), chairs: 2 }
+  var crowd = only_walk_ins(plan, [("10:00", 0)])
   crowd.visitors[0].pace.patience = 10
   day = play(plan, plan.rules[early], crowd)
   expect day.refusals() == [:too_few, :no_dose] and day.events.last()?.time() == "10:10"
 }
 
 test "nobody is called for a vial that, opened next minute, would be ready only at closing" {
-  plan = with_list(sparing_plan("08:00"), 4, from: "09:00")
+  plan = with_list(held_back_from("08:00"), 4, from: "09:00")
   expect one_walk_in(plan, "10:54").openings() == ["10:55"]
   expect one_walk_in(plan, "10:55").calls() == 0
 }
 
 test "nobody is called for a vial that, opened next minute, would expire before they came" {
-  var plan = with_list(sparing_plan("08:00"), 4, from: "09:00", travel_minutes: 20)
+  var plan = with_list(held_back_from("08:00"), 4, from: "09:00", travel_minutes: 20)
   (keeps_open_minutes, calls) = each((21, 2), (20, 0))
   plan.products[0].vial.keeps_open_minutes = keeps_open_minutes
   expect one_walk_in(plan, "10:00").calls() == calls
 }
 
 // The early rule, whose vial is opened at 08:50, with more helpers than its two leftover doses.
-fn helping_plan() -> Plan {
+fn ten_helpers() -> Plan {
   var plan = small_plan()
   plan.products[0].helpers = 10
   plan.rules[early].leftovers_to_helpers = true
@@ -419,12 +428,12 @@ fn Day.helpers(self) -> List<(Int, Int)> {
 }
 
 test "only a rule with the setting offers helpers anything" {
-  expect play_rule(helping_plan(), early).helpers() == [(0, 1), (0, 1)]
-  expect play_rule(helping_plan(), late).events == play_rule(small_plan(), late).events
+  expect play_rule(ten_helpers(), early).helpers() == [(0, 1), (0, 1)]
+  expect play_rule(ten_helpers(), late).events == play_rule(small_plan(), late).events
 }
 
 test "a helper needs a chair that's free at closing" {
-  var plan = Plan { ..helping_plan(), chairs: 3 }
+  var plan = Plan { ..ten_helpers(), chairs: 3 }
 
   // The visitors leave their tables at 09:02, 09:12 and 09:22.
   (observation, helped) = each((119, 0), (118, 1), (109, 1), (108, 2))
@@ -435,13 +444,13 @@ test "a helper needs a chair that's free at closing" {
 }
 
 test "if chairs are short, the first product's helpers have them" {
-  var plan = Plan { ..helping_plan(), chairs: 3 }
+  var plan = Plan { ..ten_helpers(), chairs: 3 }
   plan.products.push(plan.products[0])
   expect play_rule(plan, early).helpers() == [(0, 1), (0, 1), (1, 1)]
 }
 
 test "a vial whose time runs out at closing gives no helper a dose" {
-  var plan = helping_plan()
+  var plan = ten_helpers()
   (keeps_open_minutes, helped) = each((130, 0), (131, 2))
   plan.products[0].vial.keeps_open_minutes = keeps_open_minutes
   day = play_rule(plan, early)
@@ -449,14 +458,14 @@ test "a vial whose time runs out at closing gives no helper a dose" {
 }
 
 test "a helper's dose needn't outlast a visit to a table" {
-  var plan = helping_plan()
+  var plan = ten_helpers()
   plan.minutes.vaccination = 4  // The longest visit that began at closing would end at 11:06.
   plan.products[0].vial.keeps_open_minutes = 135
   expect play_rule(plan, early).helpers().size == 2
 }
 
 test "helpers have the tables' own vials, and first the one that expires soonest" {
-  var plan = Plan { ..helping_plan(), chairs: 6 }
+  var plan = Plan { ..ten_helpers(), chairs: 6 }
   plan.products[0].bookings = [wave("09:00", "09:01", 2)]
   plan.rules[early].share_vials = :never
 

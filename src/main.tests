@@ -2,7 +2,7 @@
 import json
 import server/scenarios { CommandResult, run_command, write_file }
 import ./clock { ClockTime }
-import ./fixtures { clock_time, small_json, small_plan, wave, with_list }
+import ./fixtures { clock_time, minute_of, small_json, small_plan, thirty_days, wave, with_list }
 import ./plan { Count, LastVials, Product, Rule, Staff, VialType, Wave }
 
 fn with_tool(scene: fn()) {
@@ -110,7 +110,7 @@ test "a diary tells of tables' own vials, calls and refusals" with scenarios {
 }
 
 fn one_at_each(times: [Str]) -> List<Wave> {
-  times.map(time => wave(time, "{ClockTime { minute: clock_time(time).minute + 1 }}", 1))
+  times.map(time => wave(time, "{ClockTime { minute: minute_of(time) + 1 }}", 1))
 }
 
 // One table, and a vial that's good for an hour once it's open. One person is booked at each time.
@@ -265,7 +265,7 @@ test "every product's people take room, and the first product's list is called f
 // time, and the tests choose seeds with which just those come.
 fn walking_in_at(times: [Str]) -> Plan {
   var hall_plan = booked_at([])
-  hall_plan.products[0].vial.keeps_thawed_minutes = 43_200
+  hall_plan.products[0].vial.keeps_thawed_minutes = thirty_days
   hall_plan.products[0].walk_ins = one_at_each(times)
   hall_plan.rules[0].last_vials = LastVials { from: clock_time("10:00"), min_people: 3 }
   hall_plan
@@ -431,7 +431,7 @@ fn with_helpers(take hall_plan: Plan, helpers: Count) -> Plan {
 // Its vial is opened at 10:10, and has four doses left at closing.
 fn one_late_booking() -> Plan {
   var hall_plan = booked_at(["10:20"])
-  hall_plan.products[0].vial.keeps_thawed_minutes = 43_200
+  hall_plan.products[0].vial.keeps_thawed_minutes = thirty_days
   hall_plan
 }
 
@@ -584,7 +584,7 @@ fn from_fridge(times: [Str], ahead: Count) -> Plan {
   hall_plan.products[0].vial = VialType {
     doses: 2,
     thaw_minutes: 0,
-    keeps_thawed_minutes: 43_200,
+    keeps_thawed_minutes: thirty_days,
     prepare_minutes: 5,
     keeps_open_minutes: 60,
   }

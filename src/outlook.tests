@@ -1,9 +1,9 @@
 // The forecast's tests, and the helpers that the tests in outlook/ share.
-import ./fixtures { clock_time, small_plan, wave }
+import ./fixtures { clock_time, minute_of, small_plan, wave }
 import ./plan { Count }
 
 fn outlook_at(plan: Plan, time: Str, in_line: Int = 0) -> Outlook {
-  Outlook { plan, product: plan.products[0], now: clock_time(time).minute, in_line }
+  Outlook { plan, product: plan.products[0], now: minute_of(time), in_line }
 }
 
 fn full_stock(plan: Plan) -> Stock { Stock(plan.products[0].vial, plan.products[0].vials) }
@@ -18,11 +18,12 @@ fn rush_plan(people: Count) -> Plan {
   plan
 }
 
-fn opened_at(plan: Plan, times: [Str]) -> Stock {
+// Each of these vials was taken out to thaw at 08:00.
+fn vials_opened_at(plan: Plan, times: [Str]) -> Stock {
   var stock = full_stock(plan)
   for time in times {
-    _ = stock.thaw(480)
-    _ = stock.open(clock_time(time).minute)
+    _ = stock.thaw(minute_of("08:00"))
+    _ = stock.open(minute_of(time))
   }
 
   stock

@@ -8,7 +8,7 @@ fn complaint(piece: Str, replacement: Str) -> Text {
 
 test "a plan is read" {
   plan = small_plan()
-  expect plan.hours.opens.minute == 540
+  expect plan.hours.opens.minute == 9 * 60
   expect plan.products[0].bookings[0].people == 3
   expect plan.rules.map(rule => rule.name) == ["early", "late"]
 }
@@ -67,7 +67,7 @@ test "sharing is written as a word, or as the time when it begins" {
   (text, sharing) = each(
     (`"always"`, Sharing.always),
     (`"never"`, Sharing.never),
-    (`{"from": "10:00"}`, Sharing.from(ClockTime { minute: 600 })),
+    (`{"from": "10:00"}`, Sharing.from(clock_time("10:00"))),
   )
 
   source = small_json.replace(`"name": "early"`, `"name": "early", "share_vials": ` + text)

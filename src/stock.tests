@@ -7,7 +7,7 @@ const pair = VialType {
 }
 
 // A stock of three vials, of which one began to thaw at minute 0 and was opened at this minute.
-fn opened_at(minute: Int) -> Stock {
+fn one_vial_open_from(minute: Int) -> Stock {
   var stock = Stock(pair, 3)
   _ = stock.thaw(0)
   _ = stock.open(minute)
@@ -28,7 +28,7 @@ test "a vial has to thaw and be prepared before it's used" {
 
 test "the earlier of the two use-by times counts" {
   (minute, use_by) = each((10, 70), (90, 110))
-  var stock = opened_at(minute)
+  var stock = one_vial_open_from(minute)
   expect stock.give(use_by - 1, use_by + 1, Places(1)) is none
   expect stock.give(use_by - 1, use_by, Places(1)) is not none
   expect stock.discard_expired(use_by).is_empty()
@@ -36,7 +36,7 @@ test "the earlier of the two use-by times counts" {
 }
 
 test "the vial that expires soonest is emptied first" {
-  var stock = opened_at(10)
+  var stock = one_vial_open_from(10)
   _ = stock.thaw(10)
   _ = stock.open(20)
   expect List.filled_by(3, _ => stock.give(30, 31, Places(1))?.number else 0) == [1, 1, 2]
@@ -50,7 +50,7 @@ test "a sealed vial goes once it couldn't be prepared in time" {
 }
 
 test "closing discards open vials, and thawed ones that won't keep" {
-  var stock = opened_at(10)
+  var stock = one_vial_open_from(10)
   _ = stock.thaw(0)
   _ = stock.thaw(1)
   expect stock.close(111).map(discard => discard.vial) == [1, 2]

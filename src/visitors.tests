@@ -1,4 +1,4 @@
-import ./fixtures { small_plan, wave }
+import ./fixtures { minute_of, small_plan, wave }
 import ./plan { StandbyList }
 
 fn busy_plan() -> Plan {
@@ -17,7 +17,8 @@ fn ends(values: [Int]) -> (Int, Int) {
 }
 
 test "punctual bookings are evenly spaced" {
-  expect invent(small_plan(), 1, 1).visitors.map(visitor => visitor.arrives_at) == [540, 550, 560]
+  expect invent(small_plan(), 1, 1).visitors.map(visitor => visitor.arrives_at)
+    == ["09:00", "09:10", "09:20"].map(time => minute_of(time))
 }
 
 test "a seed and a day always give the same crowd, and no other's" {
@@ -31,8 +32,9 @@ test "visitors come in order, while the doors are open" (seed: Int) {
   expect visitors.map(visitor => visitor.arrives_at).is_sorted()
   for index, visitor in visitors {
     expect visitor.number == index + 1
-    expect 540 <= visitor.arrives_at < 600
-    expect visitor.origin == :booked or 555 <= visitor.arrives_at < 585
+    expect minute_of("09:00") <= visitor.arrives_at < minute_of("10:00")
+    expect visitor.origin == :booked
+      or minute_of("09:15") <= visitor.arrives_at < minute_of("09:45")
     expect 3 <= visitor.pace.vaccination <= 7
   }
 }
@@ -48,7 +50,8 @@ test "each of a visitor's times varies from half its average to one and a half t
   expect ends(visitors.map(visitor => visitor.pace.check_in)) == (1, 3)
   expect ends(visitors.map(visitor => visitor.pace.vaccination)) == (3, 7)
   expect ends(visitors.map(visitor => visitor.pace.patience)) == (10, 30)
-  expect ends(visitors.map(visitor => visitor.arrives_at)) == (560, 580)
+  expect ends(visitors.map(visitor => visitor.arrives_at))
+    == (minute_of("09:20"), minute_of("09:40"))
 }
 
 test "a share of 0 or 100 percent means nobody or everybody" {

@@ -2,7 +2,7 @@
 import random { Rng }
 import ../clock { ClockTime }
 import ../events { Day }
-import ../fixtures { clock_time }
+import ../fixtures { clock_time, thirty_days }
 import ../hall
 import ../plan {
   Durations, Hours, LastVials, Plan, Product, Rule, Sharing, Staff, StandbyList, VialType, Wave,
@@ -220,7 +220,7 @@ pub fn two_session_plan(edit rng: Rng) -> Plan {
   edit product = plan.products[0]
   product.vials = rng.between(1, 12)
   product.vial.thaw_minutes = 0
-  product.vial.keeps_thawed_minutes = 43_200
+  product.vial.keeps_thawed_minutes = thirty_days
   product.vial.keeps_open_minutes = rng.between(60, 90)
   product.standby = StandbyList { people: 120, accept_percent: 100, travel_minutes: 2 }
   product.bookings = ["09:20", "12:00"].map(time => {

@@ -1,3 +1,4 @@
+import ../fixtures { minute_of, thirty_days }
 import ../plan { Count }
 
 // It's 10:00. Five doses are open, vials thawed at 08:30, 08:31 and 08:32, and one is still
@@ -5,13 +6,13 @@ import ../plan { Count }
 fn last_vials_due(
   in_line: Int,
   demand: LastVialDemand,
-  keeps: Positive = 43_200,
+  keeps: Positive = thirty_days,
   chairs: Count = 50,
 ) -> Int {
   var plan = Plan { ..rush_plan(100), chairs }
   plan.products[0].vial.keeps_thawed_minutes = keeps
-  var stock = opened_at(plan, ["09:30"])
-  for taken_out in [480, 481, 482, 590] { _ = stock.thaw(taken_out) }
+  var stock = vials_opened_at(plan, ["09:30"])
+  for taken_out in ["08:00", "08:01", "08:02", "09:50"] { _ = stock.thaw(minute_of(taken_out)) }
   outlook_at(plan, "10:00", in_line).last_vials_to_open(plan.rules[0], stock, demand)
 }
 

@@ -1,4 +1,4 @@
-import ../fixtures { clock_time, small_plan }
+import ../fixtures { clock_time, minute_of, small_plan }
 
 test "vials are thawed for the line, as far as the freezer allows" {
   plan = small_plan()
@@ -12,7 +12,7 @@ test "a vial that is thawing counts as cover" {
   plan = small_plan()
   var stock = full_stock(plan)
   expect outlook_at(plan, "08:00").vials_to_thaw(plan.rules[0], stock) == 1
-  _ = stock.thaw(480)
+  _ = stock.thaw(minute_of("08:00"))
   expect outlook_at(plan, "08:01").vials_to_thaw(plan.rules[0], stock) == 0
 }
 
@@ -62,7 +62,7 @@ test "nothing is begun that would be ready only at closing" {
 
 test "what ending vials and the line call for isn't added together" {
   plan = rush_plan(6)
-  stock = opened_at(plan, ["08:50", "08:55"])
+  stock = vials_opened_at(plan, ["08:50", "08:55"])
 
   // Each vial calls for two. With 10 in line, the usual reckoning does too, and with 15, for three.
   (in_line, vials) = each((0, 2), (10, 2), (15, 3))
@@ -71,7 +71,7 @@ test "what ending vials and the line call for isn't added together" {
 
 test "a vial that lasts longer is cover for an ending one, until it's ending too" {
   plan = rush_plan(5)
-  stock = opened_at(plan, ["08:50", "09:00"])
+  stock = vials_opened_at(plan, ["08:50", "09:00"])
   expect outlook_at(plan, "09:25").vials_to_thaw(plan.rules[0], stock) == 0
   expect outlook_at(plan, "09:26").vials_to_thaw(plan.rules[0], stock) == 1
 }
@@ -80,14 +80,14 @@ test "replacements keep to the estimate of room, in which ending vials don't cou
   plan = rush_plan(100)
 
   // Four chairs count as eight people, and the ending vials hold ten doses.
-  stock = opened_at(plan, ["08:58", "08:58"])
+  stock = vials_opened_at(plan, ["08:58", "08:58"])
   expect outlook_at(plan, "09:53").vials_to_open(plan.rules[0], stock) == 0
   expect outlook_at(plan, "09:54").vials_to_open(plan.rules[0], stock) == 2
 }
 
 test "no replacement is begun that would be ready only at closing" {
   var plan = rush_plan(1)
-  stock = opened_at(plan, ["08:50"])
+  stock = vials_opened_at(plan, ["08:50"])
   (closes, vials) = each(("10:15", 1), ("10:14", 0))
   plan.hours.closes = clock_time(closes)
   expect outlook_at(plan, "09:40").vials_to_thaw(plan.rules[0], stock) == vials

@@ -1,4 +1,4 @@
-import ../fixtures { clock_time, wave, with_list }
+import ../fixtures { clock_time, minute_of, wave, with_list }
 import ../plan { Count, LastVials }
 
 // The two tables don't share, and the list lives a minute away.
@@ -12,8 +12,8 @@ fn own_vial_plan(bookings: List<Wave>, vials: Count) -> Plan {
 
 // One vial is open, whose last minute is 09:49, and one more is thawing.
 fn spare_at_nine(plan: Plan) -> Int {
-  var stock = opened_at(plan, ["08:50"])
-  _ = stock.thaw(540)
+  var stock = vials_opened_at(plan, ["08:50"])
+  _ = stock.thaw(minute_of("09:00"))
   outlook_at(plan, "09:00").spare_doses(plan.rules[0], stock, promised: 0)
 }
 
@@ -45,7 +45,7 @@ test "a vial that's kept covers its own people, and those who were called come o
   plan = own_vial_plan([wave("09:49", "09:50", 2), wave("09:55", "09:56", 1)], vials: 2)
 
   // The second vial lasts until 09:59, so it has the last booking, and four doses over.
-  stock = opened_at(plan, ["08:50", "09:00"])
+  stock = vials_opened_at(plan, ["08:50", "09:00"])
   (promised, spare) = each((0, 4), (1, 3), (5, 0))
   expect outlook_at(plan, "09:00").spare_doses(plan.rules[0], stock, promised) == spare
 }
@@ -55,7 +55,7 @@ test "a vial that's kept covers its own people, and those who were called come o
 fn spare_past_two_vials(bookings: List<Wave>, in_line: Int = 0, promised: Int = 0) -> Int {
   var plan = with_list(rush_plan(0), 9, from: "09:00", travel_minutes: 20)
   plan.products[0].bookings = bookings
-  stock = opened_at(plan, ["08:45", "08:50", "09:20"])
+  stock = vials_opened_at(plan, ["08:45", "08:50", "09:20"])
   outlook_at(plan, "09:30", in_line).spare_doses(plan.rules[0], stock, promised)
 }
 
