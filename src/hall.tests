@@ -21,15 +21,22 @@ fn Day.refusals(self) -> List<Refusal> {
   @events.filter_map(event => if event.action is :turned_away(_, why) { some(why) } else { none })
 }
 
+fn Day.calls(self) -> Int { @events.count(event => event.action is :called(_, _, _)) }
+
+fn Day.openings(self) -> List<Text> {
+  @events.filter(event => event.action is :opened(_, _)).map(event => event.time())
+}
+
+// A walk-in whom the plan doesn't expect, and who is otherwise like the crowd's first visitor.
+fn walk_in(crowd: Crowd, number: Int, time: Str) -> Visitor {
+  Visitor { ..crowd.visitors[0], number, origin: :walk_in, arrives_at: minute_of(time) }
+}
+
 test "with a vial ready, people wait only for check-in" {
   day = play_rule(small_plan(), early)
   expect day.shot_times() == ["09:01", "09:11", "09:21"]
   expect day.stocks[0].waste == Waste { left_open: 2 }
   expect day.stocks[0].doses_left() == 15
-}
-
-test "thawing on demand holds the line until the first vial is ready" {
-  expect play_rule(small_plan(), late).shot_times() == ["09:34", "09:34", "09:35"]
 }
 
 test "one chair takes one person at a time" {
@@ -64,16 +71,6 @@ test "someone who leaves because their product has run out doesn't keep a desk" 
   expect day.shot_times() == ["09:01", "09:11", "09:21"]
 }
 
-test "a vial that expires is replaced" {
-  var plan = small_plan()
-  plan.products[0].vial.keeps_open_minutes = 22  // It's opened at 08:50.
-  day = play_rule(plan, early)
-
-  // The next is taken out at 08:51, as soon as staff see that the last booking will need it.
-  expect day.shot_times() == ["09:01", "09:11", "09:25"]
-  expect day.stocks[0].waste == Waste { expired: 7 }
-}
-
 test "people give up when their patience ends" {
   var plan = small_plan()
   plan.minutes.patience = 8
@@ -88,13 +85,6 @@ test "nobody gives up in the middle of check-in" {
   plan.products[0].bookings = [wave("09:00", "09:01", 3)]
   day = play_rule(plan, early)
   expect day.shot_times() == ["09:01", "09:02"] and day.refusals() == [:gave_up]
-}
-
-test "a thawed vial that keeps overnight stays in stock" {
-  var plan = small_plan()
-  plan.minutes.patience = 8
-  plan.products[0].vial.keeps_thawed_minutes = 24 * 60
-  expect play_rule(plan, late).stocks[0].doses_left() == 20
 }
 
 test "people are turned away when the stock runs out" {
@@ -120,60 +110,6 @@ test "a product that is still thawing doesn't hold up another" {
   plan.products.push(chilled)
   expect play_rule(plan, late).shot_times() == ["09:09", "09:34", "09:34", "09:35"]
 }
-
-fn Day.products_opened(self) -> List<Size> {
-  @events.filter_map(event => {
-    if event.action is :opened(product, _) { some(product) } else { none }
-  })
-}
-
-test "a free preparer takes the product that is the most vials short" {
-  var plan = small_plan()
-  plan.chairs = 20
-  plan.products[0].vial.doses = 1
-  plan.products.push(plan.products[0])
-  plan.products[0].bookings = [wave("09:00", "09:01", 1)]
-  plan.products[1].bookings = [wave("09:00", "09:01", 3)]
-
-  // Once both are one vial short, the first in the plan goes first.
-  expect play_rule(plan, late).products_opened() == [1, 1, 0, 1]
-}
-
-test "a product goes first only until its line is covered, even by a vial that was just opened" {
-  var plan = Plan { ..small_plan(), chairs: 20 }
-  plan.hours.setup = plan.hours.opens
-  plan.staff.preparers = each(1, 3)
-  plan.products[0].vial.doses = 1
-  plan.products[0].vial.thaw_minutes = 0
-  plan.products.push(plan.products[0])
-  plan.products[0].bookings = [wave("09:10", "09:11", 3)]
-  plan.products[1].bookings = [wave("09:00", "09:01", 1), wave("09:10", "09:11", 1)]
-  expect play_rule(plan, early).products_opened()[..3] == [1, 0, 0]
-}
-
-test "tables that don't share open a vial each, and waste more" {
-  var plan = small_plan()
-  plan.products[0].bookings = [wave("09:00", "09:01", 2)]
-  expect play_rule(plan, early).stocks[0].waste == Waste { left_open: 3 }
-  plan.rules[early].share_vials = :never
-  expect play_rule(plan, early).stocks[0].waste == Waste { left_open: 8 }
-}
-
-test "a table with no vial stands idle until sharing begins" {
-  var plan = small_plan()
-  plan.products[0].vials = 1
-  plan.rules[late].share_vials = :never
-  expect play_rule(plan, late).shot_times() == ["09:34", "09:35", "09:36"]
-  plan.rules[late].share_vials = :from(clock_time("09:35"))
-  expect play_rule(plan, late).shot_times() == ["09:34", "09:35", "09:35"]
-}
-
-// A walk-in whom the plan doesn't expect, and who is otherwise like the crowd's first visitor.
-fn walk_in(crowd: Crowd, number: Int, time: Str) -> Visitor {
-  Visitor { ..crowd.visitors[0], number, origin: :walk_in, arrives_at: minute_of(time) }
-}
-
-fn Day.calls(self) -> Int { @events.count(event => event.action is :called(_, _, _)) }
 
 test "one person is called in for each leftover dose" {
   day = play_rule(with_list(small_plan(), 4, from: "10:30"), early)
@@ -267,10 +203,6 @@ test "the standby list isn't sent home just as a vial is opened for someone else
   day = play(plan, plan.rules[early], crowd)
   expect day.refusals() == []
   expect day.stocks[0].given == 10 and day.stocks[0].waste.total() == 0
-}
-
-fn Day.openings(self) -> List<Text> {
-  @events.filter(event => event.action is :opened(_, _)).map(event => event.time())
 }
 
 // The early rule, with vials that keep overnight and are held for three people.

@@ -1,19 +1,31 @@
 // These tests run the real main on a simulated machine.
 import json
 import server/scenarios { CommandResult, run_command, write_file }
-import ./clock { ClockTime }
-import ./fixtures { clock_time, minute_of, small_json, small_plan, thirty_days, wave, with_list }
-import ./plan { Count, LastVials, Product, Rule, Staff, VialType, Wave }
+import ./fixtures {
+  booked_at, clock_time, from_fridge, one_at_each, small_json, small_plan, thirty_days,
+  walking_in_at, wave, with_list,
+}
+import ./plan { Count, LastVials, Product, Rule, Staff }
 
 fn with_tool(scene: fn()) {
   scenarios.run(main, autostart: false, files: [("plan.json", small_json)], scene)
 }
 
 // The same, with this plan in plan.json.
-fn with_plan(hall_plan: Plan, scene: fn()) {
+pub fn with_plan(hall_plan: Plan, scene: fn()) {
   with_tool(() => {
     write_file("plan.json", json.encode(hall_plan))
     scene()
+  })
+}
+
+// These are the whole diary of the first day, under the rule that's named "early".
+pub fn expect_diary(hall_plan: Plan, lines: Str) { expect_seeded_diary(hall_plan, 1, lines) }
+
+pub fn expect_seeded_diary(hall_plan: Plan, seed: Int, lines: Str) {
+  with_plan(hall_plan, () => {
+    expect run_command("plan.json --diary early --seed {seed}")
+      == CommandResult { stdout: "{lines}\n" }
   })
 }
 
@@ -109,99 +121,6 @@ test "a diary tells of tables' own vials, calls and refusals" with scenarios {
   })
 }
 
-fn one_at_each(times: [Str]) -> List<Wave> {
-  times.map(time => wave(time, "{ClockTime { minute: minute_of(time) + 1 }}", 1))
-}
-
-// One table, and a vial that's good for an hour once it's open. One person is booked at each time.
-fn booked_at(times: [Str]) -> Plan {
-  var hall_plan = small_plan()
-  hall_plan.hours.last_entry = clock_time("10:30")
-  hall_plan.staff.vaccinators = 1
-  hall_plan.products[0].vial.keeps_thawed_minutes = 600
-  hall_plan.products[0].vial.keeps_open_minutes = 60
-  hall_plan.products[0].bookings = one_at_each(times)
-  hall_plan
-}
-
-fn expect_diary(hall_plan: Plan, lines: Str) { expect_seeded_diary(hall_plan, 1, lines) }
-
-fn expect_seeded_diary(hall_plan: Plan, seed: Int, lines: Str) {
-  with_plan(hall_plan, () => {
-    expect run_command("plan.json --diary early --seed {seed}")
-      == CommandResult { stdout: "{lines}\n" }
-  })
-}
-
-test "a punctual booking doesn't wait for a thaw when the open vial expires" with scenarios {
-  var hall_plan = booked_at(["09:00", "10:00"])
-  hall_plan.minutes.patience = 10
-  expect_diary(hall_plan, """
-    08:00  Flu vial 1 is taken out to thaw
-    08:50  Flu vial 1 is opened for all tables
-    09:00  booked #1 arrives for Flu
-    09:01  booked #1 is vaccinated from Flu vial 1 after 1 min: table 1, chair 1
-    09:16  Flu vial 2 is taken out to thaw
-    09:50  Flu vial 1 is discarded with 4 doses: expired
-    09:50  Flu vial 2 is opened for all tables
-    10:00  booked #2 arrives for Flu
-    10:01  booked #2 is vaccinated from Flu vial 2 after 1 min: table 1, chair 1
-    10:50  Flu vial 2 is discarded with 4 doses: expired
-    Flu: 2 given, 8 discarded, 10 in stock
-    """)
-}
-
-test "a vial stays in use to its last minute, beside its replacement" with scenarios {
-  hall_plan = booked_at(["09:00", "09:48", "09:49"])
-  expect_diary(hall_plan, """
-    08:00  Flu vial 1 is taken out to thaw
-    08:50  Flu vial 1 is opened for all tables
-    09:00  booked #1 arrives for Flu
-    09:01  booked #1 is vaccinated from Flu vial 1 after 1 min: table 1, chair 1
-    09:16  Flu vial 2 is taken out to thaw
-    09:46  Flu vial 2 is opened for all tables
-    09:48  booked #2 arrives for Flu
-    09:49  booked #3 arrives for Flu
-    09:49  booked #2 is vaccinated from Flu vial 1 after 1 min: table 1, chair 1
-    09:50  Flu vial 1 is discarded with 3 doses: expired
-    09:50  booked #3 is vaccinated from Flu vial 2 after 1 min: table 1, chair 2
-    10:46  Flu vial 2 is discarded with 4 doses: expired
-    Flu: 3 given, 7 discarded, 10 in stock
-    """)
-}
-
-test "a vial isn't replaced for someone who will be just in time for it" with scenarios {
-  var hall_plan = booked_at(["09:00", "09:48"])
-  hall_plan.rules[0].share_vials = :from(hall_plan.hours.setup)
-  hall_plan.rules[0].call_standby_from = hall_plan.hours.closes
-  expect_diary(hall_plan, """
-    08:00  Flu vial 1 is taken out to thaw
-    08:50  Flu vial 1 is opened for all tables
-    09:00  booked #1 arrives for Flu
-    09:01  booked #1 is vaccinated from Flu vial 1 after 1 min: table 1, chair 1
-    09:48  booked #2 arrives for Flu
-    09:49  booked #2 is vaccinated from Flu vial 1 after 1 min: table 1, chair 1
-    09:50  Flu vial 1 is discarded with 3 doses: expired
-    Flu: 2 given, 3 discarded, 15 in stock
-    """)
-}
-
-test "a sealed vial is replaced too" with scenarios {
-  var hall_plan = booked_at(["09:45"])
-  hall_plan.products[0].vial.keeps_thawed_minutes = 60
-  hall_plan.rules[0].thaw_ahead_minutes = 120
-  expect_diary(hall_plan, """
-    08:00  Flu vial 1 is taken out to thaw
-    08:56  Flu vial 2 is taken out to thaw
-    09:26  Flu vial 1 is discarded with 5 doses: thawed but unopened
-    09:35  Flu vial 2 is opened for all tables
-    09:45  booked #1 arrives for Flu
-    09:46  booked #1 is vaccinated from Flu vial 2 after 1 min: table 1, chair 1
-    10:26  Flu vial 2 is discarded with 4 doses: expired
-    Flu: 1 given, 9 discarded, 10 in stock
-    """)
-}
-
 // One booking at 09:00 leaves four doses over, which keep until closing.
 fn one_early_booking(chairs: Count) -> Plan {
   var hall_plan = Plan { ..booked_at(["09:00"]), chairs }
@@ -259,16 +178,6 @@ test "every product's people take room, and the first product's list is called f
     Flu: 2 given, 3 discarded, 15 in stock
     Child: 3 given, 2 discarded, 15 in stock
     """)
-}
-
-// From 10:00, vials that keep overnight are held for three people. A walk-in is expected at each
-// time, and the tests choose seeds with which just those come.
-fn walking_in_at(times: [Str]) -> Plan {
-  var hall_plan = booked_at([])
-  hall_plan.products[0].vial.keeps_thawed_minutes = thirty_days
-  hall_plan.products[0].walk_ins = one_at_each(times)
-  hall_plan.rules[0].last_vials = LastVials { from: clock_time("10:00"), min_people: 3 }
-  hall_plan
 }
 
 test "walk-ins wait until there are enough for a full vial, if that's the minimum" with scenarios {
@@ -575,24 +484,6 @@ test "a hall that vaccinates only helpers has no waits to report" with scenarios
   })
 }
 
-// Two desks and two tables, which are set up as the hall opens, and vials from the fridge. One
-// person is booked at each time, and the early rule thaws and opens equally far ahead.
-fn from_fridge(times: [Str], ahead: Count) -> Plan {
-  var hall_plan = Plan { ..booked_at(times), chairs: 12 }
-  hall_plan.hours.setup = hall_plan.hours.opens
-  hall_plan.staff = Staff { check_in: 2, preparers: 1, vaccinators: 2 }
-  hall_plan.products[0].vial = VialType {
-    doses: 2,
-    thaw_minutes: 0,
-    keeps_thawed_minutes: thirty_days,
-    prepare_minutes: 5,
-    keeps_open_minutes: 60,
-  }
-
-  hall_plan.rules = [Rule { name: "early", thaw_ahead_minutes: ahead, open_ahead_minutes: ahead }]
-  hall_plan
-}
-
 // Tables don't share, and two people are booked for after the first vials have expired.
 fn two_sessions(vials: Count) -> Plan {
   times = ["09:15", "09:20", "09:30", "09:32", "10:20", "10:25"]
@@ -776,39 +667,6 @@ test "a list waits for its own product's line, and follows it in the same minute
     10:01  standby #3 is vaccinated from Flu vial 1 after 2 min: table 2, chair 4
     Flu: 2 given, 0 discarded, 6 in stock
     Child: 2 given, 0 discarded, 6 in stock
-    """)
-}
-
-test "a vial is opened for someone in line before more are for the forecast" with scenarios {
-  var hall_plan = from_fridge(["09:30", "09:30", "09:30", "09:30"], ahead: 30)
-  hall_plan.staff = Staff { check_in: 4, preparers: 1, vaccinators: 4 }
-  bookings = one_at_each(["09:02"])
-  hall_plan.products.push(Product { ..hall_plan.products[0], name: "Child", bookings })
-  hall_plan.products[0].vial.doses = 1
-  expect_diary(hall_plan, """
-    09:00  Flu vial 1 is taken out to thaw
-    09:00  Flu vial 2 is taken out to thaw
-    09:00  Flu vial 3 is taken out to thaw
-    09:00  Flu vial 4 is taken out to thaw
-    09:00  Child vial 1 is taken out to thaw
-    09:00  Flu vial 1 is opened for all tables
-    09:02  booked #1 arrives for Child
-    09:05  Child vial 1 is opened for all tables
-    09:10  booked #1 is vaccinated from Child vial 1 after 8 min: table 1, chair 1
-    09:10  Flu vial 2 is opened for all tables
-    09:15  Flu vial 3 is opened for all tables
-    09:20  Flu vial 4 is opened for all tables
-    09:30  booked #2 arrives for Flu
-    09:30  booked #3 arrives for Flu
-    09:30  booked #4 arrives for Flu
-    09:30  booked #5 arrives for Flu
-    09:31  booked #2 is vaccinated from Flu vial 1 after 1 min: table 1, chair 1
-    09:31  booked #3 is vaccinated from Flu vial 2 after 1 min: table 2, chair 2
-    09:31  booked #4 is vaccinated from Flu vial 3 after 1 min: table 3, chair 3
-    09:31  booked #5 is vaccinated from Flu vial 4 after 1 min: table 4, chair 4
-    10:05  Child vial 1 is discarded with 1 dose: expired
-    Flu: 4 given, 0 discarded, 0 in stock
-    Child: 1 given, 1 discarded, 6 in stock
     """)
 }
 
