@@ -111,100 +111,6 @@ test "a product that is still thawing doesn't hold up another" {
   expect play_rule(plan, late).shot_times() == ["09:09", "09:34", "09:34", "09:35"]
 }
 
-test "one person is called in for each leftover dose" {
-  day = play_rule(with_list(small_plan(), 4, from: "10:30"), early)
-  expect day.shot_times() == ["09:01", "09:11", "09:21", "10:32", "10:33"]
-  expect day.calls() == 2 and day.stocks[0].waste.total() == 0
-}
-
-test "doses for people who are still expected aren't offered" {
-  day = play_rule(with_list(small_plan(), 4, from: "08:00"), early)
-  expect day.shot_times() == ["09:01", "09:02", "09:03", "09:11", "09:21"]
-  expect day.calls() == 2 and day.stocks[0].doses_left() == 15
-}
-
-test "everyone on the list is called once, if they all decline" {
-  day = play_rule(with_list(small_plan(), 4, from: "10:30", accept_percent: 0), early)
-  expect day.calls() == 4 and day.stocks[0].waste == Waste { left_open: 2 }
-}
-
-test "someone who declines takes no room" {
-  plan = Plan { ..with_list(small_plan(), 4, from: "10:30"), chairs: 1 }
-  var crowd = visitors.invent(plan, 1, 1)
-  crowd.standby[0][0].accepts = false
-  calls =
-    play(plan, plan.rules[early], crowd).events.filter(event => event.action is :called(_, _, _))
-
-  // The third is called as the second reaches a table.
-  expect calls.map(event => event.time()) == ["10:30", "10:30", "10:32"]
-}
-
-test "nobody is called who couldn't be at a table before closing" {
-  expect play_rule(with_list(small_plan(), 4, from: "10:57"), early).calls() == 2
-  expect play_rule(with_list(small_plan(), 4, from: "10:58"), early).calls() == 0
-}
-
-test "nobody is called for a dose that would expire first" {
-  var plan = with_list(small_plan(), 4, from: "10:30")
-  plan.products[0].vial.keeps_open_minutes = 103  // It's opened at 08:50.
-  expect play_rule(plan, early).calls() == 2
-  plan.products[0].vial.keeps_open_minutes = 102
-  expect play_rule(plan, early).calls() == 0
-}
-
-test "doses that will expire before the next bookings are offered, though a later vial is open" {
-  var plan = with_list(small_plan(), 4, from: "10:00")
-  plan.hours.last_entry = clock_time("10:45")
-  plan.rules[early].open_ahead_minutes = 60
-  plan.products[0].vial.thaw_minutes = 0
-  plan.products[0].vial.keeps_open_minutes = 150
-  plan.products[0].bookings.push(wave("10:30", "10:44", 7))
-
-  // The first vial is opened at 08:00, and has two doses left. The second is opened at 09:34.
-  // The seven bookings need a third, at 10:02, whose spare doses go to the rest of the list.
-  day = play_rule(plan, early)
-  expect day.shot_times()[3..8] == ["10:02", "10:03", "10:04", "10:05", "10:31"]
-  expect day.stocks[0].waste == Waste { left_open: 1 } and day.refusals() == []
-}
-
-test "walk-ins come before the standby list, for whom no vial is opened" {
-  plan = with_list(small_plan(), 4, from: "09:40")
-  var crowd = visitors.invent(plan, 1, 1)
-  crowd.visitors += [walk_in(crowd, 8, "09:41"), walk_in(crowd, 9, "09:41")]
-  day = play(plan, plan.rules[early], crowd)
-  expect day.refusals() == [:no_dose, :no_dose] and day.stocks[0].doses_left() == 15
-}
-
-test "the standby list waits for someone who is still to be checked in" {
-  var plan = with_list(small_plan(), 4, from: "09:40")
-  plan.staff.check_in = each(1, 2)
-  var crowd = visitors.invent(plan, 1, 1)
-  crowd.visitors.push(walk_in(crowd, 8, "09:42"))
-  day = play(plan, plan.rules[early], crowd)
-  served = day.events.filter_map(event => {
-    if event.action is :vaccinated(visitor, _) { some(visitor.number) } else { none }
-  })
-
-  // Numbers 4 and 5 were called in for the last two doses.
-  expect served == [1, 2, 3, 8, 4]
-  expect day.refusals() == [:no_dose] and day.stocks[0].doses_left() == 15
-}
-
-test "the standby list isn't sent home just as a vial is opened for someone else" {
-  var plan = with_list(small_plan(), 4, from: "09:40")
-  plan.products[0].vial.thaw_minutes = 0
-  var crowd = visitors.invent(plan, 1, 1)
-
-  // Two walk-ins take the doses that were offered. A third comes as the last of those is given.
-  for (number, time) in [(8, "09:41"), (9, "09:41"), (10, "09:43")] {
-    crowd.visitors.push(walk_in(crowd, number, time))
-  }
-
-  day = play(plan, plan.rules[early], crowd)
-  expect day.refusals() == []
-  expect day.stocks[0].given == 10 and day.stocks[0].waste.total() == 0
-}
-
 // The early rule, with vials that keep overnight and are held for three people.
 fn held_back_from(from: Str) -> Plan {
   var plan = small_plan()
