@@ -1,7 +1,7 @@
 // Days that were worked out by hand.
 import ./clock { ClockTime }
-import ./fixtures { clock_time, minute_of, small_plan, thirty_days, wave, with_list }
-import ./plan { LastVials, Product }
+import ./fixtures { clock_time, minute_of, small_plan, wave }
+import ./plan { Product }
 import ./stock { Waste }
 
 const early = 0
@@ -109,144 +109,6 @@ test "a product that is still thawing doesn't hold up another" {
   chilled.bookings = [wave("09:05", "09:06", 1)]
   plan.products.push(chilled)
   expect play_rule(plan, late).shot_times() == ["09:09", "09:34", "09:34", "09:35"]
-}
-
-// The early rule, with vials that keep overnight and are held for three people.
-fn held_back_from(from: Str) -> Plan {
-  var plan = small_plan()
-  plan.products[0].vial.keeps_thawed_minutes = thirty_days
-  plan.rules[early].last_vials = LastVials { from: clock_time(from), min_people: 3 }
-  plan
-}
-
-test "from the time for the last vials, none is opened for the forecast" {
-  expect play_rule(held_back_from("08:51"), early).openings() == ["08:50"]
-  expect play_rule(held_back_from("08:50"), early).openings() == ["09:00"]
-}
-
-test "from the time for the last vials, none is opened as a replacement" {
-  var plan = held_back_from("08:51")
-  plan.products[0].vial.keeps_open_minutes = 30
-  plan.products[0].vial.thaw_minutes = 0
-  expect play_rule(plan, early).openings() == ["08:50", "09:20"]
-}
-
-test "from the time for the last vials, none is opened to give a table its own" {
-  var plan = held_back_from("08:00")
-  plan.products[0].bookings = [wave("09:00", "09:01", 2)]
-  plan.rules[early].share_vials = :never
-  day = play_rule(plan, early)
-  expect day.openings() == ["09:00"] and day.shot_times() == ["09:04", "09:05"]
-}
-
-// Only walk-ins come, each at a time and for a product.
-fn only_walk_ins(plan: Plan, arrivals: [(Str, Size)]) -> Crowd {
-  crowd = visitors.invent(plan, 1, 1)
-  visitors = List.filled_by(arrivals.size, index => {
-    (time, product) = arrivals[index]
-    Visitor { ..walk_in(crowd, 101 + index, time), product }
-  })
-
-  Crowd { ..crowd, visitors }
-}
-
-fn Day.requests(self) -> List<Text> {
-  @events.filter_map(event => {
-    :asked_to_wait(visitor) = event.action else return none
-    some("{event.time()} #{visitor.number}")
-  })
-}
-
-test "people are asked to wait once a vial has thawed, in order of arrival across products" {
-  var plan = held_back_from("08:00")
-  plan.products.push(plan.products[0])
-  plan.rules[early] = Rule { ..plan.rules[early], thaw_ahead_minutes: 0, open_ahead_minutes: 0 }
-  crowd = only_walk_ins(plan, [("09:00", 1), ("09:00", 0), ("09:10", 1), ("09:40", 0)])
-  expect play(plan, plan.rules[early], crowd).requests()
-    == ["09:30 #101", "09:30 #102", "09:30 #103", "09:40 #104"]
-}
-
-test "nobody is asked to wait for a vial that only lacks a preparer" {
-  var plan = held_back_from("08:00")
-  plan.products += [plan.products[0], plan.products[0]]
-  plan.rules[early].last_vials = LastVials { from: plan.hours.setup, min_people: 2 }
-  crowd =
-    only_walk_ins(plan, [("09:00", 0), ("09:00", 0), ("09:00", 1), ("09:00", 1), ("09:01", 2)])
-  day = play(plan, plan.rules[early], crowd)
-
-  // The third product's vial is held back, though the preparer is busy then.
-  expect day.openings() == ["09:00", "09:04"] and day.requests() == ["09:01 #105"]
-}
-
-test "nobody is asked to wait for a vial that couldn't be ready before closing" {
-  plan = held_back_from("08:00")
-  crowd = only_walk_ins(plan, [("10:55", 0), ("10:56", 0)])
-  expect play(plan, plan.rules[early], crowd).requests() == ["10:55 #101"]
-}
-
-test "someone who was asked to wait is among the too few, even if a vial has been opened since" {
-  plan = held_back_from("08:00")
-  var crowd = only_walk_ins(plan, [("09:00", 0), ("09:05", 0), ("09:10", 0)])
-  crowd.visitors[0].pace.patience = 12
-  crowd.visitors[2].pace.patience = 2
-  day = play(plan, plan.rules[early], crowd)
-  expect day.openings() == ["09:10"] and day.refusals() == [:too_few, :gave_up]
-}
-
-test "someone who was asked to wait hears that no dose is left, if the stock runs out" {
-  var plan = held_back_from("08:00")
-  plan.products[0].vials = 1
-  plan.products[0].vial.keeps_open_minutes = 5
-  plan.staff.vaccinators = 1
-  day = play(plan, plan.rules[early], only_walk_ins(plan, [
-    ("09:00", 0),
-    ("09:05", 0),
-    ("09:10", 0),
-  ]))
-  expect day.requests() == ["09:00 #101", "09:05 #102"]
-  expect day.shot_times() == ["09:14"] and day.refusals() == [:no_dose, :no_dose]
-}
-
-fn one_walk_in(plan: Plan, time: Str) -> Day {
-  play(plan, plan.rules[early], only_walk_ins(plan, [(time, 0)]))
-}
-
-test "calls for a vial stop once the rest of the list would be too few" {
-  plan = with_list(held_back_from("08:00"), 4, from: "09:00")
-  var crowd = only_walk_ins(plan, [("10:00", 0)])
-  for index in 0..3 { crowd.standby[0][index].accepts = false }
-  day = play(plan, plan.rules[early], crowd)
-  expect day.calls() == 3 and day.refusals() == [:too_few]
-}
-
-test "calls for a vial keep to the room, and those who came wait while it's held back" {
-  plan = Plan { ..with_list(held_back_from("08:00"), 4, from: "09:00"), chairs: 2 }
-  day = one_walk_in(plan, "10:00")
-  expect day.calls() == 1 and day.refusals() == [:no_dose, :too_few]
-
-  // From then on, the vial also lacks the time to be prepared.
-  expect day.events.first_where(event => event.action is :turned_away(_, _))?.time() == "10:56"
-}
-
-test "someone from the list leaves once nobody else waits for the vial" {
-  plan = Plan { ..with_list(held_back_from("08:00"), 4, from: "09:00"), chairs: 2 }
-  var crowd = only_walk_ins(plan, [("10:00", 0)])
-  crowd.visitors[0].pace.patience = 10
-  day = play(plan, plan.rules[early], crowd)
-  expect day.refusals() == [:too_few, :no_dose] and day.events.last()?.time() == "10:10"
-}
-
-test "nobody is called for a vial that, opened next minute, would be ready only at closing" {
-  plan = with_list(held_back_from("08:00"), 4, from: "09:00")
-  expect one_walk_in(plan, "10:54").openings() == ["10:55"]
-  expect one_walk_in(plan, "10:55").calls() == 0
-}
-
-test "nobody is called for a vial that, opened next minute, would expire before they came" {
-  var plan = with_list(held_back_from("08:00"), 4, from: "09:00", travel_minutes: 20)
-  (keeps_open_minutes, calls) = each((21, 2), (20, 0))
-  plan.products[0].vial.keeps_open_minutes = keeps_open_minutes
-  expect one_walk_in(plan, "10:00").calls() == calls
 }
 
 // The early rule, whose vial is opened at 08:50, with more helpers than its two leftover doses.

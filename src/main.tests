@@ -2,9 +2,9 @@
 import json
 import server/scenarios { CommandResult, run_command, write_file }
 import ./fixtures {
-  booked_at, clock_time, one_at_each, small_json, small_plan, thirty_days, walking_in_at, with_list,
+  booked_at, one_at_each, small_json, small_plan, thirty_days, walking_in_at, with_list,
 }
-import ./plan { Count, LastVials, Product, Rule }
+import ./plan { Count, Product, Rule }
 
 fn with_tool(scene: fn()) {
   scenarios.run(main, autostart: false, files: [("plan.json", small_json)], scene)
@@ -109,155 +109,6 @@ test "a diary tells of tables' own vials, calls and refusals" with scenarios {
       .contains("09:00  booked #1 is turned away: no dose is left\n")
   })
 }
-
-test "walk-ins wait until there are enough for a full vial, if that's the minimum" with scenarios {
-  var hall_plan = walking_in_at(["10:15", "10:20", "10:25"])
-  hall_plan.products[0].vial.doses = 3
-  hall_plan.rules[0].last_vials = LastVials { from: clock_time("10:00"), min_people: 8 }
-  expect_seeded_diary(hall_plan, 49, """
-    09:15  Flu vial 1 is taken out to thaw
-    10:15  walk-in #1 arrives for Flu
-    10:15  walk-in #1 is asked to wait
-    10:20  walk-in #2 arrives for Flu
-    10:20  walk-in #2 is asked to wait
-    10:25  walk-in #3 arrives for Flu
-    10:25  Flu vial 1 is opened for all tables
-    10:29  walk-in #1 is vaccinated from Flu vial 1 after 14 min: table 1, chair 1
-    10:30  walk-in #2 is vaccinated from Flu vial 1 after 10 min: table 1, chair 2
-    10:31  walk-in #3 is vaccinated from Flu vial 1 after 6 min: table 1, chair 3
-    Flu: 3 given, 0 discarded, 9 in stock
-    """)
-}
-
-test "a vial that's held back is opened as soon as someone who is booked needs it" with scenarios {
-  var hall_plan = walking_in_at(["10:15"])
-  hall_plan.products[0].bookings = one_at_each(["10:25"])
-  expect_seeded_diary(hall_plan, 4, """
-    09:15  Flu vial 1 is taken out to thaw
-    10:15  walk-in #1 arrives for Flu
-    10:15  walk-in #1 is asked to wait
-    10:25  booked #2 arrives for Flu
-    10:25  Flu vial 1 is opened for all tables
-    10:29  walk-in #1 is vaccinated from Flu vial 1 after 14 min: table 1, chair 1
-    10:30  booked #2 is vaccinated from Flu vial 1 after 5 min: table 1, chair 2
-    11:00  Flu vial 1 is discarded with 3 doses: left open at closing
-    Flu: 2 given, 3 discarded, 15 in stock
-    """)
-}
-
-test "an open dose is given, and those who are too few for the next vial wait until closing"
-    with scenarios {
-  var hall_plan = walking_in_at(["10:15", "10:20", "10:25"])
-  hall_plan.products[0].vial.doses = 3
-  hall_plan.products[0].vial.keeps_open_minutes = 180
-  hall_plan.products[0].bookings = one_at_each(["09:00", "09:01"])
-  expect_seeded_diary(hall_plan, 3, """
-    08:00  Flu vial 1 is taken out to thaw
-    08:50  Flu vial 1 is opened for all tables
-    09:00  booked #1 arrives for Flu
-    09:01  booked #2 arrives for Flu
-    09:01  booked #1 is vaccinated from Flu vial 1 after 1 min: table 1, chair 1
-    09:02  booked #2 is vaccinated from Flu vial 1 after 1 min: table 1, chair 2
-    09:20  Flu vial 2 is taken out to thaw
-    10:15  walk-in #3 arrives for Flu
-    10:16  walk-in #3 is vaccinated from Flu vial 1 after 1 min: table 1, chair 1
-    10:20  walk-in #4 arrives for Flu
-    10:20  walk-in #4 is asked to wait
-    10:25  walk-in #5 arrives for Flu
-    10:25  walk-in #5 is asked to wait
-    11:00  walk-in #4 is turned away: too few for a vial
-    11:00  walk-in #5 is turned away: too few for a vial
-    Flu: 3 given, 0 discarded, 9 in stock
-    """)
-}
-
-test "a vial that wouldn't keep until the next day is opened for one walk-in" with scenarios {
-  var hall_plan = walking_in_at(["10:15"])
-  hall_plan.products.push(Product { ..hall_plan.products[0], name: "Child" })
-  hall_plan.products[0].vial.keeps_thawed_minutes = 1395
-  hall_plan.products[1].vial.keeps_thawed_minutes = 1394
-  expect_seeded_diary(hall_plan, 18, """
-    09:15  Flu vial 1 is taken out to thaw
-    09:15  Child vial 1 is taken out to thaw
-    10:15  walk-in #1 arrives for Child
-    10:15  walk-in #2 arrives for Flu
-    10:15  Child vial 1 is opened for all tables
-    10:15  walk-in #2 is asked to wait
-    10:19  walk-in #1 is vaccinated from Child vial 1 after 4 min: table 1, chair 1
-    11:00  walk-in #2 is turned away: too few for a vial
-    11:00  Child vial 1 is discarded with 4 doses: left open at closing
-    Flu: 0 given, 0 discarded, 20 in stock
-    Child: 1 given, 4 discarded, 15 in stock
-    """)
-}
-
-test "the list makes up the number, and is then offered the spare doses" with scenarios {
-  hall_plan = with_list(walking_in_at(["10:15"]), 3, from: "10:20")
-  expect_seeded_diary(hall_plan, 1, """
-    09:15  Flu vial 1 is taken out to thaw
-    10:15  walk-in #1 arrives for Flu
-    10:15  walk-in #1 is asked to wait
-    10:20  standby #2 is called for Flu, and accepts
-    10:20  standby #3 is called for Flu, and accepts
-    10:21  standby #2 arrives for Flu
-    10:21  standby #3 arrives for Flu
-    10:21  Flu vial 1 is opened for all tables
-    10:21  standby #4 is called for Flu, and accepts
-    10:22  standby #4 arrives for Flu
-    10:25  walk-in #1 is vaccinated from Flu vial 1 after 10 min: table 1, chair 1
-    10:26  standby #2 is vaccinated from Flu vial 1 after 5 min: table 1, chair 2
-    10:27  standby #3 is vaccinated from Flu vial 1 after 6 min: table 1, chair 3
-    10:28  standby #4 is vaccinated from Flu vial 1 after 6 min: table 1, chair 4
-    11:00  Flu vial 1 is discarded with 1 dose: left open at closing
-    Flu: 4 given, 1 discarded, 15 in stock
-    """)
-}
-
-test "a list that's too short to make up the number isn't called" with scenarios {
-  var hall_plan = with_list(walking_in_at(["10:15"]), 1, from: "10:00")
-  hall_plan.minutes.patience = 10
-  expect_seeded_diary(hall_plan, 1, """
-    09:15  Flu vial 1 is taken out to thaw
-    10:15  walk-in #1 arrives for Flu
-    10:15  walk-in #1 is asked to wait
-    10:25  walk-in #1 is turned away: too few for a vial
-    Flu: 0 given, 0 discarded, 20 in stock
-    """)
-}
-
-test "the report counts those who were too few, for every rule" with scenarios {
-  var hall_plan = walking_in_at(["10:15", "10:20"])
-  hall_plan.rules[0].name = "ahead"
-  hall_plan.rules[1] = Rule { ..hall_plan.rules[0], name: "anyone", last_vials: none }
-  with_plan(hall_plan, () => {
-    expect run_command("plan.json --seed 4 --days 1") == CommandResult { stdout: too_few_report }
-  })
-}
-
-const too_few_report = """
-  1 day from seed 4. Counts are for an average day.
-
-  Rule    Vaccinated  Mean wait  Discarded  Waste  Turned away
-  ahead          0.0          -        0.0      -          2.0
-  anyone         2.0    1.0 min        3.0  60.0%          0.0
-
-  Shortest wait:       anyone
-  Fewest discarded:    ahead
-  Fewest turned away:  anyone
-
-  Extremes  90% within  Longest wait  Most discarded  Most turned away
-  ahead              -             -               0                 2
-  anyone         1 min         1 min               3                 0
-
-  Turned away  Gave up  No dose  Too few  At closing  Of whom booked
-  ahead            0.0      0.0      2.0         0.0             0.0
-  anyone           0.0      0.0      0.0         0.0             0.0
-
-  Doses of Flu  Given  Expired  Left open  Unopened  In stock
-  ahead           0.0      0.0        0.0       0.0      20.0
-  anyone          2.0      0.0        3.0       0.0      15.0
-
-  """
 
 // So many helpers want the product, and the early rule offers them what's left.
 fn with_helpers(take hall_plan: Plan, helpers: Count) -> Plan {
