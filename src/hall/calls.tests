@@ -1,8 +1,10 @@
 // Days in which a standby list is called for spare doses, worked out by hand. The calls that make
 // up the number for a vial are with the other tests of the last vials, in holding_back.tests.
 import server/scenarios { run_command }
-import ../fixtures { booked_at, clock_time, from_fridge, one_at_each, small_plan, wave, with_list }
-import ../main { expect_diary, with_plan }
+import ../fixtures {
+  booked_at, clock_time, from_fridge, one_at_each, small_plan, thirty_days, wave, with_list,
+}
+import ../main { expect_diary, expect_seeded_diary, with_plan }
 import ../plan { Count, Product, Staff }
 import ../stock { Waste }
 
@@ -67,6 +69,28 @@ test "everyone on the list is called once, if they all decline" {
 test "nobody is called who couldn't be at a table before closing" {
   expect play_rule(with_list(small_plan(), 4, from: "10:57"), early).calls() == 2
   expect play_rule(with_list(small_plan(), 4, from: "10:58"), early).calls() == 0
+}
+
+test "calls go on past those who decline, and someone who accepts can be too late" with scenarios {
+  var plan =
+    with_list(booked_at(["10:20"]), 5, from: "10:38", accept_percent: 50, travel_minutes: 20)
+  plan.products[0].vial.doses = 3
+  plan.products[0].vial.keeps_thawed_minutes = thirty_days
+  expect_seeded_diary(plan, 6, """
+    09:20  Flu vial 1 is taken out to thaw
+    10:10  Flu vial 1 is opened for all tables
+    10:20  booked #1 arrives for Flu
+    10:21  booked #1 is vaccinated from Flu vial 1 after 1 min: table 1, chair 1
+    10:38  standby #2 is called for Flu, and declines
+    10:38  standby #3 is called for Flu, and accepts
+    10:38  standby #4 is called for Flu, and declines
+    10:38  standby #5 is called for Flu, and accepts
+    10:54  standby #3 arrives for Flu
+    10:55  standby #3 is vaccinated from Flu vial 1 after 1 min: table 1, chair 1
+    11:00  standby #5 is turned away: the hall has closed
+    11:00  Flu vial 1 is discarded with 1 dose: left open at closing
+    Flu: 2 given, 1 discarded, 9 in stock
+    """)
 }
 
 test "nobody is called for a dose that would expire first" {
@@ -419,6 +443,40 @@ test "a list waits for its own product's line, and follows it in the same minute
     10:01  standby #3 is vaccinated from Flu vial 1 after 2 min: table 2, chair 4
     Flu: 2 given, 0 discarded, 6 in stock
     Child: 2 given, 0 discarded, 6 in stock
+    """)
+}
+
+test "someone is called though the line won't empty, and gives up behind it" with scenarios {
+  times = ["09:00", "09:01", "09:02", "09:03", "09:04", "09:05", "09:06", "09:07"]
+  var plan = Plan { ..with_list(booked_at(times), 1, from: "09:00"), chairs: 12 }
+  plan.staff.check_in = 2
+  plan.minutes.patience = 3
+  plan.products[0].vials = 1
+  plan.products[0].vial.doses = 9
+  expect_diary(plan, """
+    08:00  Flu vial 1 is taken out to thaw
+    08:50  Flu vial 1 is opened for all tables
+    09:00  booked #1 arrives for Flu
+    09:00  standby #9 is called for Flu, and accepts
+    09:01  booked #2 arrives for Flu
+    09:01  standby #9 arrives for Flu
+    09:01  booked #1 is vaccinated from Flu vial 1 after 1 min: table 1, chair 1
+    09:02  booked #3 arrives for Flu
+    09:02  booked #2 is vaccinated from Flu vial 1 after 1 min: table 1, chair 2
+    09:03  booked #4 arrives for Flu
+    09:03  booked #3 is vaccinated from Flu vial 1 after 1 min: table 1, chair 3
+    09:04  booked #5 arrives for Flu
+    09:04  booked #4 is vaccinated from Flu vial 1 after 1 min: table 1, chair 4
+    09:04  standby #9 is turned away: gave up waiting
+    09:05  booked #6 arrives for Flu
+    09:05  booked #5 is vaccinated from Flu vial 1 after 1 min: table 1, chair 5
+    09:06  booked #7 arrives for Flu
+    09:06  booked #6 is vaccinated from Flu vial 1 after 1 min: table 1, chair 6
+    09:07  booked #8 arrives for Flu
+    09:07  booked #7 is vaccinated from Flu vial 1 after 1 min: table 1, chair 7
+    09:08  booked #8 is vaccinated from Flu vial 1 after 1 min: table 1, chair 8
+    09:50  Flu vial 1 is discarded with 1 dose: expired
+    Flu: 8 given, 1 discarded, 0 in stock
     """)
 }
 

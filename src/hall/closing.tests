@@ -108,6 +108,32 @@ test "if chairs are short, the first product's helpers have them" {
   expect play_rule(plan, early).helpers() == [(0, 1), (0, 1), (1, 1)]
 }
 
+test "helpers who outnumber the free chairs go without, though doses are left" with scenarios {
+  var plan = with_helpers(booked_at(["10:15"]), 2, chairs: 4)
+  plan.minutes.observation = 40
+  plan.products[0].vial.keeps_thawed_minutes = thirty_days
+  plan.products[0].vial.keeps_open_minutes = 120
+  bookings = one_at_each(["10:29"])
+  plan.products.push(Product { ..plan.products[0], name: "Child", bookings, helpers: 4 })
+  plan.products[0].vial.doses = 3
+  expect_diary(plan, """
+    09:15  Flu vial 1 is taken out to thaw
+    09:29  Child vial 1 is taken out to thaw
+    10:05  Flu vial 1 is opened for all tables
+    10:15  booked #1 arrives for Flu
+    10:16  booked #1 is vaccinated from Flu vial 1 after 1 min: table 1, chair 1
+    10:19  Child vial 1 is opened for all tables
+    10:29  booked #2 arrives for Child
+    10:30  booked #2 is vaccinated from Child vial 1 after 1 min: table 1, chair 2
+    11:00  a helper is vaccinated from Flu vial 1
+    11:00  a helper is vaccinated from Flu vial 1
+    11:00  a helper is vaccinated from Child vial 1
+    11:00  Child vial 1 is discarded with 3 doses: left open at closing
+    Flu: 3 given, 0 discarded, 9 in stock
+    Child: 2 given, 3 discarded, 15 in stock
+    """)
+}
+
 test "a vial whose time runs out at closing gives no helper a dose" {
   var plan = ten_helpers()
   (keeps_open_minutes, helped) = each((130, 0), (131, 2))

@@ -1,5 +1,7 @@
 // Days in which people check in, wait for a table and leave, worked out by hand.
-import ../fixtures { clock_time, minute_of, small_plan, wave }
+import server/scenarios
+import ../fixtures { booked_at, clock_time, minute_of, small_plan, thirty_days, wave }
+import ../main { expect_diary }
 import ../plan { Product }
 import ../stock { Waste }
 
@@ -71,6 +73,32 @@ test "nobody is called to a table at closing" {
   plan.hours.closes = clock_time("09:35")
   day = play_rule(plan, late)
   expect day.shot_times() == ["09:34", "09:34"] and day.refusals() == [:closed]
+}
+
+test "someone gives up waiting for a chair, and someone is still in line at closing"
+    with scenarios {
+  var plan = Plan { ..booked_at(["09:00", "09:01", "10:25", "10:29"]), chairs: 1 }
+  plan.hours.closes = clock_time("10:40")
+  plan.minutes.observation = 60
+  plan.minutes.patience = 30
+  plan.products[0].vial.keeps_thawed_minutes = thirty_days
+  expect_diary(plan, """
+    08:00  Flu vial 1 is taken out to thaw
+    08:50  Flu vial 1 is opened for all tables
+    09:00  booked #1 arrives for Flu
+    09:01  booked #2 arrives for Flu
+    09:01  booked #1 is vaccinated from Flu vial 1 after 1 min: table 1, chair 1
+    09:17  booked #2 is turned away: gave up waiting
+    09:25  Flu vial 2 is taken out to thaw
+    09:50  Flu vial 1 is discarded with 4 doses: expired
+    10:15  Flu vial 2 is opened for all tables
+    10:25  booked #3 arrives for Flu
+    10:26  booked #3 is vaccinated from Flu vial 2 after 1 min: table 1, chair 1
+    10:29  booked #4 arrives for Flu
+    10:40  booked #4 is turned away: the hall has closed
+    10:40  Flu vial 2 is discarded with 4 doses: left open at closing
+    Flu: 2 given, 8 discarded, 10 in stock
+    """)
 }
 
 test "a product that is still thawing doesn't hold up another" {

@@ -174,3 +174,24 @@ test "a table with no vial stands idle until sharing begins" {
   plan.rules[late].share_vials = :from(clock_time("09:35"))
   expect play_rule(plan, late).shot_times() == ["09:34", "09:35", "09:35"]
 }
+
+test "a table's own vial serves every table once sharing begins" with scenarios {
+  var plan = booked_at(["09:00", "09:00", "09:00", "09:00"])
+  plan.staff = Staff { check_in: 4, preparers: 1, vaccinators: 3 }
+  plan.products[0].vials = 1
+  plan.rules[early].share_vials = :from(clock_time("09:02"))
+  expect_diary(plan, """
+    08:00  Flu vial 1 is taken out to thaw
+    08:50  Flu vial 1 is opened for table 1
+    09:00  booked #1 arrives for Flu
+    09:00  booked #2 arrives for Flu
+    09:00  booked #3 arrives for Flu
+    09:00  booked #4 arrives for Flu
+    09:01  booked #1 is vaccinated from Flu vial 1 after 1 min: table 1, chair 1
+    09:02  booked #2 is vaccinated from Flu vial 1 after 2 min: table 1, chair 2
+    09:02  booked #3 is vaccinated from Flu vial 1 after 2 min: table 2, chair 3
+    09:02  booked #4 is vaccinated from Flu vial 1 after 2 min: table 3, chair 4
+    09:50  Flu vial 1 is discarded with 1 dose: expired
+    Flu: 4 given, 1 discarded, 0 in stock
+    """)
+}
