@@ -92,8 +92,9 @@ pub fn Clinic.new(
 // Staff don't know how long a visit will take, so a dose has to be in date for the longest.
 pub fn Clinic.needed_until(self, now: Int) -> Int { now + @longest_visit }
 
-// Vaccinates someone whose visit takes `minutes`, if there's a chair, a table and a dose for them.
-pub fn Clinic.vaccinate(edit self, edit stock: Stock, now: Int, minutes: Int) -> Shot? {
+// Vaccinates a visitor whose visit takes `minutes`, if there's a chair, a table and a dose for
+// them.
+pub fn Clinic.vaccinate_visitor(edit self, edit stock: Stock, now: Int, minutes: Int) -> Shot? {
   require 1 <= minutes <= @longest_visit
 
   // Nobody is refused while there's a free chair, a free table and a usable dose.

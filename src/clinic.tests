@@ -23,28 +23,28 @@ fn clinic_with(tables: Count, chairs: Count) -> Clinic {
 
 test "nobody is vaccinated until a chair is free" {
   var clinic = clinic_with(tables: 2, chairs: 1), stock = ready_stock(1)
-  expect clinic.vaccinate(edit stock, 10, 4)?.chair_free_at == 29
-  expect clinic.vaccinate(edit stock, each(10, 28), 4) is none
+  expect clinic.vaccinate_visitor(edit stock, 10, 4)?.chair_free_at == 29
+  expect clinic.vaccinate_visitor(edit stock, each(10, 28), 4) is none
   expect stock.given == 1
-  expect clinic.vaccinate(edit stock, 29, 4) is not none
+  expect clinic.vaccinate_visitor(edit stock, 29, 4) is not none
 }
 
 test "nobody is vaccinated until a table is free" {
   var clinic = clinic_with(tables: 1, chairs: 2), stock = ready_stock(1)
-  expect clinic.vaccinate(edit stock, 10, 4) is not none
-  expect clinic.vaccinate(edit stock, 13, 4) is none
-  expect clinic.vaccinate(edit stock, 14, 4)?.chair == 1
+  expect clinic.vaccinate_visitor(edit stock, 10, 4) is not none
+  expect clinic.vaccinate_visitor(edit stock, 13, 4) is none
+  expect clinic.vaccinate_visitor(edit stock, 14, 4)?.chair == 1
 }
 
 test "a dose has to outlast the longest visit" {
   var clinic = clinic_with(tables: 2, chairs: 2), stock = ready_stock(1)
-  expect clinic.vaccinate(edit stock, 54, 2) is not none
-  expect clinic.vaccinate(edit stock, 55, 2) is none
+  expect clinic.vaccinate_visitor(edit stock, 54, 2) is not none
+  expect clinic.vaccinate_visitor(edit stock, 55, 2) is none
 }
 
 test "a helper needs a chair, and holds it for their observation" {
   var clinic = clinic_with(tables: 2, chairs: 1), stock = ready_stock(1)
-  expect clinic.vaccinate(edit stock, 10, 4)?.chair_free_at == 29
+  expect clinic.vaccinate_visitor(edit stock, 10, 4)?.chair_free_at == 29
   expect clinic.vaccinate_helper(edit stock, 28) is none
   expect clinic.vaccinate_helper(edit stock, 29)?.chair_free_at == 45
   expect clinic.vaccinate_helper(edit stock, 29) is none
@@ -53,7 +53,7 @@ test "a helper needs a chair, and holds it for their observation" {
 
 test "a helper needs no table, and may have a dose from a busy one's vial" {
   var clinic = clinic_with(tables: 1, chairs: 3), stock = ready_stock(1, table: 0)
-  expect clinic.vaccinate(edit stock, 10, 4) is not none
+  expect clinic.vaccinate_visitor(edit stock, 10, 4) is not none
   for _ in 0..2 {
     expect clinic.vaccinate_helper(edit stock, 11) is some(Shot { table: none, .. })
   }

@@ -31,7 +31,7 @@ pub data Day { events: List<Event>, stocks: List<Stock> }
 
 // Whether a visitor's vaccination is of their own product, begins before closing, and is in date
 // and has a chair and a table by the plan's own numbers.
-pub spec fn keeps_to_plan(event: Event, plan: Plan) -> Bool {
+pub spec fn visitor_keeps_to_plan(event: Event, plan: Plan) -> Bool {
   :vaccinated(visitor, shot) = event.action else return true
   product = plan.products.get(visitor.product) else return false
   done_at = event.at + visitor.pace.vaccination

@@ -5,9 +5,9 @@ part hall/line, hall/vials, hall/holding_back, hall/calls, hall/closing
 import ./clinic { Clinic }
 import ./events {
   Action, Day, Event, Refusal, calls_accepted, calls_only_into_room, doses_discarded, doses_given,
-  doses_to_helpers, helper_keeps_to_plan, holds_only_walk_ins, is_one_at_a_time, keeps_to_plan,
-  outcomes, people_in_line, people_waiting, serves_list_last, shots_in, shows_thawing, shows_times,
-  shows_times_of_shots,
+  doses_to_helpers, helper_keeps_to_plan, holds_only_walk_ins, is_one_at_a_time, outcomes,
+  people_in_line, people_waiting, serves_list_last, shots_in, shows_thawing, shows_times,
+  shows_times_of_shots, visitor_keeps_to_plan,
 }
 import ./outlook {
   LastVialDemand, Outlook, Shortage, neediest_product, neediest_table, room_within,
@@ -16,14 +16,14 @@ import ./outlook {
 import ./places { Places }
 import ./plan { Plan, Positive, Rule }
 import ./stock { Discard, Stock }
-import ./visitors { Crowd, Visitor, Volunteer }
+import ./visitors { Crowd, StandbyPerson, Visitor }
 
 type Hall {
   plan: read Plan,
   rule: read Rule,
   now: Int,
   to_come: Deque<Visitor>,
-  to_call: List<Deque<Volunteer>>,
+  to_call: List<Deque<StandbyPerson>>,
   on_the_way: List<Visitor> = [],  // from the standby lists
   line: List<Guest> = [],          // in order of arrival
   preparers: Places,
@@ -36,7 +36,7 @@ type Hall {
   claim @clinic.tables.free_at.size == @plan.staff.vaccinators
   claim @clinic.longest_visit == @plan.minutes.vaccination * 3 / 2
   claim @clinic.observation == @plan.minutes.observation
-  claim every event in @events { keeps_to_plan(event, @plan) }
+  claim every event in @events { visitor_keeps_to_plan(event, @plan) }
   claim every event in @events { helper_keeps_to_plan(event, @plan) }
   claim if @now < @plan.hours.closes.minute { has_no_helpers(@events) }
   claim calls_only_into_room(@events, @plan.chairs)
@@ -119,7 +119,7 @@ pub fn play(plan: Plan, rule: Rule, crowd: Crowd) -> Day {
   claim every stock in result.stocks { stock.opened.is_empty() }
 
   // No dose is given after its time runs out, or without a chair that's the visitor's alone.
-  claim every event in result.events { keeps_to_plan(event, plan) }
+  claim every event in result.events { visitor_keeps_to_plan(event, plan) }
   claim every event in result.events { helper_keeps_to_plan(event, plan) }
   claim shows_times_of_shots(result.events)
   claim is_one_at_a_time(shots_in(result.events))
@@ -176,7 +176,7 @@ pub fn play(plan: Plan, rule: Rule, crowd: Crowd) -> Day {
     hall.share_vials()
     hall.admit()
     hall.check_in()
-    hall.vaccinate()
+    hall.vaccinate_visitors()
     hall.send_home()
     hall.thaw()
 

@@ -18,10 +18,10 @@ pub data Visitor { number: Int, product: Size, origin: Origin, arrives_at: Int, 
 pub fn Visitor.is_standby(self) -> Bool { @origin is :standby }
 
 // Someone on a standby list, and what they'll do if they're called.
-pub data Volunteer { number: Int, accepts: Bool, travel: Int, pace: Pace }
+pub data StandbyPerson { number: Int, accepts: Bool, travel: Int, pace: Pace }
 
 // `visitors` is in order of arrival. `standby` has each product's list, in the order of calling.
-pub data Crowd { visitors: List<Visitor>, standby: List<List<Volunteer>> }
+pub data Crowd { visitors: List<Visitor>, standby: List<List<StandbyPerson>> }
 
 // Days are numbered from 1. A day depends on its seed and number, and not on the days before it.
 pub fn invent(plan: Plan, seed: Int, day: Int) -> Crowd {
@@ -44,16 +44,16 @@ pub fn invent(plan: Plan, seed: Int, day: Int) -> Crowd {
   Crowd { visitors, standby: standby_lists(edit rng, plan, visitors.size) }
 }
 
-// Volunteers are numbered after the other visitors.
-fn standby_lists(edit rng: Rng, plan: Plan, visitor_count: Int) -> List<List<Volunteer>> {
+// The people on the lists are numbered after the other visitors.
+fn standby_lists(edit rng: Rng, plan: Plan, visitor_count: Int) -> List<List<StandbyPerson>> {
   var number = visitor_count
   plan.products.map(product => {
-    list = product.standby else return List<Volunteer>()
+    list = product.standby else return List<StandbyPerson>()
     List.filled_by(list.people, _ => {
       number += 1
       accepts = rng.below(100) < list.accept_percent
       travel = vary(edit rng, list.travel_minutes)
-      Volunteer { number, accepts, travel, pace: draw_pace(edit rng, plan) }
+      StandbyPerson { number, accepts, travel, pace: draw_pace(edit rng, plan) }
     })
   })
 }

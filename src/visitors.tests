@@ -67,7 +67,7 @@ test "a share of 0 or 100 percent means nobody or everybody" {
 
   crowd = invent(plan, 1, 1)
   expect crowd.visitors.size == 1000 - 10 * percent
-  expect crowd.standby[0].count(volunteer => volunteer.accepts) == 10 * percent
+  expect crowd.standby[0].count(person => person.accepts) == 10 * percent
 }
 
 test "people on standby lists have their own numbers, and the plan's averages" {
@@ -77,11 +77,11 @@ test "people on standby lists have their own numbers, and the plan's averages" {
   crowd = invent(plan, 1, 1)
   expect crowd.standby.map(list => list.size) == [5000, 5000]
 
-  volunteers = crowd.standby.join([])
-  for index, volunteer in volunteers { expect volunteer.number == crowd.visitors.size + index + 1 }
-  expect 2900 <= volunteers.count(volunteer => volunteer.accepts) <= 3100
+  listed = crowd.standby.join([])
+  for index, person in listed { expect person.number == crowd.visitors.size + index + 1 }
+  expect 2900 <= listed.count(person => person.accepts) <= 3100
 
-  journeys = volunteers.map(volunteer => volunteer.travel)
+  journeys = listed.map(person => person.travel)
   expect ends(journeys) == (5, 15)
   expect 99_000 <= journeys.sum() <= 101_000
 }

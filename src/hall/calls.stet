@@ -77,7 +77,7 @@ fn Hall.offer_spare_doses(edit self, product: Size, doses: Int) {
 fn Hall.call_next(edit self, product: Size) -> Bool {
   proved require people_waiting(@events) < @plan.chairs
 
-  Volunteer { number, accepts, travel, pace } = @to_call[product].remove(0)
+  StandbyPerson { number, accepts, travel, pace } = @to_call[product].remove(0)
   record(edit @events, @now, :called(product, number, accepts))
   if accepts {
     @on_the_way.push(Visitor { number, product, origin: :standby, arrives_at: @now + travel, pace })

@@ -78,7 +78,7 @@ fn Hall.check_in(edit self) {
 }
 
 // People from a standby list go last, once nobody else is in line for their product.
-fn Hall.vaccinate(edit self) {
+fn Hall.vaccinate_visitors(edit self) {
   proved require @now < @plan.hours.closes.minute
 
   @serve(from_standby: false, passed_over: [])
@@ -128,7 +128,8 @@ fn Hall.serve(edit self, from_standby: Bool, passed_over: [Size]) {
     visitor = guest.visitor
     is_next = visitor.is_standby() == from_standby and guest.is_checked_in(@now)
     if is_next and is_worth_asking[visitor.product] and not passed_over.has(visitor.product) {
-      shot = @clinic.vaccinate(edit @stocks[visitor.product], @now, visitor.pace.vaccination)
+      shot =
+        @clinic.vaccinate_visitor(edit @stocks[visitor.product], @now, visitor.pace.vaccination)
       if shot is some(given) {
         prove shows_times(@events, visitor.product, given.kind, given.vial)
         record(edit @events, @now, :vaccinated(visitor, given))

@@ -5,7 +5,7 @@ import ../events { Action, Day, Event, Refusal }
 import ../plan { Plan, Product, Wave }
 import ../stock { Discard, OpenVial, Reason, Waste }
 import ../summary { Doses, Standby, Summary, TurnedAway, Waits }
-import ../visitors { Crowd, Visitor, Volunteer }
+import ../visitors { Crowd, StandbyPerson, Visitor }
 
 data Vial {
   product: Int,
@@ -481,7 +481,7 @@ fn Auditor.check_opening(edit self, now: Int, product: Int, opened: OpenVial) {
 fn Auditor.can_make_up_number(self, product: Int, now: Int, at_table: Int) -> Bool {
   if not @held_back[product] { return false }
   takers = @takers(product, @open_doses(product))
-  uncalled = @crowd.standby[product].count(volunteer => not @called.has(volunteer.number))
+  uncalled = @crowd.standby[product].count(person => not @called.has(person.number))
   vial = Vial { ..@thawed_vials(product, now)[0], opened_at: now + 1 }
   takers < @minimum(product) <= takers + uncalled
     and now + 1 + @plan.products[product].vial.prepare_minutes < @plan.hours.closes.minute
@@ -524,7 +524,7 @@ fn Auditor.spare_doses(self, product: Int, now: Int, at_table: Int) -> Int {
 }
 
 // Who has to be called now for this product, or none if there's no room or no dose for them.
-fn Auditor.next_to_call(self, product: Int, now: Int) -> Volunteer? {
+fn Auditor.next_to_call(self, product: Int, now: Int) -> StandbyPerson? {
   from = try @plan.rules[0].call_standby_from
   list = try @plan.products[product].standby
   at_table = now + list.travel_minutes + @plan.minutes.check_in
@@ -535,7 +535,7 @@ fn Auditor.next_to_call(self, product: Int, now: Int) -> Volunteer? {
   promised = @takers(product, 0) - @in_line(product)
   has_spare = @spare_doses(product, now, at_table) > promised
   if not has_spare and not @can_make_up_number(product, now, at_table) { return none }
-  @crowd.standby[product].first_where(volunteer => not @called.has(volunteer.number))
+  @crowd.standby[product].first_where(person => not @called.has(person.number))
 }
 
 fn Auditor.check_call(edit self, now: Int, product: Size, number: Int, accepts: Bool) {
@@ -543,18 +543,12 @@ fn Auditor.check_call(edit self, now: Int, product: Size, number: Int, accepts: 
   expect not @called.has(number)
   expect every earlier in 0..product { @next_to_call(earlier, now) is none }
 
-  volunteer = @next_to_call(product, now) else panic("no call is due")
-  expect volunteer.number == number and volunteer.accepts == accepts
+  person = @next_to_call(product, now) else panic("no call is due")
+  expect person.number == number and person.accepts == accepts
   @called.add(number)
   if accepts {
-    arrives_at = now + volunteer.travel
-    @on_the_way.push(Visitor {
-      number,
-      product,
-      origin: :standby,
-      arrives_at,
-      pace: volunteer.pace,
-    })
+    arrives_at = now + person.travel
+    @on_the_way.push(Visitor { number, product, origin: :standby, arrives_at, pace: person.pace })
   }
 }
 

@@ -260,9 +260,9 @@ pub fn missing_product_plan(edit rng: Rng) -> Plan {
 pub fn eager_crowd(plan: Plan, seed: Int, day: Int) -> Crowd {
   list = plan.products[0].standby else panic("the product has a list")
   var crowd = visitors.invent(plan, seed, day)
-  for edit volunteer in crowd.standby[0] {
-    volunteer.accepts = true
-    volunteer.travel = list.travel_minutes
+  for edit person in crowd.standby[0] {
+    person.accepts = true
+    person.travel = list.travel_minutes
   }
 
   crowd
