@@ -139,15 +139,7 @@ pub fn Clinic.vaccinate_visitor(edit self, edit stock: Stock, now: Int, minutes:
   chair = try @chairs.first_free(now)
   first_table = try @tables.first_free(now)
   vial = try stock.give(now, @needed_until(now), @tables)
-
-  table = vial.table else first_table
-  done_at = now + minutes
-  chair_free_at = done_at + @observation
-  shot = Shot { at: now, done_at, table, chair, chair_free_at, vial, kind: stock.kind }
-  @tables.occupy(table, now, done_at)
-  @chairs.occupy(chair, now, chair_free_at)
-  @shots.push(shot)
-  shot
+  @seat(now, now + minutes, vial.table else first_table, chair, vial, stock.kind)
 }
 
 // Whether a dose from this vial is drawn up now, and in date until the minute ends.
@@ -192,9 +184,24 @@ pub fn Clinic.vaccinate_helper(edit self, edit stock: Stock, now: Int) -> Shot? 
   done_at = now + 1
   stock.share()  // A helper goes to no table, so it doesn't matter whose vial it is.
   vial = try stock.give(now, done_at, @tables)
+  @seat(now, done_at, none, chair, vial, stock.kind)
+}
+
+// Gives someone a free chair, and any table, and records their shot from this vial.
+fn Clinic.seat(
+  edit self,
+  now: Int,
+  done_at: Int,
+  table: Size?,
+  chair: Size,
+  vial: OpenVial,
+  kind: VialType,
+) -> Shot {
+  proved require vial.thawed_at <= now < done_at <= expiry(vial, kind)
 
   chair_free_at = done_at + @observation
-  shot = Shot { at: now, done_at, table: none, chair, chair_free_at, vial, kind: stock.kind }
+  shot = Shot { at: now, done_at, table, chair, chair_free_at, vial, kind }
+  if table is some(place) { @tables.occupy(place, now, done_at) }
   @chairs.occupy(chair, now, chair_free_at)
   @shots.push(shot)
   shot
