@@ -4,7 +4,7 @@ import ./plan { Plan, VialType }
 import ./stock { Discard, OpenVial, SealedVial, Stock }
 import ./visitors { Visitor }
 
-// Why someone left without a dose.
+// Why someone left without a dose. The report's columns are in this order.
 pub table Refusal | label: Str {
   gave_up         | "gave up waiting"
   no_dose         | "no dose is left"

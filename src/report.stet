@@ -1,5 +1,6 @@
 // Lays out the comparison of the rules.
 import unicode { Align }
+import ./events { Refusal }
 import ./plan { Plan, Positive }
 import ./summary { Doses, Standby, Summary }
 
@@ -60,22 +61,28 @@ fn extremes(summaries: [Summary]) -> Text {
   columns(["Extremes", "90% within", "Longest wait", "Most discarded", "Most turned away"], rows)
 }
 
+table column_title(refusal: Refusal) -> Text {
+  :gave_up => "Gave up"
+  :no_dose => "No dose"
+  :too_few => "Too few"
+  :closed  => "At closing"
+}
+
+// Only a rule with `last_vials` can turn people away as too few.
+fn possible_refusals(plan: Plan) -> List<Refusal> {
+  has_last_vials = plan.rules.any(rule => rule.last_vials is not none)
+  Refusal.all.filter(refusal => refusal is not :too_few or has_last_vials)
+}
+
+// A column for each reason that the plan could give for turning someone away.
 fn people(plan: Plan, summaries: [Summary], days: Positive) -> Text {
-  var header: List<Text> = [
-    "Turned away", "Gave up", "No dose", "Too few", "At closing", "Of whom booked",
-  ]
-  var rows = summaries.map(summary => {
+  refusals = possible_refusals(plan)
+  rows = summaries.map(summary => {
     away = summary.turned_away
-    averages(summary, [away.gave_up, away.no_dose, away.too_few, away.closed, away.booked], days)
+    averages(summary, refusals.map(refusal => away.count(refusal)) + [away.booked], days)
   })
 
-  if plan.rules.all(rule => rule.last_vials is none) {
-    too_few_column = 3
-    _ = header.remove(too_few_column)
-    for edit cells in rows { _ = cells.remove(too_few_column) }
-  }
-
-  columns(header, rows)
+  columns(["Turned away"] + refusals.map(column_title) + ["Of whom booked"], rows)
 }
 
 // This is empty if no rule called anyone.

@@ -41,6 +41,15 @@ pub data TurnedAway {
 
 pub fn TurnedAway.total(self) -> Int { @gave_up + @no_dose + @too_few + @closed }
 
+pub fn TurnedAway.count(self, refusal: Refusal) -> Int {
+  match refusal {
+    :gave_up => @gave_up
+    :no_dose => @no_dose
+    :too_few => @too_few
+    :closed => @closed
+  }
+}
+
 fn TurnedAway.add(edit self, visitor: Visitor, refusal: Refusal) {
   if visitor.origin is :booked { @booked += 1 }
   match refusal {
