@@ -1,5 +1,5 @@
 #!/bin/sh
-# A million helpers want what's left of huge vials, and as many have a dose as there are free chairs.
+# A million helpers want what is left of huge vials, and each free chair goes to one of them.
 set -eu
 . "$(dirname "$0")/stadium_plan.sh"
 
