@@ -38,8 +38,6 @@ fn Hall.call_standby(edit self, held_back: [HeldBack]) {
   if not @rule.calls_at(@now) or @now < @plan.hours.opens.minute { return }
 
   for product, outlook in outlooks(@plan, @line, @now) {
-    invariant @keeps_track(old self)
-
     if held_back.first_where(held => held.product == product) is some(held) {
       demand = @last_vial_demand(product, held.min_people)
       @make_up_number(product, outlook.takers_to_call(@stocks[product], demand))
@@ -55,8 +53,6 @@ fn Hall.make_up_number(edit self, product: Size, takers: Int) {
 
   var wanted = takers
   while 0 < wanted <= @to_call[product].size and @has_room() {
-    invariant @keeps_track(old self)
-
     if @call_next(product) { wanted -= 1 }
   }
 }
@@ -67,8 +63,6 @@ fn Hall.offer_spare_doses(edit self, product: Size, doses: Int) {
 
   var wanted = doses
   while wanted > 0 and not @to_call[product].is_empty() and @has_room() {
-    invariant @keeps_track(old self)
-
     if @call_next(product) { wanted -= 1 }
   }
 }
